@@ -1,0 +1,26 @@
+# Notes
+
+## Open questions about the spec
+- **What is "the same forecast hour"?** We take it as the time that the forecast is for, and not the
+  lead time. So the 06Z run's forecast for 18Z borrows from the 00Z run's forecast for 18Z. An
+  edition is one run's forecast for one such hour, and each hour has its own latest edition.
+- **What is "the previous run"?** We take it as the run just before on the schedule. If that run has
+  no such piece of its own, nothing is borrowed from further back.
+- **May a producer correct a piece?** The spec speaks only of late pieces, so no. Depositing the
+  same bytes again is harmless, and other bytes are refused.
+- **How far does "any invocation" reach?** A deposit seals whatever is due for its own forecast
+  hour, in any run. Other hours wait for their own deposits, or for the `seal` command.
+
+## Rules that must always hold
+1. Each revision is published once, even when the final pieces arrive together, and never changes.
+2. Readers see a revision whole or not at all, with a manifest that accounts for every piece.
+3. The last necessary arrival publishes the edition. Before the deadline, every piece is necessary.
+4. A borrowed piece is the previous run's for the same forecast time, and is labeled as borrowed.
+5. A required piece is never borrowed, and never left out.
+6. A late piece makes the next numbered revision, which loses nothing that the last one had.
+7. A late older run never displaces a newer edition as the latest.
+
+## Other rules
+- An edition needs at least one piece of its own run, even if every piece may be borrowed or omitted.
+- A piece for a run that hasn't started is refused, since a mistyped run would stay the latest.
+- An empty file is refused, since it's usually a failed job's, and would keep the real piece out.
