@@ -1,8 +1,10 @@
 // Whole hours in UTC, which name both model runs and the times that they forecast.
 import time
 
-// Hours since the start of 1970, up to the end of the year 9999.
-pub type HourNumber = Int where 0 <= it < 2_932_897 * 24
+// Hours are counted from the start of 1970, and end with the year 9999.
+pub const end = 2_932_897 * 24
+
+pub type HourNumber = Int where 0 <= it < end
 
 pub data Hour { number: HourNumber }
 

@@ -1,0 +1,111 @@
+// The agency's policy, and the terms that it sets for one edition.
+import json { Json }
+import ./hours { Hour, HourNumber }
+
+// A piece's name is also its file's name, so it can't be hidden or lead to another folder.
+pub type PieceName = Text
+  where is_piece_name(it), "must be a-z, 0-9, '.', '_' and '-', and start with a letter or a digit"
+
+fn is_piece_name(name: Str) -> Bool {
+  name.get(0) is some('a'..='z' | '0'..='9')
+    and name.bytes.all(byte => byte is 'a'..='z' | '0'..='9' | '.' | '_' | '-')
+}
+
+// What may be done about a piece that hasn't arrived by the deadline.
+pub table Rule   | may_borrow: Bool | may_omit: Bool {
+  required       | false            | false
+  borrow         | true             | false
+  omit           | false            | true
+  borrow_or_omit | true             | true
+}
+
+pub data Piece { name: PieceName, rule: Rule }
+
+pub type Pieces = List<Piece>
+  where not it.is_empty(), "must list a piece", has_distinct_names(it), "must list each name once"
+
+fn has_distinct_names(pieces: [Piece]) -> Bool {
+  Set.of(pieces.map(piece => piece.name)).size == pieces.size
+}
+
+pub type HourOfDay = Int where 0 <= it <= 23
+pub type RunHours = List<HourOfDay> where not it.is_empty(), "must list an hour"
+pub type Minutes = Int where it >= 0
+
+pub data Policy {
+  run_hours: RunHours,
+  deadline_minutes: Minutes,  // counted from the start of a run
+  pieces: Pieces,
+}
+
+pub Policy is Json
+
+// One run's forecast for one hour.
+pub data Edition { forecast_time: Hour, run: Hour }
+
+pub Edition is Json
+
+pub Edition is Shown {
+  fn text(self) -> LogLine { "{@forecast_time} from run {@run}" }
+}
+
+// An edition keeps the terms that its first piece arrived under, so that a change of policy can't
+// reopen or relabel what's been published.
+pub data Terms { edition: Edition, previous_run: Hour?, deadline: Moment, pieces: Pieces }
+  where is_earlier(previous_run, edition.run), "the previous run must be an earlier one"
+
+pub Terms is Json { is_saved = true }
+
+fn is_earlier(previous_run: Hour?, run: Hour) -> Bool {
+  if previous_run is some(previous) { previous.number < run.number } else { true }
+}
+
+pub table Refusal   | message: Str {
+  unscheduled_run   | "the policy has no run at that hour"
+  future_run        | "that run hasn't started yet"
+  before_run        | "the forecast time is before the run"
+  deadline_too_late | "the deadline would be after the year 9999"
+}
+
+// Returns the terms for an edition whose first piece arrives now.
+pub fn Policy.terms_for(self, edition: Edition, now: Moment) -> Terms {
+  claim if succeeds {
+    result.edition == edition
+      and result.pieces == @pieces
+      and result.previous_run == @run_before(edition.run)
+      and result.deadline.seconds() == edition.run.number * 3600 + @deadline_minutes * 60
+  }
+
+  claim if succeeds { edition.run.start() <= now }
+
+  if not @run_hours.has(edition.run.of_day()) { fail Refusal.unscheduled_run }
+  if edition.run.start() > now { fail Refusal.future_run }
+  if edition.forecast_time < edition.run { fail Refusal.before_run }
+  if @deadline_minutes >= (hours.end - edition.run.number) * 60 { fail Refusal.deadline_too_late }
+
+  Terms {
+    edition,
+    previous_run: @run_before(edition.run),
+    deadline: Moment.from_seconds(edition.run.number * 3600 + @deadline_minutes * 60),
+    pieces: @pieces,
+  }
+}
+
+fn Policy.run_before(self, run: Hour) -> Hour? {
+  // It's a scheduled run, and there's none between the two.
+  claim if result is some(previous) {
+    previous.number < run.number
+      and @run_hours.has(previous.number % 24)
+      and every between in previous.number + 1..run.number { not @run_hours.has(between % 24) }
+  }
+
+  for number in reverse 0..run.number {
+    invariant every between in number..run.number { not @run_hours.has(between % 24) }
+
+    if @run_hours.has(number % 24) { return Hour { number } }
+  }
+
+  none
+}
+
+pub fn Terms.has_piece(self, name: Str) -> Bool { @pieces.any(piece => piece.name == name) }
