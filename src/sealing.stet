@@ -1,0 +1,112 @@
+// Decides when an edition is sealed, and what each of its revisions holds.
+import ./policy { Edition, Piece, PieceName, Terms }
+
+// A piece that a producer has put in the shared folder.
+pub data Deposit { edition: Edition, name: PieceName }
+
+pub type Status = fresh | borrowed | omitted
+pub type RevisionNumber = Int where it >= 1
+
+// `statuses` has an item for each of the pieces in `terms`, in the same order.
+pub type Revision {
+  pub readonly terms: Terms,
+  pub readonly number: RevisionNumber,
+  pub readonly statuses: List<Status>,
+}
+  // Every piece is accounted for, in a way that its rule permits.
+  claim @statuses.size == @terms.pieces.size
+  claim every at in 0..@statuses.size {
+    match @statuses[at] {
+      :fresh => true
+      :borrowed => @terms.pieces[at].rule is :borrow | :borrow_or_omit
+      :omitted => @terms.pieces[at].rule is :omit | :borrow_or_omit
+    }
+  }
+
+  claim if @statuses.has(:borrowed) { @terms.previous_run is not none }
+
+  // An old forecast is never passed off as a new one.
+  claim @statuses.has(:fresh)
+
+// Returns revision 1, or none if the edition can't be sealed yet.
+pub fn first_revision(terms: Terms, deposits: [Deposit], now: Moment) -> Revision? {
+  // Before the deadline it takes every piece. After that, it takes all that can't be done without.
+  claim (result is not none)
+    == if now < terms.deadline {
+      every piece in terms.pieces { has_arrived(terms, piece, deposits) }
+    } else {
+      (any piece in terms.pieces { has_arrived(terms, piece, deposits) })
+        and every piece in terms.pieces { is_covered(terms, piece, deposits) }
+    }
+
+  claim if result is some(first) {
+    first.terms == terms and first.number == 1 and every at in 0..terms.pieces.size {
+      is_best(first.statuses[at], terms, terms.pieces[at], deposits)
+    }
+  }
+
+  if terms.pieces.any(piece => is_awaited(terms, piece, deposits, now)) { return none }
+  statuses = terms.pieces.map(piece => best_status(terms, piece, deposits))
+  if not statuses.has(:fresh) { return none }
+  Revision { terms, number: 1, statuses }
+}
+
+// Returns the names of the pieces that an unsealed edition is waiting for.
+pub fn awaited(terms: Terms, deposits: [Deposit], now: Moment) -> List<Text> {
+  names = terms.pieces.filter(piece => is_awaited(terms, piece, deposits, now))
+  names.map(piece => piece.name)
+}
+
+fn is_awaited(terms: Terms, piece: Piece, deposits: [Deposit], now: Moment) -> Bool {
+  match best_status(terms, piece, deposits) {
+    :fresh => false
+    :borrowed => now < terms.deadline
+    :omitted => now < terms.deadline or not piece.rule.may_omit
+  }
+}
+
+fn best_status(terms: Terms, piece: Piece, deposits: [Deposit]) -> Status {
+  if deposits.has(Deposit { edition: terms.edition, name: piece.name }) { return :fresh }
+  if piece.rule.may_borrow and loan(terms, piece) is some(lent) and deposits.has(lent) {
+    return :borrowed
+  }
+
+  :omitted
+}
+
+// Returns the one deposit that could stand in for this piece.
+fn loan(terms: Terms, piece: Piece) -> Deposit? {
+  Deposit { edition: Edition { ..terms.edition, run: try terms.previous_run }, name: piece.name }
+}
+
+// The claims' terms, which are written from the spec and call none of the code above.
+
+spec fn has_arrived(terms: Terms, piece: Piece, deposits: [Deposit]) -> Bool {
+  any deposit in deposits {
+    deposit.name == piece.name and deposit.edition == terms.edition
+  }
+}
+
+spec fn can_be_borrowed(terms: Terms, piece: Piece, deposits: [Deposit]) -> Bool {
+  piece.rule is :borrow | :borrow_or_omit and any deposit in deposits {
+    deposit.name == piece.name
+      and deposit.edition.forecast_time == terms.edition.forecast_time
+      and terms.previous_run == deposit.edition.run
+  }
+}
+
+spec fn is_covered(terms: Terms, piece: Piece, deposits: [Deposit]) -> Bool {
+  has_arrived(terms, piece, deposits)
+    or can_be_borrowed(terms, piece, deposits)
+    or piece.rule is :omit | :borrow_or_omit
+}
+
+spec fn is_best(status: Status, terms: Terms, piece: Piece, deposits: [Deposit]) -> Bool {
+  match status {
+    :fresh => has_arrived(terms, piece, deposits)
+    :borrowed => not has_arrived(terms, piece, deposits) and can_be_borrowed(terms, piece, deposits)
+    :omitted => {
+      not has_arrived(terms, piece, deposits) and not can_be_borrowed(terms, piece, deposits)
+    }
+  }
+}

@@ -1,0 +1,53 @@
+import ./samples { edition }
+
+fn deposits_of(
+  run: Str,
+  names: [PieceName],
+  forecast_time: Str = "2027-01-07T18Z",
+) -> List<Deposit> {
+  names.map(name => Deposit { edition: edition(forecast_time, run), name })
+}
+
+fn own(names: [PieceName]) -> List<Deposit> { deposits_of("2027-01-07T06Z", names) }
+fn previous(names: [PieceName]) -> List<Deposit> { deposits_of("2027-01-07T00Z", names) }
+
+// Returns the statuses of wind, rain and temperature, this long after the deadline.
+fn sealed(deposits: [Deposit], lateness: Duration) -> List<Status>? {
+  terms = samples.terms()
+  first_revision(terms, deposits, terms.deadline + lateness)?.statuses
+}
+
+test "before the deadline, only a whole edition is sealed" {
+  expect sealed(own(["temperature", "wind", "rain"]), -1h) == [:fresh, :fresh, :fresh]
+  expect sealed(own(["wind", "rain"]) + previous(["temperature"]), -1us) is none
+}
+
+test "from the deadline on, a piece is borrowed if it can be, and otherwise omitted" {
+  expect sealed(own(["wind"]) + previous(["rain"]), 0s) == [:fresh, :borrowed, :omitted]
+  expect sealed(own(["wind", "rain"]) + previous(["rain", "temperature"]), 0s)
+    == [:fresh, :fresh, :borrowed]
+}
+
+test "a required piece is waited for, however late it is" {
+  deposits = own(["rain"]) + previous(["wind", "rain", "temperature"])
+  expect sealed(deposits, 1000h) is none
+
+  terms = samples.terms()
+  expect awaited(terms, deposits, terms.deadline) == ["wind"]
+  expect awaited(terms, deposits, terms.deadline - 1s) == ["wind", "temperature"]
+}
+
+test "nothing is borrowed from another forecast time, or from any run but the previous one" {
+  (run, forecast_time) = each(
+    ("2027-01-07T00Z", "2027-01-07T12Z"),  // This has the same lead time.
+    ("2027-01-06T18Z", "2027-01-07T18Z"),
+    ("2027-01-07T12Z", "2027-01-07T18Z"),
+  )
+
+  expect sealed(own(["wind"]) + deposits_of(run, ["rain"], forecast_time), 1h) is none
+}
+
+test "an edition with nothing of its own isn't sealed" {
+  terms = samples.terms(samples.policy_json.replace("required", "borrow"))
+  expect first_revision(terms, previous(["wind", "rain"]), terms.deadline) is none
+}
