@@ -46,7 +46,7 @@ pub data Edition { forecast_time: Hour, run: Hour }
 pub Edition is Json
 
 pub Edition is Shown {
-  fn text(self) -> LogLine { "{@forecast_time} from run {@run}" }
+  fn text(self) -> Text { "{@forecast_time} from run {@run}" }
 }
 
 // An edition keeps the terms that its first piece arrived under, so that a change of policy can't
@@ -65,6 +65,8 @@ pub table Refusal   | message: Str {
   future_run        | "that run hasn't started yet"
   before_run        | "the forecast time is before the run"
   deadline_too_late | "the deadline would be after the year 9999"
+  unknown_piece     | "the edition has no piece of that name"
+  empty_piece       | "the file is empty"
 }
 
 // Returns the terms for an edition whose first piece arrives now.

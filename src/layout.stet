@@ -1,0 +1,17 @@
+// What the shared and the public folder have in common: a folder for each forecast time, with a
+// folder in it for each run.
+import io
+import ./policy { Edition }
+
+// A file that was read, but doesn't hold what it should.
+pub data BadFile { path: Text, problem: Text }
+
+pub BadFile is Shown {
+  fn text(self) -> Text { "{@path}: {@problem}" }
+}
+
+pub fn bad_file(root: io.Folder, path: Str, problem: Str) -> BadFile {
+  BadFile { path: root.name_of(path), problem }
+}
+
+pub fn edition_folder(edition: Edition) -> Text { "{edition.forecast_time}/run-{edition.run}" }

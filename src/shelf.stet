@@ -1,0 +1,91 @@
+// The shared folder, where pieces wait to be published.
+//
+//     policy.json
+//     FORECAST_TIME/.lock
+//     FORECAST_TIME/run-RUN/terms.json
+//     FORECAST_TIME/run-RUN/pieces/NAME
+import io
+import json
+import ./hours { Hour }
+import ./layout { bad_file, edition_folder }
+import ./policy { Edition, Policy, Terms }
+import ./sealing { Deposit }
+
+pub type Shelf { root: io.Folder }
+
+// The sole right to change one forecast time's editions, here and in the public folder. The lock is
+// an flock, so the kernel releases it if its holder dies.
+pub type Turn { pub readonly forecast_time: Hour, lock: io.File }
+
+// The piece is there already, with other contents.
+pub data Conflict {}
+
+pub fn Shelf.open(path: Path) -> Shelf { Shelf { root: io.Folder.open_to_edit(path) } }
+
+pub fn Shelf.policy(self) -> Policy {
+  text = @root.read("policy.json")
+  json.decode_strict<Policy>(text) catch e { fail bad_file(@root, "policy.json", "{e}") }
+}
+
+// Returns none if the edition hasn't been opened.
+pub fn Shelf.terms(self, edition: Edition) -> Terms? {
+  path = terms_path(edition)
+  text = @root.read(path) catch io.Error { reason: :missing, .. } { return none }
+  terms = json.decode_saved<Terms>(text) catch e { fail bad_file(@root, path, "{e}") }
+  if terms.edition != edition { fail bad_file(@root, path, "it's for another edition") }
+  terms
+}
+
+pub fn Shelf.take_turn(self, forecast_time: Hour, wait: Duration) -> Turn {
+  @root.make_folders("{forecast_time}")
+
+  // On NFS, a lock on the folder itself might not keep out other machines.
+  lock = @root.open_to_write("{forecast_time}/.lock", durable: false)
+  lock.lock(wait)
+  Turn { forecast_time, lock }
+}
+
+// Saves the edition's terms, unless it has some, and makes room for its pieces.
+pub fn Shelf.open_edition(self, turn: Turn, terms: Terms) {
+  require turn.forecast_time == terms.edition.forecast_time
+
+  @root.make_folders(edition_folder(terms.edition))
+  path = terms_path(terms.edition)
+  if not @root.exists(path) { @root.save(path, "{json.pretty(json.encode(terms))}\n") }
+  @root.make_folders(pieces_folder(terms.edition))
+}
+
+// Stores a copy of `source`, unless it has changed since it was `seen`, as it has if its job is
+// still writing it. Returns false if the same bytes were there already.
+pub fn Shelf.put(self, turn: Turn, deposit: Deposit, source: io.File, seen: io.Stat) -> Bool {
+  require turn.forecast_time == deposit.edition.forecast_time
+
+  path = piece_path(deposit)
+  if @root.exists(path) {
+    check_same(@root.open(path), source)
+
+    // Whoever stored it may have been killed before it was durable.
+    @root.sync(pieces_folder(deposit.edition))
+    return false
+  }
+
+  @root.save_with(path, add => {
+    source.read_with(chunk => add(chunk))
+    if source.stat() != seen { fail source.error(:changed) }
+  })
+
+  true
+}
+
+fn check_same(stored: io.File, source: io.File) {
+  if stored.size() != source.size() { fail Conflict {} }
+  var at = 0
+  source.read_with(chunk => {
+    if stored.read_exact(at, chunk.size) != chunk { fail Conflict {} }
+    at += chunk.size
+  })
+}
+
+fn terms_path(edition: Edition) -> Text { "{edition_folder(edition)}/terms.json" }
+fn pieces_folder(edition: Edition) -> Text { "{edition_folder(edition)}/pieces" }
+fn piece_path(deposit: Deposit) -> Text { "{pieces_folder(deposit.edition)}/{deposit.name}" }
