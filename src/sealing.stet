@@ -28,6 +28,28 @@ pub type Revision {
   // An old forecast is never passed off as a new one.
   claim @statuses.has(:fresh)
 
+// Returns the deposit that fills this position, or none if that piece is omitted.
+pub fn Revision.source(self, at: Int) -> Deposit? {
+  require 0 <= at < @statuses.size
+
+  claim (result is none) == (@statuses[at] == :omitted)
+  claim if result is some(deposit) {
+    deposit.name == @terms.pieces[at].name
+      and deposit.edition.forecast_time == @terms.edition.forecast_time
+      and if @statuses[at] == :fresh {
+        deposit.edition.run == @terms.edition.run
+      } else {
+        @terms.previous_run == deposit.edition.run
+      }
+  }
+
+  match @statuses[at] {
+    :fresh => Deposit { edition: @terms.edition, name: @terms.pieces[at].name }
+    :borrowed => loan(@terms, @terms.pieces[at])
+    :omitted => none
+  }
+}
+
 // Returns revision 1, or none if the edition can't be sealed yet.
 pub fn first_revision(terms: Terms, deposits: [Deposit], now: Moment) -> Revision? {
   // Before the deadline it takes every piece. After that, it takes all that can't be done without.

@@ -1,0 +1,67 @@
+// The manifest, which tells readers what a revision holds and where each piece came from.
+import json { Json }
+import ./hours { Hour }
+import ./policy { PieceName }
+import ./sealing { Revision, RevisionNumber, Status }
+
+pub data Manifest {
+  forecast_time: Hour,
+  run: Hour,
+  revision: RevisionNumber,
+  published_at: Moment,
+  partial: Bool,  // whether any piece is borrowed or omitted
+  pieces: List<Entry>,
+}
+
+// An omitted piece has no run and no file.
+pub data Entry { name: PieceName, status: Status, from_run: Hour?, file: File? }
+
+// `path` is relative to the manifest.
+pub data File { path: Text, bytes: Size, sha256: Text }
+
+pub Manifest is Json { is_saved = true }
+
+// `files` has an item for each of the revision's pieces, in the same order.
+pub fn of(revision: Revision, files: [File?], now: Moment) -> Manifest {
+  require files.size == revision.statuses.size
+
+  claim result.forecast_time == revision.terms.edition.forecast_time
+  claim result.run == revision.terms.edition.run and result.revision == revision.number
+  claim result.partial == any entry in result.pieces { entry.status != :fresh }
+
+  // Every piece is listed, with its status and the run that made it.
+  claim result.pieces.size == revision.terms.pieces.size
+  claim every at, entry in result.pieces {
+    entry.name == revision.terms.pieces[at].name
+      and entry.status == revision.statuses[at]
+      and entry.file == files[at]
+      and match entry.status {
+        :fresh => entry.from_run == result.run
+        :borrowed => entry.from_run is not none and entry.from_run == revision.terms.previous_run
+        :omitted => entry.from_run is none
+      }
+  }
+
+  // A reader never finds that a required piece is stale or missing.
+  claim every at, entry in result.pieces {
+    if revision.terms.pieces[at].rule == :required { entry.from_run == result.run }
+  }
+
+  pieces = List.filled_by(files.size, at => Entry {
+    name: revision.terms.pieces[at].name,
+    status: revision.statuses[at],
+    from_run: revision.source(at)?.edition.run,
+    file: files[at],
+  })
+
+  Manifest {
+    forecast_time: revision.terms.edition.forecast_time,
+    run: revision.terms.edition.run,
+    revision: revision.number,
+    published_at: now,
+    partial: pieces.any(entry => entry.status != :fresh),
+    pieces,
+  }
+}
+
+pub fn Manifest.encode(self) -> Text { "{json.pretty(json.encode(self))}\n" }

@@ -1,0 +1,59 @@
+import ./samples { edition }
+import ./sealing { Deposit }
+
+const partial_json = `
+  {
+    "forecast_time": "2027-01-07T18Z",
+    "run": "2027-01-07T06Z",
+    "revision": 1,
+    "published_at": "2027-01-07T07:30:00.000Z",
+    "partial": true,
+    "pieces": [
+      {
+        "name": "wind",
+        "status": "fresh",
+        "from_run": "2027-01-07T06Z",
+        "file": {
+          "path": "pieces/wind",
+          "bytes": 4,
+          "sha256": "aa"
+        }
+      },
+      {
+        "name": "rain",
+        "status": "borrowed",
+        "from_run": "2027-01-07T00Z",
+        "file": {
+          "path": "pieces/rain",
+          "bytes": 7,
+          "sha256": "bb"
+        }
+      },
+      {
+        "name": "temperature",
+        "status": "omitted"
+      }
+    ]
+  }
+  `
+
+fn partial_manifest() -> Manifest {
+  terms = samples.terms()
+  deposits = [
+    Deposit { edition: terms.edition, name: "wind" },
+    Deposit { edition: edition("2027-01-07T18Z", "2027-01-07T00Z"), name: "rain" },
+  ]
+
+  revision = sealing.first_revision(terms, deposits, terms.deadline) else panic("it's due")
+  files: List<File?> = [
+    File { path: "pieces/wind", bytes: 4, sha256: "aa" },
+    File { path: "pieces/rain", bytes: 7, sha256: "bb" },
+    none,
+  ]
+
+  of(revision, files, terms.deadline)
+}
+
+test "a partial edition's manifest labels every piece" {
+  expect partial_manifest().encode() == "{partial_json}\n"
+}
