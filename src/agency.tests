@@ -1,14 +1,21 @@
 // Helpers for the tests that run the real main on a simulated machine. Unless they say otherwise,
 // their editions are forecasts for 18Z on 7 January 2027, and a run is named by its hour that day.
+import codec
+import json
+import sha256
 import time
-import server/scenarios { CommandResult, checkpoint, move_clock, run_command, write_file }
+import server/scenarios {
+  CommandResult, checkpoint, move_clock, read_file, run_command, write_file,
+}
+import ./manifest { Manifest }
 import ./samples
 
-pub const folders = "--shared shared"
+pub const folders = "--shared shared --public public"
 
 // Makes the folders, and sets the clock to 06:30, an hour before the 06Z run's deadline.
 pub fn set_up() {
   write_file("shared/policy.json", samples.policy_json)
+  write_file("public/index.html", "Forecasts")
   set_clock("06:30")
 }
 
@@ -44,4 +51,34 @@ pub fn says(run_hour: Str, lines: [Str], hour: Str = "18") -> Text {
 
 pub fn failure(exit_code: Int, message: Str) -> CommandResult {
   CommandResult { exit_code, stderr: "lastpiece: {message}\n" }
+}
+
+// Reads a revision as a reader would, checks each file against its manifest and its producer's, and
+// returns its labels, as in "wind:06 rain:00 temperature:-". It's none if there's no manifest.
+pub fn revision(run_hour: Str, number: Int, hour: Str = "18") -> Text? {
+  folder = "public/2027-01-07T{hour}Z/run-2027-01-07T{run_hour}Z/r{number}"
+  listed = json.decode_saved<Manifest>(try read_file("{folder}/manifest.json")) catch e {
+    panic("{e}")
+  }
+
+  expect "{listed.forecast_time} {listed.run}" == "2027-01-07T{hour}Z 2027-01-07T{run_hour}Z"
+  expect listed.revision == number
+  var labels = List<Text>()
+  for entry in listed.pieces {
+    stored = read_file("{folder}/pieces/{entry.name}")
+    (some(file), some(from_run)) = (entry.file, entry.from_run) else {
+      expect entry.status == :omitted and stored is none
+      labels.push("{entry.name}:-")
+      continue
+    }
+
+    from_hour = from_run.of_day().zero_pad(2)
+    expected = contents(entry.name, from_hour, hour)
+    expect stored == expected and file.path == "pieces/{entry.name}"
+    expect file.bytes == expected.size and file.sha256 == codec.hex(sha256.sha256(expected))
+    expect entry.status == if from_run == listed.run { :fresh } else { :borrowed }
+    labels.push("{entry.name}:{from_hour}")
+  }
+
+  labels.join(" ")
 }

@@ -15,3 +15,8 @@ pub fn bad_file(root: io.Folder, path: Str, problem: Str) -> BadFile {
 }
 
 pub fn edition_folder(edition: Edition) -> Text { "{edition.forecast_time}/run-{edition.run}" }
+
+// A folder that hasn't been made yet has no names.
+pub fn names_in(root: io.Folder, folder: Str) -> List<Text> {
+  root.list_names(folder) catch io.Error { reason: :missing, .. } { [] }
+}

@@ -14,8 +14,9 @@ const shared_06 = "shared/2027-01-07T18Z/run-2027-01-07T06Z"
 
 test "a piece can be deposited again, but not changed" with scenarios {
   with_agency(() => {
-    expect agency.deposit("wind", "06") == says("06", ["deposited wind"])
-    expect agency.deposit("wind", "06") == says("06", ["already has wind"])
+    waiting = "waiting for rain, temperature"
+    expect agency.deposit("wind", "06") == says("06", ["deposited wind", waiting])
+    expect agency.deposit("wind", "06") == says("06", ["already has wind", waiting])
 
     command = deposit_command("wind", "06")
     write_file("jobs/wind-06-18", each("short", contents("WIND", "06")))
@@ -81,5 +82,43 @@ test "of two different files for one piece, just one is taken" with scenarios {
     command = "{agency.folders} {deposit_command("wind", "06")}"
     write_file("jobs/wind-06-18x", "other wind")
     check_concurrent(command, "{command}x")
+  })
+}
+
+test "the last piece publishes the edition, whichever it is" with scenarios {
+  with_agency(() => {
+    last = each("wind", "rain", "temperature")
+    for piece in ["wind", "rain", "temperature"] {
+      if piece != last { _ = agency.deposit(piece, "06") }
+    }
+
+    expect agency.revision("06", 1) is none
+    expect agency.deposit(last, "06")
+      == says("06", ["deposited {last}", "published revision 1 (complete)"])
+    expect agency.revision("06", 1) == "wind:06 rain:06 temperature:06"
+
+    expect agency.deposit(last, "06") == says("06", ["already has {last}"])
+    expect agency.revision("06", 2) is none
+  })
+}
+
+test "after the deadline, a deposit seals a partial edition" with scenarios {
+  with_agency(() => {
+    _ = agency.deposit("rain", "00")
+    _ = agency.deposit("temperature", "00", hour: "12")  // This has the same lead time.
+    agency.set_clock("07:30")
+    expect agency.deposit("wind", "06")
+      == says("06", ["deposited wind", "published revision 1 (borrowed rain; omitted temperature)"])
+    expect agency.revision("06", 1) == "wind:06 rain:00 temperature:-"
+  })
+}
+
+test "the two folders have to exist, and to be apart" with scenarios {
+  with_agency(() => {
+    command = deposit_command("wind", "06")
+    expect scenarios.run_command("--shared shared --public gone {command}")
+      == failure(3, "gone: no such file or folder")
+    expect scenarios.run_command("--shared shared --public {each("shared", ".")} {command}")
+      == failure(2, "the shared folder can't be in the public one")
   })
 }

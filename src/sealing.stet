@@ -50,6 +50,23 @@ pub fn Revision.source(self, at: Int) -> Deposit? {
   }
 }
 
+// As text, it looks like "revision 1 (borrowed rain; omitted temperature)".
+pub Revision is Shown {
+  fn text(self) -> Text {
+    gaps = [Status.borrowed, Status.omitted].filter_map(status => @gap(status))
+    "revision {@number} ({if gaps.is_empty() { "complete" } else { gaps.join("; ") }})"
+  }
+}
+
+fn Revision.gap(self, status: Status) -> Text? {
+  var names = List<Text>()
+  for at, piece in @terms.pieces {
+    if @statuses[at] == status { names.push(piece.name) }
+  }
+
+  if names.is_empty() { none } else { "{status.name} {names.join(", ")}" }
+}
+
 // Returns revision 1, or none if the edition can't be sealed yet.
 pub fn first_revision(terms: Terms, deposits: [Deposit], now: Moment) -> Revision? {
   // Before the deadline it takes every piece. After that, it takes all that can't be done without.

@@ -8,7 +8,7 @@ import io
 import json
 import ./hours { Hour }
 import ./layout { bad_file, edition_folder }
-import ./policy { Edition, Policy, Terms }
+import ./policy { Edition, PieceName, Policy, Terms }
 import ./sealing { Deposit }
 
 pub type Shelf { root: io.Folder }
@@ -34,6 +34,24 @@ pub fn Shelf.terms(self, edition: Edition) -> Terms? {
   terms = json.decode_saved<Terms>(text) catch e { fail bad_file(@root, path, "{e}") }
   if terms.edition != edition { fail bad_file(@root, path, "it's for another edition") }
   terms
+}
+
+// Returns the edition's own pieces, and the previous run's for the same forecast time.
+pub fn Shelf.deposits_for(self, terms: Terms) -> List<Deposit> {
+  own = @deposits_of(terms.edition)
+  own + @deposits_of(Edition { ..terms.edition, run: terms.previous_run else return own })
+}
+
+fn Shelf.deposits_of(self, edition: Edition) -> List<Deposit> {
+  // A file that's still being saved has a hidden name, which isn't a piece's.
+  names = layout.names_in(@root, pieces_folder(edition))
+  names.filter_map(name => Deposit { edition, name: try PieceName.of(name) })
+}
+
+// Opens a piece, and first makes it durable, in case whoever stored it was killed before doing so.
+pub fn Shelf.open_piece(self, deposit: Deposit) -> io.File {
+  @root.sync(pieces_folder(deposit.edition))
+  @root.open(piece_path(deposit))
 }
 
 pub fn Shelf.take_turn(self, forecast_time: Hour, wait: Duration) -> Turn {
@@ -62,10 +80,7 @@ pub fn Shelf.put(self, turn: Turn, deposit: Deposit, source: io.File, seen: io.S
 
   path = piece_path(deposit)
   if @root.exists(path) {
-    check_same(@root.open(path), source)
-
-    // Whoever stored it may have been killed before it was durable.
-    @root.sync(pieces_folder(deposit.edition))
+    check_same(@open_piece(deposit), source)
     return false
   }
 

@@ -1,0 +1,29 @@
+// Compares the shared folder with the public one, and publishes what's due.
+import ./policy { Edition, Terms }
+import ./public { Public }
+import ./sealing { Revision }
+import ./shelf { Shelf, Turn }
+
+pub data Desk { shelf: Shelf, public: Public }
+
+// Where an edition stands.
+pub type State =
+  | waiting(List<Text>)  // for these pieces, or if there are none, for any piece of its own
+  | due(Revision)
+  | published(Int)
+
+pub fn Desk.state(self, terms: Terms) -> State {
+  if @public.last_number(terms.edition) is some(number) { return :published(number) }
+
+  deposits = @shelf.deposits_for(terms)
+  now = Clock.now()
+  if sealing.first_revision(terms, deposits, now) is some(first) { return :due(first) }
+  :waiting(sealing.awaited(terms, deposits, now))
+}
+
+// Publishes the edition's next revision if it's due, and returns the state that it was found in.
+pub fn Desk.settle(self, turn: Turn, terms: Terms) -> State {
+  state = @state(terms)
+  if state is :due(revision) { @public.publish(turn, revision, @shelf) }
+  state
+}
