@@ -1,11 +1,13 @@
 // Helpers for the tests that run the real main on a simulated machine. Unless they say otherwise,
 // their editions are forecasts for 18Z on 7 January 2027, and a run is named by its hour that day.
 import codec
+import io
 import json
 import sha256
+import system
 import time
 import server/scenarios {
-  CommandResult, checkpoint, move_clock, read_file, run_command, write_file,
+  CommandResult, checkpoint, move_clock, main_host, run_command, write_file,
 }
 import ./manifest { Manifest }
 import ./samples
@@ -44,6 +46,13 @@ pub fn deposit(piece: Str, run_hour: Str, hour: Str = "18") -> Text {
   result.stdout
 }
 
+// Publishes revision 1 of the 06Z run, which borrows rain and omits temperature.
+pub fn publish_partial() {
+  _ = deposit("rain", "00")
+  set_clock("07:30")
+  _ = deposit("wind", "06")
+}
+
 // Returns the output that has these lines about one run's edition.
 pub fn says(run_hour: Str, lines: [Str], hour: Str = "18") -> Text {
   lines.map(line => "2027-01-07T{hour}Z from run 2027-01-07T{run_hour}Z: {line}\n").join("")
@@ -53,11 +62,23 @@ pub fn failure(exit_code: Int, message: Str) -> CommandResult {
   CommandResult { exit_code, stderr: "lastpiece: {message}\n" }
 }
 
+// The scene's `read_file` knows a file with several hard links by only one of its names.
+pub fn read_public(path: Str) -> Text? {
+  main_host().run_function(() => {
+    text: Text? = io.read_text(system.any_path(path)) catch e {
+      expect e.reason == :missing
+      none
+    }
+
+    text
+  })
+}
+
 // Reads a revision as a reader would, checks each file against its manifest and its producer's, and
 // returns its labels, as in "wind:06 rain:00 temperature:-". It's none if there's no manifest.
 pub fn revision(run_hour: Str, number: Int, hour: Str = "18") -> Text? {
   folder = "public/2027-01-07T{hour}Z/run-2027-01-07T{run_hour}Z/r{number}"
-  listed = json.decode_saved<Manifest>(try read_file("{folder}/manifest.json")) catch e {
+  listed = json.decode_saved<Manifest>(try read_public("{folder}/manifest.json")) catch e {
     panic("{e}")
   }
 
@@ -65,7 +86,7 @@ pub fn revision(run_hour: Str, number: Int, hour: Str = "18") -> Text? {
   expect listed.revision == number
   var labels = List<Text>()
   for entry in listed.pieces {
-    stored = read_file("{folder}/pieces/{entry.name}")
+    stored = read_public("{folder}/pieces/{entry.name}")
     (some(file), some(from_run)) = (entry.file, entry.from_run) else {
       expect entry.status == :omitted and stored is none
       labels.push("{entry.name}:-")

@@ -10,12 +10,14 @@ pub data Desk { shelf: Shelf, public: Public }
 pub type State =
   | waiting(List<Text>)  // for these pieces, or if there are none, for any piece of its own
   | due(Revision)
-  | published(Int)
+  | published(Revision)
 
 pub fn Desk.state(self, terms: Terms) -> State {
-  if @public.last_number(terms.edition) is some(number) { return :published(number) }
-
   deposits = @shelf.deposits_for(terms)
+  if @public.last_revision(terms) is some(last) {
+    return if last.next(deposits) is some(next) { :due(next) } else { :published(last) }
+  }
+
   now = Clock.now()
   if sealing.first_revision(terms, deposits, now) is some(first) { return :due(first) }
   :waiting(sealing.awaited(terms, deposits, now))

@@ -10,6 +10,7 @@ fn with_agency(scene: fn()) {
   })
 }
 
+const public_06 = "public/2027-01-07T18Z/run-2027-01-07T06Z"
 const shared_06 = "shared/2027-01-07T18Z/run-2027-01-07T06Z"
 
 test "a piece can be deposited again, but not changed" with scenarios {
@@ -120,5 +121,47 @@ test "the two folders have to exist, and to be apart" with scenarios {
       == failure(3, "gone: no such file or folder")
     expect scenarios.run_command("--shared shared --public {each("shared", ".")} {command}")
       == failure(2, "the shared folder can't be in the public one")
+  })
+}
+
+test "each late piece makes a revision, and leaves the earlier ones alone" with scenarios {
+  with_agency(() => {
+    has_links = each(true, false)
+    scenarios.main_host().edit_disk(disk => disk.supports_links = has_links)
+    agency.publish_partial()
+    first = read_file("{public_06}/r1/manifest.json")
+
+    expect agency.deposit("temperature", "06")
+      == says("06", ["deposited temperature", "published revision 2 (borrowed rain)"])
+    expect agency.deposit("rain", "06")
+      == says("06", ["deposited rain", "published revision 3 (complete)"])
+
+    expect read_file("{public_06}/r1/manifest.json") == first
+    expect agency.revision("06", 1) == "wind:06 rain:00 temperature:-"
+    expect agency.revision("06", 2) == "wind:06 rain:00 temperature:06"
+    expect agency.revision("06", 3) == "wind:06 rain:06 temperature:06"
+  })
+}
+
+test "a late piece is published after the lender is cleared out, or the clock goes back"
+    with scenarios {
+  with_agency(() => {
+    agency.publish_partial()
+    scenarios.remove_file("shared/2027-01-07T18Z/run-2027-01-07T00Z/pieces/rain")
+    agency.set_clock("07:00")
+    _ = agency.deposit("temperature", "06")
+    expect agency.revision("06", 2) == "wind:06 rain:00 temperature:06"
+  })
+}
+
+test "nothing is built on a manifest that's been tampered with" with scenarios {
+  with_agency(() => {
+    agency.publish_partial()
+    path = "{public_06}/r1/manifest.json"
+    write_file(path, (read_file(path) else panic("it's published")).replace("borrowed", "fresh"))
+    result = agency.run(deposit_command("temperature", "06"))
+    expect result.exit_code == 3
+    expect result.stderr == "lastpiece: {path}: it doesn't fit the edition's terms\n"
+    expect agency.revision("06", 2) is none
   })
 }

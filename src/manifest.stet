@@ -1,8 +1,8 @@
 // The manifest, which tells readers what a revision holds and where each piece came from.
 import json { Json }
 import ./hours { Hour }
-import ./policy { PieceName }
-import ./sealing { Revision, RevisionNumber, Status }
+import ./policy { PieceName, Terms }
+import ./sealing { Deposit, Revision, RevisionNumber, Status }
 
 pub data Manifest {
   forecast_time: Hour,
@@ -62,6 +62,21 @@ pub fn of(revision: Revision, files: [File?], now: Moment) -> Manifest {
     partial: pieces.any(entry => entry.status != :fresh),
     pieces,
   }
+}
+
+// Returns the revision that this describes, or none if it isn't one that these terms could give.
+pub fn Manifest.to_revision(self, terms: Terms) -> Revision? {
+  revision = try sealing.restore(terms, @revision, @pieces.map(entry => entry.status))
+  if @pieces.any(entry => (entry.file is none) != (entry.status == :omitted)) { return none }
+  if of(revision, @pieces.map(entry => entry.file), @published_at) != self { return none }
+  revision
+}
+
+// Returns the file that was published for this deposit, if it's in this revision.
+pub fn Manifest.file_of(self, deposit: Deposit) -> File? {
+  if @forecast_time != deposit.edition.forecast_time { return none }
+  entry = try @pieces.first_where(listed => listed.name == deposit.name)
+  if entry.from_run == deposit.edition.run { entry.file } else { none }
 }
 
 pub fn Manifest.encode(self) -> Text { "{json.pretty(json.encode(self))}\n" }

@@ -57,3 +57,11 @@ fn partial_manifest() -> Manifest {
 test "a partial edition's manifest labels every piece" {
   expect partial_manifest().encode() == "{partial_json}\n"
 }
+
+test "a manifest is read back only on its own terms" {
+  listed = json.decode_saved<Manifest>(partial_json)
+  expect listed.to_revision(samples.terms())?.statuses == [:fresh, :borrowed, :omitted]
+
+  (was, now) = each((`"borrow"`, `"required"`), ("rain", "snow"), ("[0, 6,", "[3, 6,"))
+  expect listed.to_revision(samples.terms(samples.policy_json.replace(was, now))) is none
+}

@@ -4,12 +4,14 @@
 //     FORECAST_TIME/run-RUN/rNUMBER/manifest.json
 //     FORECAST_TIME/run-RUN/rNUMBER/pieces/NAME
 import codec
+import file_details
 import io
+import json
 import sha256
 import ./hours { Hour }
-import ./layout { edition_folder }
-import ./manifest { File }
-import ./policy { Edition }
+import ./layout { bad_file, edition_folder }
+import ./manifest { File, Manifest }
+import ./policy { Edition, Terms }
 import ./sealing { Deposit, Revision, RevisionNumber }
 import ./shelf { Shelf, Turn }
 
@@ -19,8 +21,24 @@ const read_only = 0o444
 
 pub fn Public.open(path: Path) -> Public { Public { root: io.Folder.open_to_edit(path) } }
 
-// Returns the number of the edition's last revision, or none if it has none.
-pub fn Public.last_number(self, edition: Edition) -> RevisionNumber? {
+// Returns the edition's last revision, or none if it has none.
+pub fn Public.last_revision(self, terms: Terms) -> Revision? {
+  number = try @last_number(terms.edition)
+  revision = @manifest(terms.edition, number).to_revision(terms)
+  if revision?.number != number {
+    fail bad_file(@root, manifest_path(terms.edition, number), "it doesn't fit the edition's terms")
+  }
+
+  revision
+}
+
+fn Public.manifest(self, edition: Edition, number: RevisionNumber) -> Manifest {
+  path = manifest_path(edition, number)
+  text = @root.read(path)
+  json.decode_saved<Manifest>(text) catch e { fail bad_file(@root, path, "{e}") }
+}
+
+fn Public.last_number(self, edition: Edition) -> RevisionNumber? {
   layout.names_in(@root, edition_folder(edition)).filter_map(name => parse_number(name)).max()
 }
 
@@ -48,10 +66,16 @@ pub fn Public.publish(self, turn: Turn, revision: Revision, shelf: Shelf) {
 
 fn Public.write_draft(self, draft: Str, revision: Revision, shelf: Shelf) {
   @root.make_folders("{draft}/pieces", durable: false)
+  before = if revision.number > 1 {
+    @manifest(revision.terms.edition, revision.number - 1)
+  } else {
+    none
+  }
+
   var files = List<File?>()
   for at in 0..revision.statuses.size {
     if revision.source(at) is some(deposit) {
-      files.push(@copy_in(draft, deposit, shelf))
+      files.push(@carry_over(draft, deposit, before) else @copy_in(draft, deposit, shelf))
     } else {
       files.push(none)
     }
@@ -62,9 +86,27 @@ fn Public.write_draft(self, draft: Str, revision: Revision, shelf: Shelf) {
   @root.save("{draft}/manifest.json", text, mode: read_only)
 }
 
+// Takes a piece from the revision before, or returns none if that doesn't have it. A hard link
+// takes no time or room, but some disks have none, and Linux may refuse one to another user's file.
+fn Public.carry_over(self, draft: Str, deposit: Deposit, before: Manifest?) -> File? {
+  listed = try before
+  file = try listed.file_of(deposit)
+  edition = Edition { forecast_time: listed.forecast_time, run: listed.run }
+  from = "{revision_folder(edition, listed.revision)}/{piece_path(deposit)}"
+  to = "{draft}/{piece_path(deposit)}"
+  file_details.make_hard_link_in(@root, from, to) catch io.Error {
+    reason: :denied | :unsupported,
+    ..,
+  } {
+    @root.copy_file(from, to)
+  }
+
+  file
+}
+
 // The checksum is of the bytes as they're copied, so it's right for the published file.
 fn Public.copy_in(self, draft: Str, deposit: Deposit, shelf: Shelf) -> File {
-  path = "pieces/{deposit.name}"
+  path = piece_path(deposit)
   source = shelf.open_piece(deposit)
   target = @root.create_new("{draft}/{path}", replacing: none, mode: read_only)
   var hash = sha256.Sha256.new()
@@ -77,8 +119,13 @@ fn Public.copy_in(self, draft: Str, deposit: Deposit, shelf: Shelf) -> File {
   File { path, bytes: target.size(), sha256: codec.hex(hash.digest()) }
 }
 
+fn piece_path(deposit: Deposit) -> Text { "pieces/{deposit.name}" }
 fn draft_folder(forecast_time: Hour) -> Text { "{forecast_time}/.draft" }
 
 fn revision_folder(edition: Edition, number: RevisionNumber) -> Text {
   "{edition_folder(edition)}/r{number}"
+}
+
+fn manifest_path(edition: Edition, number: RevisionNumber) -> Text {
+  "{revision_folder(edition, number)}/manifest.json"
 }

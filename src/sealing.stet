@@ -90,6 +90,68 @@ pub fn first_revision(terms: Terms, deposits: [Deposit], now: Moment) -> Revisio
   Revision { terms, number: 1, statuses }
 }
 
+// Returns the revision that follows this one, or none if no late piece improves on it. This doesn't
+// read the time, so a machine whose clock is behind can't hold a late piece back.
+pub fn Revision.next(self, deposits: [Deposit]) -> Revision? {
+  claim (result is not none) == any at in 0..@statuses.size {
+    (@statuses[at] != :fresh and has_arrived(@terms, @terms.pieces[at], deposits))
+      or (@statuses[at] == :omitted and can_be_borrowed(@terms, @terms.pieces[at], deposits))
+  }
+
+  claim if result is some(next) {
+    next.terms == @terms and next.number == @number + 1 and next.statuses != @statuses
+  }
+
+  // A piece is the best that's been deposited, unless what's published is at least as good.
+  claim if result is some(next) {
+    every at, status in next.statuses {
+      is_best(status, @terms, @terms.pieces[at], deposits)
+        or (status == @statuses[at] and status == :fresh)
+        or (status == @statuses[at]
+          and status == :borrowed
+          and not has_arrived(@terms, @terms.pieces[at], deposits))
+    }
+  }
+
+  // Readers never lose a piece or get a staler one, even if the shared folder has lost it.
+  claim if result is some(next) {
+    every at, status in @statuses {
+      (if status == :fresh { next.statuses[at] == :fresh })
+        and (if status == :borrowed { next.statuses[at] != :omitted })
+    }
+  }
+
+  statuses = List.filled_by(@statuses.size, at => {
+    better(@statuses[at], best_status(@terms, @terms.pieces[at], deposits))
+  })
+
+  if statuses == @statuses { return none }
+  Revision { terms: @terms, number: @number + 1, statuses }
+}
+
+table better(a: Status, b: Status) -> Status {
+  :fresh   | _        => :fresh
+  _        | :fresh   => :fresh
+  :omitted | :omitted => :omitted
+  _        | _        => :borrowed
+}
+
+// Rebuilds a revision that was published. Returns none if it couldn't have been, on these terms.
+pub fn restore(terms: Terms, number: RevisionNumber, statuses: [Status]) -> Revision? {
+  claim if result is some(restored) {
+    restored.terms == terms and restored.number == number and restored.statuses == statuses
+  }
+
+  if statuses.size != terms.pieces.size or not statuses.has(:fresh) { return none }
+  if statuses.has(:borrowed) and terms.previous_run is none { return none }
+  for at, piece in terms.pieces {
+    if statuses[at] == :borrowed and not piece.rule.may_borrow { return none }
+    if statuses[at] == :omitted and not piece.rule.may_omit { return none }
+  }
+
+  Revision { terms, number, statuses }
+}
+
 // Returns the names of the pieces that an unsealed edition is waiting for.
 pub fn awaited(terms: Terms, deposits: [Deposit], now: Moment) -> List<Text> {
   names = terms.pieces.filter(piece => is_awaited(terms, piece, deposits, now))

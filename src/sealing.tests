@@ -51,3 +51,27 @@ test "an edition with nothing of its own isn't sealed" {
   terms = samples.terms(samples.policy_json.replace("required", "borrow"))
   expect first_revision(terms, previous(["wind", "rain"]), terms.deadline) is none
 }
+
+fn partial() -> Revision {
+  restore(samples.terms(), 1, [:fresh, :borrowed, :omitted]) else panic("that's permitted")
+}
+
+test "a late piece makes the next revision, and nothing else does" {
+  deposits = own(["wind"]) + previous(["wind", "rain"])
+  expect partial().next(deposits) is none
+  expect partial().next(deposits + own(["rain"]))?.statuses == [:fresh, :fresh, :omitted]
+  expect partial().next(deposits + own(["rain"]))?.number == 2
+  expect partial().next(deposits + previous(["temperature"]))?.statuses
+    == [:fresh, :borrowed, :borrowed]
+}
+
+test "a revision keeps the pieces that the shared folder has lost" {
+  expect partial().next([]) is none
+  expect partial().next(own(["temperature"]))?.statuses == [:fresh, :borrowed, :fresh]
+}
+
+test "a revision that breaks its terms isn't restored" {
+  expect restore(samples.terms(), 1, [:borrowed, :fresh, :fresh]) is none
+  expect restore(samples.terms(), 1, [:fresh, :omitted, :fresh]) is none
+  expect restore(samples.terms(), 1, [:fresh, :fresh]) is none
+}
