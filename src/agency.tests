@@ -103,3 +103,10 @@ pub fn revision(run_hour: Str, number: Int, hour: Str = "18") -> Text? {
 
   labels.join(" ")
 }
+
+// Returns the run and the revision that a reader finds through the latest link, as in "06 r2".
+pub fn latest(hour: Str = "18") -> Text? {
+  text = try read_public("public/2027-01-07T{hour}Z/latest/manifest.json")
+  listed = json.decode_saved<Manifest>(text) catch e { panic("{e}") }
+  "{listed.run.of_day().zero_pad(2)} r{listed.revision}"
+}

@@ -1,6 +1,7 @@
 // What the shared and the public folder have in common: a folder for each forecast time, with a
 // folder in it for each run.
 import io
+import ./hours { Hour }
 import ./policy { Edition }
 
 // A file that was read, but doesn't hold what it should.
@@ -19,4 +20,10 @@ pub fn edition_folder(edition: Edition) -> Text { "{edition.forecast_time}/run-{
 // A folder that hasn't been made yet has no names.
 pub fn names_in(root: io.Folder, folder: Str) -> List<Text> {
   root.list_names(folder) catch io.Error { reason: :missing, .. } { [] }
+}
+
+// Returns the editions that have a folder for this forecast time, newest first.
+pub fn editions_in(root: io.Folder, forecast_time: Hour) -> List<Edition> {
+  runs = names_in(root, "{forecast_time}").filter_map(name => copy try name.strip_prefix("run-"))
+  hours.newest_first(runs).map(run => Edition { forecast_time, run })
 }

@@ -54,6 +54,8 @@ fn deposit(desk: Desk, piece: Deposit, file: Path, wait: Duration) {
     :due(revision) => Console.print("{piece.edition}: published {revision}")
     :published(_) => {}
   }
+
+  desk.public.advance_latest(turn)
 }
 
 fn terms_for(shelf: Shelf, piece: Deposit) -> Terms {

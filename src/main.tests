@@ -1,4 +1,5 @@
 // These tests run the real main on a simulated machine.
+import unix { FileControl }
 import server/scenarios { check_all_or_nothing, check_concurrent, read_file, write_file }
 import ./agency { contents, deposit_command, failure, says }
 import ./samples
@@ -126,8 +127,6 @@ test "the two folders have to exist, and to be apart" with scenarios {
 
 test "each late piece makes a revision, and leaves the earlier ones alone" with scenarios {
   with_agency(() => {
-    has_links = each(true, false)
-    scenarios.main_host().edit_disk(disk => disk.supports_links = has_links)
     agency.publish_partial()
     first = read_file("{public_06}/r1/manifest.json")
 
@@ -140,6 +139,7 @@ test "each late piece makes a revision, and leaves the earlier ones alone" with 
     expect agency.revision("06", 1) == "wind:06 rain:00 temperature:-"
     expect agency.revision("06", 2) == "wind:06 rain:00 temperature:06"
     expect agency.revision("06", 3) == "wind:06 rain:06 temperature:06"
+    expect agency.latest() == "06 r3"
   })
 }
 
@@ -163,5 +163,55 @@ test "nothing is built on a manifest that's been tampered with" with scenarios {
     expect result.exit_code == 3
     expect result.stderr == "lastpiece: {path}: it doesn't fit the edition's terms\n"
     expect agency.revision("06", 2) is none
+  })
+}
+
+test "a late older run is published, but doesn't become the latest" with scenarios {
+  with_agency(() => {
+    agency.publish_partial()
+    expect agency.latest() == "06 r1"
+
+    // A link that someone has removed is put back as it was.
+    if each(false, true) {
+      scenarios.main_host().run_function(() => io.remove("public/2027-01-07T18Z/latest"))
+    }
+
+    _ = agency.deposit("wind", "00")
+    expect agency.revision("00", 1) == "wind:00 rain:00 temperature:-"
+    expect agency.latest() == "06 r1"
+  })
+}
+
+test "a newer run becomes the latest once it's sealed, for its own forecast time" with scenarios {
+  with_agency(() => {
+    for hour in ["12", "18"] {
+      for piece in ["rain", "wind", "temperature"] { _ = agency.deposit(piece, "00", hour) }
+    }
+
+    _ = agency.deposit("rain", "06")
+    expect agency.latest() == "00 r2"
+
+    agency.set_clock("07:30")
+    _ = agency.deposit("wind", "06")
+    expect agency.latest() == "06 r1" and agency.latest("12") == "00 r2"
+  })
+}
+
+test "a revision shares an unchanged file, or copies it if a hard link is refused" with scenarios {
+  with_agency(() => {
+    agency.publish_partial()
+    refusal: system.FsError? = each(none, :denied, :unsupported)
+    if refusal is some(reason) { FileControl.link_in.answer_next(:failed(reason)) }
+    _ = agency.deposit("temperature", "06")
+    expect agency.revision("06", 2) == "wind:06 rain:00 temperature:06"
+
+    is_shared = scenarios.main_host().run_function(
+      () => io.is_same_file(
+        "public/2027-01-07T18Z/run-2027-01-07T06Z/r1/pieces/wind",
+        "public/2027-01-07T18Z/run-2027-01-07T06Z/r2/pieces/wind",
+      )
+    )
+
+    expect is_shared == (refusal is none)
   })
 }

@@ -1,6 +1,7 @@
 // The public folder, which readers use without any lock. So a revision is put together under a
 // hidden name, and appears by one rename, which the kernel refuses if that revision exists.
 //
+//     FORECAST_TIME/latest -> run-RUN/rNUMBER
 //     FORECAST_TIME/run-RUN/rNUMBER/manifest.json
 //     FORECAST_TIME/run-RUN/rNUMBER/pieces/NAME
 import codec
@@ -9,6 +10,7 @@ import io
 import json
 import sha256
 import ./hours { Hour }
+import ./latest { Address }
 import ./layout { bad_file, edition_folder }
 import ./manifest { File, Manifest }
 import ./policy { Edition, Terms }
@@ -39,12 +41,9 @@ fn Public.manifest(self, edition: Edition, number: RevisionNumber) -> Manifest {
 }
 
 fn Public.last_number(self, edition: Edition) -> RevisionNumber? {
-  layout.names_in(@root, edition_folder(edition)).filter_map(name => parse_number(name)).max()
-}
-
-fn parse_number(name: Str) -> RevisionNumber? {
-  number = try RevisionNumber.of(try (try name.strip_prefix("r")).to_int())
-  if name == "r{number}" { number } else { none }
+  layout.names_in(@root, edition_folder(edition))
+    .filter_map(name => latest.parse_number(name))
+    .max()
 }
 
 pub fn Public.publish(self, turn: Turn, revision: Revision, shelf: Shelf) {
@@ -119,11 +118,54 @@ fn Public.copy_in(self, draft: Str, deposit: Deposit, shelf: Shelf) -> File {
   File { path, bytes: target.size(), sha256: codec.hex(hash.digest()) }
 }
 
+// Points the latest link at the newest revision. It goes by what's in the folder, so it also
+// finishes the work of an invocation that was killed.
+pub fn Public.advance_latest(self, turn: Turn) {
+  // The link only ever moves to something newer than what it was just seen to lead to.
+  claim before Public.point_latest(_, forecast_time, next) {
+    last Public.latest(_, forecast_time) returned current
+      and if current is some(was) { latest.is_newer(next, was) }
+  }
+
+  var published = List<Address>()
+  for edition in layout.editions_in(@root, turn.forecast_time) {
+    if @last_number(edition) is some(number) {
+      published.push(Address { run: edition.run, number })
+    }
+  }
+
+  next = latest.successor(@latest(turn.forecast_time), published)
+  if next is some(address) { @point_latest(turn.forecast_time, address) }
+
+  // Even if the link was right, whoever moved it may have been killed before that was durable.
+  @root.sync("{turn.forecast_time}")
+}
+
+pub fn Public.latest(self, forecast_time: Hour) -> Address? {
+  link = "{forecast_time}/latest"
+  target = file_details.link_target_in(@root, link) catch io.Error { reason: :missing, .. } {
+    return none
+  }
+
+  latest.parse(target.utf8_lossy()) else fail bad_file(@root, link, "it doesn't lead to a revision")
+}
+
+// A new link is renamed over the old one, so readers never find it missing.
+fn Public.point_latest(self, forecast_time: Hour, address: Address) {
+  // The link mustn't outlast its revision in a power cut.
+  @root.sync(edition_folder(Edition { forecast_time, run: address.run }))
+
+  draft = "{forecast_time}/.latest"
+  @root.remove(draft, durable: false)
+  file_details.make_symlink_below(@root, draft, "{address}")
+  @root.rename(draft, "{forecast_time}/latest", durable: false)
+}
+
 fn piece_path(deposit: Deposit) -> Text { "pieces/{deposit.name}" }
 fn draft_folder(forecast_time: Hour) -> Text { "{forecast_time}/.draft" }
 
 fn revision_folder(edition: Edition, number: RevisionNumber) -> Text {
-  "{edition_folder(edition)}/r{number}"
+  "{edition.forecast_time}/{Address { run: edition.run, number }}"
 }
 
 fn manifest_path(edition: Edition, number: RevisionNumber) -> Text {
