@@ -1,12 +1,12 @@
 // The command line: reads the arguments, runs a command, and turns its failure into an exit code.
 import cli
-import file_details
 import io
 import system
+import ./commands { Report }
 import ./desk { Desk }
 import ./hours { Hour }
 import ./layout { BadFile }
-import ./policy { Edition, PieceName, Refusal, Terms }
+import ./policy { Edition, PieceName, Refusal }
 import ./public { Public }
 import ./sealing { Deposit }
 import ./shelf { Conflict, Shelf }
@@ -21,10 +21,15 @@ data Options {
 
 type Command =
   | deposit(piece: PieceName, file: cli.File, Target)  // hand in a piece, and publish what's due
+  | seal(Scope)                                        // publish what's due, as after a deadline
 
 data Target {
   run: Hour,            // when the model run started, as in 2027-01-07T06Z
   forecast_time: Hour,  // the hour that the piece is a forecast for
+}
+
+data Scope {
+  forecast_time: Hour?,  // only the editions for this hour
 }
 
 Options is cli.Cli {
@@ -32,41 +37,15 @@ Options is cli.Cli {
 }
 
 Target is cli.Cli { run as "--run HOUR", forecast_time as "--for HOUR" }
+Scope is cli.Cli { forecast_time as "--for HOUR" }
 
 const refused: u8 = 1
 const misused: u8 = 2
 const failed: u8 = 3
 
-fn deposit(desk: Desk, piece: Deposit, file: Path, wait: Duration) {
-  // These are checked before anything is made, so that a refusal leaves nothing behind.
-  _ = terms_for(desk.shelf, piece)
-  source = file_details.open_regular_file(file)
-  seen = source.stat()
-  if seen.size == 0 { fail Refusal.empty_piece }
-
-  turn = desk.shelf.take_turn(piece.edition.forecast_time, wait)
-  terms = terms_for(desk.shelf, piece)
-  desk.shelf.open_edition(turn, terms)
-  is_new = desk.shelf.put(turn, piece, source, seen)
-  Console.print("{piece.edition}: {if is_new { "deposited" } else { "already has" }} {piece.name}")
-  match desk.settle(turn, terms) {
-    :waiting(names) => Console.print("{piece.edition}: waiting for {names.join(", ")}")
-    :due(revision) => Console.print("{piece.edition}: published {revision}")
-    :published(_) => {}
-  }
-
-  desk.public.advance_latest(turn)
-}
-
-fn terms_for(shelf: Shelf, piece: Deposit) -> Terms {
-  terms = shelf.terms(piece.edition) else shelf.policy().terms_for(piece.edition, Clock.now())
-  if not terms.has_piece(piece.name) { fail Refusal.unknown_piece }
-  terms
-}
-
 data SharedInPublic {}
 
-fn run(options: Options) {
+fn run(options: Options, edit report: Report) {
   if io.is_within(options.shared.path(), options.public.path()) { fail SharedInPublic {} }
   desk = Desk {
     shelf: Shelf.open(options.shared.path()),
@@ -77,26 +56,30 @@ fn run(options: Options) {
   match options.command {
     :deposit(name, file, target) => {
       edition = Edition { forecast_time: target.forecast_time, run: target.run }
-      deposit(desk, Deposit { edition, name }, file.path(), wait)
+      commands.deposit(desk, Deposit { edition, name }, file.path(), wait, edit report)
     }
+    :seal(scope) => commands.seal(desk, scope.forecast_time, wait, edit report)
   }
 }
 
-fn report(exit_code: u8, message: Str) -> u8 {
+fn complain(exit_code: u8, message: Str) -> u8 {
   io.report(exit_code, "lastpiece: {system.unquoted_line(message)}")
 }
 
 fn main() -> u8 {
   options = cli.read<Options>("lastpiece") catch e { return cli.report(e) }
-  run(options) catch e {
-    return match e {
-      Refusal(refusal) => report(refused, refusal.message)
-      Conflict(_) => report(refused, "that piece was already deposited, with other contents")
-      SharedInPublic(_) => report(misused, "the shared folder can't be in the public one")
-      BadFile(file) => report(failed, "{file}")
-      io.Error(error) => report(failed, error.unquoted())
+  var report = Report {}, exit_code: u8 = 0
+  run(options, edit report) catch e {
+    exit_code = match e {
+      Refusal(refusal) => complain(refused, refusal.message)
+      Conflict(_) => complain(refused, "that piece was already deposited, with other contents")
+      SharedInPublic(_) => complain(misused, "the shared folder can't be in the public one")
+      BadFile(file) => complain(failed, "{file}")
+      io.Error(error) => complain(failed, error.unquoted())
     }
   }
 
-  0
+  for problem in report.problems { exit_code = complain(failed, problem) }
+  for line in report.lines { Console.print(line) }
+  exit_code
 }

@@ -1,6 +1,8 @@
 // These tests run the real main on a simulated machine.
 import unix { FileControl }
-import server/scenarios { check_all_or_nothing, check_concurrent, read_file, write_file }
+import server/scenarios {
+  check_all_or_nothing, CommandResult, check_concurrent, read_file, write_file,
+}
 import ./agency { contents, deposit_command, failure, says }
 import ./samples
 
@@ -213,5 +215,74 @@ test "a revision shares an unchanged file, or copies it if a hard link is refuse
     )
 
     expect is_shared == (refusal is none)
+  })
+}
+
+test "seal publishes each overdue edition once, and nothing before its deadline" with scenarios {
+  with_agency(() => {
+    for hour in ["12", "15", "18"] {
+      for piece in ["wind", "rain"] { _ = agency.deposit(piece, "06", hour) }
+    }
+
+    agency.set_clock("07:29")
+    expect agency.run("seal") == CommandResult {}
+
+    agency.set_clock("07:30")
+    news = ["published revision 1 (omitted temperature)"]
+    expect agency.run("seal --for 2027-01-07T15Z")
+      == CommandResult { stdout: says("06", news, "15") }
+    expect agency.run("seal") == CommandResult { stdout: says("06", news) + says("06", news, "12") }
+    expect agency.run("seal") == CommandResult {}
+    expect agency.revision("06", 1, "12") == "wind:06 rain:06 temperature:-"
+    expect agency.latest("12") == "06 r1"
+  })
+}
+
+test "a late piece of the previous run seals the edition that has to borrow it" with scenarios {
+  with_agency(() => {
+    agency.set_clock("07:30")
+    expect agency.deposit("wind", "06") == says("06", ["deposited wind", "waiting for rain"])
+    expect agency.deposit("rain", "00")
+      == says("00", ["deposited rain"])
+        + says("06", ["published revision 1 (borrowed rain; omitted temperature)"])
+        + says("00", ["waiting for wind"])
+  })
+}
+
+test "a borrowed piece isn't lent on to the next run" with scenarios {
+  with_agency(() => {
+    agency.publish_partial()
+    agency.set_clock("14:00")
+    expect agency.deposit("wind", "12") == says("12", ["deposited wind", "waiting for rain"])
+  })
+}
+
+test "a damaged edition is reported, and doesn't hold up the others" with scenarios {
+  with_agency(() => {
+    _ = agency.deposit("rain", "00")
+    _ = agency.deposit("wind", "06")
+    damaged = "shared/2027-01-07T18Z/run-2027-01-07T12Z/terms.json"
+    write_file(damaged, read_file("{shared_06}/terms.json") else panic("it's open"))
+    write_file("shared/2027-01-07T21Z/.lock/in-the-way", "")
+
+    agency.set_clock("07:30")
+    expect agency.run("seal") == CommandResult {
+      exit_code: 3,
+      stdout: says("06", ["published revision 1 (borrowed rain; omitted temperature)"]),
+      stderr: "lastpiece: shared/2027-01-07T21Z/.lock: it's a folder\n"
+        + "lastpiece: {damaged}: it's for another edition\n",
+    }
+
+    expect agency.latest() == "06 r1"
+  })
+}
+
+test "a closed output doesn't stop a publication" with scenarios {
+  with_agency(() => {
+    _ = agency.deposit("wind", "00")
+    process = scenarios.start_command("{agency.folders} {deposit_command("rain", "00")}")
+    process.close_output()
+    expect process.wait_for_exit(1m) == 141
+    expect agency.latest() == "00 r1"
   })
 }

@@ -27,6 +27,12 @@ pub fn Shelf.policy(self) -> Policy {
   json.decode_strict<Policy>(text) catch e { fail bad_file(@root, "policy.json", "{e}") }
 }
 
+pub fn Shelf.forecast_times(self) -> List<Hour> { hours.newest_first(@root.list_names()) }
+
+pub fn Shelf.editions(self, forecast_time: Hour) -> List<Edition> {
+  layout.editions_in(@root, forecast_time)
+}
+
 // Returns none if the edition hasn't been opened.
 pub fn Shelf.terms(self, edition: Edition) -> Terms? {
   path = terms_path(edition)

@@ -1,0 +1,79 @@
+// What each command does. Nothing is printed here, so a slow or closed output can't hold the lock
+// or stop a publication.
+import file_details
+import io
+import ./desk { Desk, State }
+import ./hours { Hour }
+import ./layout { BadFile }
+import ./policy { Edition, Refusal, Terms }
+import ./sealing { Deposit }
+import ./shelf { Shelf, Turn }
+
+// What a command has to say on standard output, and on standard error.
+pub data Report { lines: List<Text> = [], problems: List<Text> = [] }
+
+fn Report.say(edit self, edition: Edition, news: Str) { @lines.push("{edition}: {news}") }
+
+// Notes a failure and goes on, so that trouble with one edition doesn't hold up the others.
+fn Report.attempt(edit self, work: fn(edit Report) fails io.Error | BadFile) {
+  work(edit self) catch e {
+    @problems.push(match e {
+      BadFile(file) => "{file}"
+      io.Error(error) => error.unquoted()
+    })
+  }
+}
+
+pub fn deposit(desk: Desk, piece: Deposit, file: Path, wait: Duration, edit report: Report) {
+  // These are checked before anything is made, so that a refusal leaves nothing behind.
+  _ = terms_for(desk.shelf, piece)
+  source = file_details.open_regular_file(file)
+  seen = source.stat()
+  if seen.size == 0 { fail Refusal.empty_piece }
+
+  turn = desk.shelf.take_turn(piece.edition.forecast_time, wait)
+  desk.shelf.open_edition(turn, terms_for(desk.shelf, piece))
+  is_new = desk.shelf.put(turn, piece, source, seen)
+  report.say(piece.edition, "{if is_new { "deposited" } else { "already has" }} {piece.name}")
+  settle_all(desk, turn, piece.edition, edit report)
+}
+
+fn terms_for(shelf: Shelf, piece: Deposit) -> Terms {
+  terms = shelf.terms(piece.edition) else shelf.policy().terms_for(piece.edition, Clock.now())
+  if not terms.has_piece(piece.name) { fail Refusal.unknown_piece }
+  terms
+}
+
+pub fn seal(desk: Desk, only: Hour?, wait: Duration, edit report: Report) {
+  for forecast_time in forecast_times(desk.shelf, only) {
+    report.attempt((edit notes) => {
+      settle_all(desk, desk.shelf.take_turn(forecast_time, wait), none, edit notes)
+    })
+  }
+}
+
+fn forecast_times(shelf: Shelf, only: Hour?) -> List<Hour> {
+  shelf.forecast_times().filter(hour => only is none or only == hour)
+}
+
+// Publishes what's due in every run, since a piece may be the one that the next run has to borrow.
+// It reports each publication, and what the `asked` edition is waiting for.
+fn settle_all(desk: Desk, turn: Turn, asked: Edition?, edit report: Report) {
+  for edition in desk.shelf.editions(turn.forecast_time) {
+    report.attempt((edit notes) => {
+      // An edition has no terms if its first deposit was cut short.
+      terms = desk.shelf.terms(edition) else return
+      match desk.settle(turn, terms) {
+        :due(revision) => notes.say(edition, "published {revision}")
+        :waiting(names) => if asked == edition { notes.say(edition, waiting_for(names)) }
+        :published(_) => {}
+      }
+    })
+  }
+
+  desk.public.advance_latest(turn)
+}
+
+fn waiting_for(names: [Text]) -> Text {
+  "waiting for {if names.is_empty() { "a piece of its own" } else { names.join(", ") }}"
+}
