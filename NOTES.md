@@ -24,3 +24,8 @@
 - An edition needs at least one piece of its own run, even if every piece may be borrowed or omitted.
 - A piece for a run that hasn't started is refused, since a mistyped run would stay the latest.
 - An empty file is refused, since it's usually a failed job's, and would keep the real piece out.
+- A late piece of the previous run also makes a revision, if it can be borrowed for one that was omitted.
+- Once an edition's last revision is removed from the public folder, the edition is closed: its pieces
+  are still taken, but nothing more is published.
+- The latest link doesn't fall back when its revision is removed. If the link is removed too, the next
+  deposit or `seal` for that hour points it at the newest revision that's left.

@@ -57,15 +57,16 @@ fn forecast_times(shelf: Shelf, only: Hour?) -> List<Hour> {
 }
 
 // Publishes what's due in every run, since a piece may be the one that the next run has to borrow.
-// It reports each publication, and what the `asked` edition is waiting for.
+// It reports each publication, and what holds up the `asked` edition.
 fn settle_all(desk: Desk, turn: Turn, asked: Edition?, edit report: Report) {
   for edition in desk.shelf.editions(turn.forecast_time) {
     report.attempt((edit notes) => {
       // An edition has no terms if its first deposit was cut short.
       terms = desk.shelf.terms(edition) else return
-      match desk.settle(turn, terms) {
+      state = desk.settle(turn, terms)
+      match state {
         :due(revision) => notes.say(edition, "published {revision}")
-        :waiting(names) => if asked == edition { notes.say(edition, waiting_for(names)) }
+        :waiting(_) | :withdrawn(_) => if asked == edition { notes.say(edition, describe(state)) }
         :published(_) => {}
       }
     })
@@ -74,6 +75,12 @@ fn settle_all(desk: Desk, turn: Turn, asked: Edition?, edit report: Report) {
   desk.public.advance_latest(turn)
 }
 
-fn waiting_for(names: [Text]) -> Text {
-  "waiting for {if names.is_empty() { "a piece of its own" } else { names.join(", ") }}"
+fn describe(state: State) -> Text {
+  match state {
+    :waiting(names) if names.is_empty() => "waiting for a piece of its own"
+    :waiting(names) => "waiting for {names.join(", ")}"
+    :due(revision) => "{revision} is due"
+    :published(revision) => "{revision}"
+    :withdrawn(number) => "closed, since revision {number} was removed from the public folder"
+  }
 }

@@ -1,7 +1,7 @@
 // Compares the shared folder with the public one, and publishes what's due.
 import ./policy { Edition, Terms }
 import ./public { Public }
-import ./sealing { Revision }
+import ./sealing { Revision, RevisionNumber }
 import ./shelf { Shelf, Turn }
 
 pub data Desk { shelf: Shelf, public: Public }
@@ -11,10 +11,16 @@ pub type State =
   | waiting(List<Text>)  // for these pieces, or if there are none, for any piece of its own
   | due(Revision)
   | published(Revision)
+  | withdrawn(RevisionNumber)  // This revision was published, and someone has removed it.
 
 pub fn Desk.state(self, terms: Terms) -> State {
+  // A receipt is saved after its revision, so without the lock it has to be read before it.
+  receipt = @shelf.receipt(terms.edition)
+  found = @public.last_revision(terms)
+  if receipt is some(number) and number > (found?.number else 0) { return :withdrawn(number) }
+
   deposits = @shelf.deposits_for(terms)
-  if @public.last_revision(terms) is some(last) {
+  if found is some(last) {
     return if last.next(deposits) is some(next) { :due(next) } else { :published(last) }
   }
 
@@ -27,5 +33,11 @@ pub fn Desk.state(self, terms: Terms) -> State {
 pub fn Desk.settle(self, turn: Turn, terms: Terms) -> State {
   state = @state(terms)
   if state is :due(revision) { @public.publish(turn, revision, @shelf) }
+  if state is :due(revision) | :published(revision)
+      and @shelf.receipt(terms.edition) != revision.number {
+    @public.make_durable(terms.edition)
+    @shelf.save_receipt(turn, terms.edition, revision.number)
+  }
+
   state
 }

@@ -286,3 +286,17 @@ test "a closed output doesn't stop a publication" with scenarios {
     expect agency.latest() == "00 r1"
   })
 }
+
+test "a revision that's removed from the public folder isn't published again" with scenarios {
+  with_agency(() => {
+    agency.publish_partial()
+    _ = agency.deposit("temperature", "06")
+    removed = each("public/2027-01-07T18Z", public_06, "{public_06}/r2")
+    scenarios.main_host().run_function(() => io.remove_tree(system.any_path(removed)))
+
+    expect agency.run("seal") == CommandResult {}
+    closed = "closed, since revision 2 was removed from the public folder"
+    expect agency.deposit("rain", "06") == says("06", ["deposited rain", closed])
+    expect agency.revision("06", 2) is none and agency.revision("06", 3) is none
+  })
+}

@@ -118,6 +118,9 @@ fn Public.copy_in(self, draft: Str, deposit: Deposit, shelf: Shelf) -> File {
   File { path, bytes: target.size(), sha256: codec.hex(hash.digest()) }
 }
 
+// A revision can be there without being durable, if its publisher was killed just after the rename.
+pub fn Public.make_durable(self, edition: Edition) { @root.sync(edition_folder(edition)) }
+
 // Points the latest link at the newest revision. It goes by what's in the folder, so it also
 // finishes the work of an invocation that was killed.
 pub fn Public.advance_latest(self, turn: Turn) {
@@ -153,7 +156,7 @@ pub fn Public.latest(self, forecast_time: Hour) -> Address? {
 // A new link is renamed over the old one, so readers never find it missing.
 fn Public.point_latest(self, forecast_time: Hour, address: Address) {
   // The link mustn't outlast its revision in a power cut.
-  @root.sync(edition_folder(Edition { forecast_time, run: address.run }))
+  @make_durable(Edition { forecast_time, run: address.run })
 
   draft = "{forecast_time}/.latest"
   @root.remove(draft, durable: false)

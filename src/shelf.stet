@@ -4,12 +4,13 @@
 //     FORECAST_TIME/.lock
 //     FORECAST_TIME/run-RUN/terms.json
 //     FORECAST_TIME/run-RUN/pieces/NAME
+//     FORECAST_TIME/run-RUN/receipt
 import io
 import json
 import ./hours { Hour }
 import ./layout { bad_file, edition_folder }
 import ./policy { Edition, PieceName, Policy, Terms }
-import ./sealing { Deposit }
+import ./sealing { Deposit, RevisionNumber }
 
 pub type Shelf { root: io.Folder }
 
@@ -107,6 +108,22 @@ fn check_same(stored: io.File, source: io.File) {
   })
 }
 
+// Returns the last revision that's known to have been published. It's kept here so that clearing
+// out the public folder doesn't get old editions published again.
+pub fn Shelf.receipt(self, edition: Edition) -> RevisionNumber? {
+  path = receipt_path(edition)
+  text = @root.read(path) catch io.Error { reason: :missing, .. } { return none }
+  number = text.trim_end().to_int() else fail bad_file(@root, path, "it isn't a number")
+  RevisionNumber.of(number) else fail bad_file(@root, path, "it isn't a revision's number")
+}
+
+pub fn Shelf.save_receipt(self, turn: Turn, edition: Edition, number: RevisionNumber) {
+  require turn.forecast_time == edition.forecast_time
+
+  @root.save(receipt_path(edition), "{number}\n")
+}
+
+fn receipt_path(edition: Edition) -> Text { "{edition_folder(edition)}/receipt" }
 fn terms_path(edition: Edition) -> Text { "{edition_folder(edition)}/terms.json" }
 fn pieces_folder(edition: Edition) -> Text { "{edition_folder(edition)}/pieces" }
 fn piece_path(deposit: Deposit) -> Text { "{pieces_folder(deposit.edition)}/{deposit.name}" }
