@@ -2,6 +2,7 @@
 // or stop a publication.
 import file_details
 import io
+import time
 import ./desk { Desk, State }
 import ./hours { Hour }
 import ./layout { BadFile }
@@ -48,6 +49,29 @@ pub fn seal(desk: Desk, only: Hour?, wait: Duration, edit report: Report) {
   for forecast_time in forecast_times(desk.shelf, only) {
     report.attempt((edit notes) => {
       settle_all(desk, desk.shelf.take_turn(forecast_time, wait), none, edit notes)
+    })
+  }
+}
+
+// This takes no lock and changes nothing, so it answers even while another invocation is stuck.
+pub fn status(desk: Desk, only: Hour?, edit report: Report) {
+  claim never uses files except [files.read]
+
+  for forecast_time in forecast_times(desk.shelf, only) {
+    report.attempt((edit notes) => status_of(desk, forecast_time, edit notes))
+  }
+}
+
+fn status_of(desk: Desk, forecast_time: Hour, edit report: Report) {
+  latest = desk.public.latest(forecast_time)
+  for edition in desk.shelf.editions(forecast_time) {
+    report.attempt((edit notes) => {
+      terms = desk.shelf.terms(edition) else return
+      state = desk.state(terms)
+      var news = describe(state)
+      if state is :waiting(_) { news += " (deadline {time.Timestamp.of(terms.deadline)})" }
+      if latest is some(address) and address.run == edition.run { news += ", latest" }
+      notes.say(edition, news)
     })
   }
 }

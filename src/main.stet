@@ -22,6 +22,7 @@ data Options {
 type Command =
   | deposit(piece: PieceName, file: cli.File, Target)  // hand in a piece, and publish what's due
   | seal(Scope)                                        // publish what's due, as after a deadline
+  | status(Scope)                                      // show where each edition stands
 
 data Target {
   run: Hour,            // when the model run started, as in 2027-01-07T06Z
@@ -59,6 +60,7 @@ fn run(options: Options, edit report: Report) {
       commands.deposit(desk, Deposit { edition, name }, file.path(), wait, edit report)
     }
     :seal(scope) => commands.seal(desk, scope.forecast_time, wait, edit report)
+    :status(scope) => commands.status(desk, scope.forecast_time, edit report)
   }
 }
 

@@ -300,3 +300,20 @@ test "a revision that's removed from the public folder isn't published again" wi
     expect agency.revision("06", 2) is none and agency.revision("06", 3) is none
   })
 }
+
+test "status shows where each edition stands, and publishes nothing" with scenarios {
+  with_agency(() => {
+    expect agency.run("status") == CommandResult {}
+    for piece in ["wind", "rain"] { _ = agency.deposit(piece, "00") }
+    _ = agency.deposit("wind", "06")
+    older = says("00", ["revision 1 (omitted temperature), latest"])
+    waiting = "waiting for rain, temperature (deadline 2027-01-07T07:30:00Z)"
+    expect agency.run("status") == CommandResult { stdout: says("06", [waiting]) + older }
+    expect agency.run("status --for 2027-01-07T12Z") == CommandResult {}
+
+    agency.set_clock("07:30")
+    due = "revision 1 (borrowed rain; omitted temperature) is due"
+    expect agency.run("status") == CommandResult { stdout: says("06", [due]) + older }
+    expect agency.revision("06", 1) is none
+  })
+}
