@@ -1,8 +1,8 @@
 // These tests run the real main on a simulated machine.
+import sim
+import tasks
 import unix { FileControl }
-import server/scenarios {
-  check_all_or_nothing, CommandResult, check_concurrent, read_file, write_file,
-}
+import server/scenarios { CommandResult, check_concurrent, read_file, write_file }
 import ./agency { contents, deposit_command, failure, says }
 import ./samples
 
@@ -315,5 +315,125 @@ test "status shows where each edition stands, and publishes nothing" with scenar
     due = "revision 1 (borrowed rain; omitted temperature) is due"
     expect agency.run("status") == CommandResult { stdout: says("06", [due]) + older }
     expect agency.revision("06", 1) is none
+  })
+}
+
+// Races and failures.
+
+fn full_command(piece: Str, run_hour: Str) -> Text {
+  "{agency.folders} {deposit_command(piece, run_hour)}"
+}
+
+test "pieces that arrive together publish their edition once" with scenarios {
+  with_agency(() => {
+    lines = ["wind", "rain", "temperature", "wind"].map(piece => full_command(piece, "06"))
+    sim.set_max_delay(1s)
+    results = simulate(only: [], () => tasks.map(lines, line => scenarios.run_command(line)))
+
+    expect results.all(result => result.exit_code == 0)
+    expect results.sum(result => result.stdout.count("published")) == 1
+    expect agency.revision("06", 1) == "wind:06 rain:06 temperature:06"
+    expect agency.revision("06", 2) is none and agency.latest() == "06 r1"
+  })
+}
+
+// After the deadline, with only the 00Z run's rain on the shelf, any two of these may meet.
+type Rival = new_wind | new_rain | old_wind | seal
+
+fn Rival.command(self) -> Text {
+  match self {
+    :new_wind => full_command("wind", "06")
+    :new_rain => full_command("rain", "06")
+    :old_wind => full_command("wind", "00")
+    :seal => "{agency.folders} seal"
+  }
+}
+
+test "two commands at once act as if one ran after the other" with scenarios {
+  set_time_limit(120s)
+  with_agency(() => {
+    _ = agency.deposit("rain", "00")
+    _ = agency.deposit("wind", "06")
+    agency.set_clock("07:30")
+    (first, second): (Rival, Rival) = each(
+      (:seal, :seal),
+      (:seal, :new_rain),
+      (:new_wind, :new_rain),
+      (:old_wind, :new_rain),
+      (:new_rain, :old_wind),
+    )
+
+    check_concurrent(first.command(), second.command(), reads: ["{agency.folders} status"])
+  })
+}
+
+// Says what a reader finds of the 06Z run, having checked that each revision is whole.
+fn public_view() -> List<Text?> {
+  for number in 1..=3 {
+    exists = scenarios.main_host().edit_disk(disk => disk.is_folder("{public_06}/r{number}"))
+    expect exists == (agency.revision("06", number) is not none)
+  }
+
+  [agency.revision("06", 1), agency.revision("06", 2), agency.revision("06", 3), agency.latest()]
+}
+
+// The views on the way through a first publication, or through a revision, and the deposit that
+// starts it. The revision appears first, and then the link moves.
+fn stages(is_revision: Bool) -> (Text, List<List<Text?>>) {
+  first: Text = "wind:06 rain:00 temperature:-"
+  second: Text = "wind:06 rain:06 temperature:-"
+  for piece in ["wind", "rain"] { _ = agency.deposit(piece, "00") }
+  agency.set_clock("07:30")
+  if not is_revision {
+    return (
+      full_command("wind", "06"),
+      [[none, none, none, "00 r1"], [first, none, none, "00 r1"], [first, none, none, "06 r1"]],
+    )
+  }
+
+  _ = agency.deposit("wind", "06")
+  (
+    full_command("rain", "06"),
+    [[first, none, none, "06 r1"], [first, second, none, "06 r1"], [first, second, none, "06 r2"]],
+  )
+}
+
+test "at every step of a publication, a reader finds only whole revisions" with scenarios {
+  set_time_limit(120s)
+  with_agency(() => {
+    (command, views) = stages(each(false, true))
+    operation = each(1..=300)
+    (result, seen) = sim.pause_at_file_operation(
+      operation,
+      1m,
+      () => scenarios.run_command(command),
+      _ => public_view(),
+    )
+
+    expect result.exit_code == 0
+    if seen is some(view) { expect views.has(view) }
+    if operation == 300 { expect seen is none }  // So no operation was left out.
+  })
+}
+
+test "after a kill, a power cut or a failing disk, a retry finishes the job once" with scenarios {
+  set_time_limit(120s)
+  with_agency(() => {
+    (command, views) = stages(each(false, true))
+    result = simulate(except: [:clock_jump], () => scenarios.run_command(command))
+    interrupted = public_view()
+    expect views.has(interrupted)
+    if result.exit_code == 0 { expect interrupted == views[2] }
+    manifests = [1, 2].map(number => read_file("{public_06}/r{number}/manifest.json"))
+
+    expect scenarios.run_command(command).exit_code == 0
+    scenarios.power_loss()
+    expect public_view() == views[2]
+    expect agency.run("seal") == CommandResult {}
+    for at in 0..2 {
+      if manifests[at] is some(text) {
+        expect read_file("{public_06}/r{at + 1}/manifest.json") == text
+      }
+    }
   })
 }
