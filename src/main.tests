@@ -1,4 +1,5 @@
 // These tests run the real main on a simulated machine.
+import json
 import sim
 import tasks
 import unix { FileControl }
@@ -434,6 +435,103 @@ test "after a kill, a power cut or a failing disk, a retry finishes the job once
       if manifests[at] is some(text) {
         expect read_file("{public_06}/r{at + 1}/manifest.json") == text
       }
+    }
+  })
+}
+
+// A plain model of a day's work, written from the spec.
+
+table Run | hour: Str {
+  night   | "00"
+  morning | "06"
+  noon    | "12"
+}
+
+type Product = wind | rain | temperature
+type Step = deposit(Run, Product) | seal | pass_deadline
+
+// `rules` has the rule for each product. The clock starts at noon, when every run has started.
+type Model {
+  rules: [policy.Rule; 3],
+  is_past_noon_deadline: Bool = false,
+  arrived: List<(Run, Product)> = [],
+  revisions: [List<Text>; 3] = [[], [], []],
+}
+
+// Returns the labels of what a run could publish now, or none if it has to wait.
+fn Model.labels(self, run: Run) -> Text? {
+  if not Product.all.any(product => @arrived.has((run, product))) { return none }
+  var labels = List<Text>()
+  for product in Product.all {
+    rule = @rules[Int(product)]
+    lender = Run.all.get(Int(run) - 1)
+    if @arrived.has((run, product)) {
+      labels.push("{product.name}:{run.hour}")
+    } else if run == :noon and not @is_past_noon_deadline {
+      return none
+    } else if rule.name.contains("borrow")
+        and lender is some(old_run)
+        and @arrived.has((old_run, product)) {
+      labels.push("{product.name}:{old_run.hour}")
+    } else if rule.name.contains("omit") {
+      labels.push("{product.name}:-")
+    } else {
+      return none
+    }
+  }
+
+  labels.join(" ")
+}
+
+fn Model.publish(edit self) {
+  for run in Run.all {
+    labels = @labels(run) else continue
+    if @revisions[Int(run)].last() != labels { @revisions[Int(run)].push(labels) }
+  }
+}
+
+fn Model.check_public_folder(self) {
+  var newest: Text? = none
+  for run in Run.all {
+    expected = @revisions[Int(run)]
+    for at in 0..=expected.size { expect agency.revision(run.hour, at + 1) == expected.get(at) }
+    if not expected.is_empty() { newest = "{run.hour} r{expected.size}" }
+  }
+
+  expect agency.latest() == newest
+}
+
+type Steps = List<Step> where it.size <= 20
+
+test "under any policy, the public folder matches the model" (rules: [policy.Rule; 3], steps: Steps)
+    with scenarios {
+  set_time_limit(120s)
+  with_agency(() => {
+    pieces =
+      Product.all.map(product => policy.Piece { name: product.name, rule: rules[Int(product)] })
+    chosen = policy.Policy { run_hours: [0, 6, 12, 18], deadline_minutes: 90, pieces }
+    write_file("shared/policy.json", json.encode(chosen))
+    agency.set_clock("12:00")
+
+    var model = Model { rules }
+    for step in steps {
+      match step {
+        :deposit(run, product) => {
+          _ = agency.deposit(product.name, run.hour)
+          model.arrived.push((run, product))
+          model.publish()
+        }
+        :seal => {
+          expect agency.run("seal").exit_code == 0
+          model.publish()
+        }
+        :pass_deadline => {
+          agency.set_clock("13:30")
+          model.is_past_noon_deadline = true
+        }
+      }
+
+      model.check_public_folder()
     }
   })
 }
