@@ -1,12 +1,86 @@
 #!/bin/sh
-# Runs the built program, $PROGRAM, on a real disk. It starts in an empty folder.
+# Runs the built program, $PROGRAM, with real processes, locks and files. It starts in an empty
+# folder. Its runs are in the past, so the policy decides whether their deadlines have passed.
 set -eu
 
 mkdir shared public
-cat > shared/policy.json <<'END'
-{"run_hours": [0, 12], "deadline_minutes": 90, "pieces": [{"name": "wind", "rule": "required"}]}
-END
+lastpiece() { "$PROGRAM" --shared shared --public public "$@"; }
+fail() { echo "$*"; exit 1; }
 
-echo gale > wind
-"$PROGRAM" --shared shared --public public deposit --run 2020-01-07T12Z --for 2020-01-07T18Z wind wind
-cmp wind public/2020-01-07T18Z/run-2020-01-07T12Z/r1/pieces/wind
+set_deadline() {
+  cat > shared/policy.json <<END
+{"run_hours": [0, 6, 12, 18], "deadline_minutes": $1, "pieces": [
+  {"name": "wind", "rule": "required"},
+  {"name": "rain", "rule": "borrow"},
+  {"name": "temperature", "rule": "borrow_or_omit"}]}
+END
+}
+
+# Checks that the revision in folder $1 has just the files that its manifest lists, by checksum.
+check_revision() {
+  listed=$(sed -n 's/.*"sha256": "\(.*\)"/\1/p' "$1/manifest.json" | sort)
+  found=$(sha256sum "$1"/pieces/* | cut -d ' ' -f 1 | sort)
+  [ "$listed" = "$found" ] || fail "$1 doesn't match its manifest"
+}
+
+check_latest() {
+  [ "$(readlink "public/$1/latest")" = "$2" ] || fail "the latest for $1 isn't $2"
+  check_revision "public/$1/latest"
+}
+
+# Before the deadline, two runs' producers and a seal all race. Each edition is published once.
+set_deadline 100000000
+for piece in wind rain temperature; do echo "$piece" > "$piece"; done
+for day in $(seq 10 29); do
+  hour=2020-01-${day}T18Z
+  jobs=
+  for run in 00 06; do
+    for piece in wind rain temperature; do
+      lastpiece deposit --run "2020-01-${day}T${run}Z" --for "$hour" "$piece" "$piece" >> log &
+      jobs="$jobs $!"
+    done
+  done
+
+  lastpiece seal >> log
+  for job in $jobs; do wait "$job"; done
+  [ "$(grep -c "^$hour.*published" log)" = 2 ] || fail "$hour wasn't published once for each run"
+  check_latest "$hour" "run-2020-01-${day}T06Z/r1"
+done
+
+# After the deadline, large pieces are borrowed and revised, despite kills.
+set_deadline 90
+hour=2020-02-01T18Z
+edition=public/$hour/run-2020-02-01T06Z
+head -c 200000000 /dev/urandom > large
+lastpiece deposit --run 2020-02-01T00Z --for $hour rain large > /dev/null
+for delay in 0.02 0.05 0.1 0.2 0.4 0.8; do
+  code=0
+  timeout -s KILL $delay "$PROGRAM" --shared shared --public public \
+    deposit --run 2020-02-01T06Z --for $hour wind large > /dev/null || code=$?
+  [ $code = 0 ] || [ $code = 137 ] || fail "a deposit exited with $code"
+  if [ -e $edition/r1 ]; then check_revision $edition/r1; fi
+done
+
+lastpiece deposit --run 2020-02-01T06Z --for $hour wind large > /dev/null
+check_latest $hour run-2020-02-01T06Z/r1
+cmp large $edition/r1/pieces/rain
+lastpiece deposit --run 2020-02-01T06Z --for $hour rain rain > /dev/null
+check_latest $hour run-2020-02-01T06Z/r2
+[ $edition/r1/pieces/wind -ef $edition/r2/pieces/wind ] || fail "the revisions don't share a file"
+leftovers=$(find shared public -name '.*' ! -name .lock)
+[ -z "$leftovers" ] || fail "the kills left these behind: $leftovers"
+
+# A pipe looks finished even if its writer died, so it's refused, and without waiting for a writer.
+mkfifo pipe
+if lastpiece deposit --run 2020-02-01T06Z --for $hour temperature pipe 2> err; then
+  fail "a pipe was deposited"
+fi
+
+grep -q "it's a pipe" err || fail "a pipe was refused with: $(cat err)"
+
+# The lock is an ordinary flock, and status doesn't need it.
+exec 9< shared/$hour/.lock
+flock 9
+if lastpiece --wait 100ms seal 2> err; then fail "seal ignored the lock"; fi
+grep -q "$hour/.lock" err || fail "seal gave up with: $(cat err)"
+lastpiece status --for $hour | grep -q "revision 2 (omitted temperature), latest"
