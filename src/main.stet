@@ -11,6 +11,10 @@ import ./public { Public }
 import ./sealing { Deposit }
 import ./shelf { Conflict, Shelf }
 
+// The latest link is only moved by the function that checks what it leads to.
+claim never uses Public.point_latest except [Public.advance_latest]
+claim never uses io.Folder.rename except [Public.point_latest]
+
 // Assembles forecast editions from pieces, and publishes each when its last piece arrives.
 data Options {
   shared: cli.File,  // the folder that has policy.json, where the pieces are kept

@@ -64,6 +64,13 @@ pub fn Public.publish(self, turn: Turn, revision: Revision, shelf: Shelf) {
 }
 
 fn Public.write_draft(self, draft: Str, revision: Revision, shelf: Shelf) {
+  // Nothing is copied in from another forecast time, or from any run but this and the previous one.
+  claim before Public.copy_in(_, _, copied, _) {
+    copied.edition.forecast_time == revision.terms.edition.forecast_time
+      and (copied.edition.run == revision.terms.edition.run
+        or revision.terms.previous_run == copied.edition.run)
+  }
+
   @root.make_folders("{draft}/pieces", durable: false)
   before = if revision.number > 1 {
     @manifest(revision.terms.edition, revision.number - 1)
