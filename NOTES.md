@@ -29,3 +29,8 @@
   are still taken, but nothing more is published.
 - The latest link doesn't fall back when its revision is removed. If the link is removed too, the next
   deposit or `seal` for that hour points it at the newest revision that's left.
+- A file that changes between the start of its deposit and the end of the copy isn't taken.
+- A newer run's partial edition does displace an older run's complete one as the latest.
+- Trouble with one edition doesn't hold up the others, but the command exits with 3, even a deposit
+  whose own piece was stored and published.
+- The shared folder can't be the public one, or inside it.
