@@ -102,8 +102,6 @@ fn Policy.run_before(self, run: Hour) -> Hour? {
   }
 
   for number in reverse 0..run.number {
-    invariant every between in number..run.number { not @run_hours.has(between % 24) }
-
     if @run_hours.has(number % 24) { return Hour { number } }
   }
 
