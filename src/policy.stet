@@ -101,6 +101,10 @@ fn Policy.run_before(self, run: Hour) -> Hour? {
       and every between in previous.number + 1..run.number { not @run_hours.has(between % 24) }
   }
 
+  claim if result is none {
+    every earlier in 0..run.number { not @run_hours.has(earlier % 24) }
+  }
+
   for number in reverse 0..run.number {
     if @run_hours.has(number % 24) { return Hour { number } }
   }
