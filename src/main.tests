@@ -161,7 +161,15 @@ test "nothing is built on a manifest that's been tampered with" with scenarios {
   with_agency(() => {
     agency.publish_partial()
     path = "{public_06}/r1/manifest.json"
-    write_file(path, (read_file(path) else panic("it's published")).replace("borrowed", "fresh"))
+    (was, now) = each(
+      ("borrowed", "fresh"),
+      ("pieces/wind", "pieces/rain"),
+      ("T00Z", "T03Z"),
+      ("T18Z", "T12Z"),
+      (`"revision": 1`, `"revision": 2`),
+    )
+
+    write_file(path, (read_file(path) else panic("it's published")).replace(was, now))
     result = agency.run(deposit_command("temperature", "06"))
     expect result.exit_code == 3
     expect result.stderr == "lastpiece: {path}: it doesn't fit the edition's terms\n"

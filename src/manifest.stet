@@ -21,6 +21,8 @@ pub data File { path: Text, bytes: Size, sha256: Text }
 
 pub Manifest is Json { is_saved = true }
 
+pub fn piece_path(name: PieceName) -> Text { "pieces/{name}" }
+
 // `files` has an item for each of the revision's pieces, in the same order.
 pub fn of(revision: Revision, files: [File?], now: Moment) -> Manifest {
   require files.size == revision.statuses.size
@@ -66,10 +68,21 @@ pub fn of(revision: Revision, files: [File?], now: Moment) -> Manifest {
 
 // Returns the revision that this describes, or none if it isn't one that these terms could give.
 pub fn Manifest.to_revision(self, terms: Terms) -> Revision? {
+  claim if result is some(found) { found.terms == terms and @describes(found) }
+
+  // So a manifest that this program wrote never blocks the edition's next revision.
+  claim every written: Revision {
+    if written.terms == terms and @describes(written) { result == written }
+  }
+
   revision = try sealing.restore(terms, @revision, @pieces.map(entry => entry.status))
-  if @pieces.any(entry => (entry.file is none) != (entry.status == :omitted)) { return none }
+  if not @pieces.all(entry => entry.has_own_file()) { return none }
   if of(revision, @pieces.map(entry => entry.file), @published_at) != self { return none }
   revision
+}
+
+fn Entry.has_own_file(self) -> Bool {
+  if @status == :omitted { @file is none } else { @file?.path == piece_path(@name) }
 }
 
 // Returns the file that was published for this deposit, if it's in this revision.
@@ -80,3 +93,24 @@ pub fn Manifest.file_of(self, deposit: Deposit) -> File? {
 }
 
 pub fn Manifest.encode(self) -> Text { "{json.pretty(json.encode(self))}\n" }
+
+// Whether a reader learns the truth about this revision: which it is, and each piece's status, the
+// run that made it and where its file is.
+pub spec fn Manifest.describes(self, revision: Revision) -> Bool {
+  @forecast_time == revision.terms.edition.forecast_time
+    and @run == revision.terms.edition.run
+    and @revision == revision.number
+    and @partial == (any entry in @pieces { entry.status != :fresh })
+    and @pieces.size == revision.terms.pieces.size
+    and every at, entry in @pieces {
+      entry.name == revision.terms.pieces[at].name
+        and entry.status == revision.statuses[at]
+        and (entry.file is none) == (entry.status == :omitted)
+        and (if entry.file is some(file) { file.path == "pieces/{entry.name}" })
+        and match entry.status {
+          :fresh => entry.from_run == @run
+          :borrowed => entry.from_run is not none and entry.from_run == revision.terms.previous_run
+          :omitted => entry.from_run is none
+        }
+    }
+}

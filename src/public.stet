@@ -12,7 +12,7 @@ import sha256
 import ./hours { Hour }
 import ./latest { Address }
 import ./layout { bad_file, edition_folder }
-import ./manifest { File, Manifest }
+import ./manifest { File, Manifest, piece_path }
 import ./policy { Edition, Terms }
 import ./sealing { Deposit, Revision, RevisionNumber }
 import ./shelf { Shelf, Turn }
@@ -98,8 +98,8 @@ fn Public.carry_over(self, draft: Str, deposit: Deposit, before: Manifest?) -> F
   listed = try before
   file = try listed.file_of(deposit)
   edition = Edition { forecast_time: listed.forecast_time, run: listed.run }
-  from = "{revision_folder(edition, listed.revision)}/{piece_path(deposit)}"
-  to = "{draft}/{piece_path(deposit)}"
+  from = "{revision_folder(edition, listed.revision)}/{piece_path(deposit.name)}"
+  to = "{draft}/{piece_path(deposit.name)}"
   file_details.make_hard_link_in(@root, from, to) catch io.Error {
     reason: :denied | :unsupported,
     ..,
@@ -112,7 +112,7 @@ fn Public.carry_over(self, draft: Str, deposit: Deposit, before: Manifest?) -> F
 
 // The checksum is of the bytes as they're copied, so it's right for the published file.
 fn Public.copy_in(self, draft: Str, deposit: Deposit, shelf: Shelf) -> File {
-  path = piece_path(deposit)
+  path = piece_path(deposit.name)
   source = shelf.open_piece(deposit)
   target = @root.create_new("{draft}/{path}", replacing: none, mode: read_only)
   var hash = sha256.Sha256.new()
@@ -171,7 +171,6 @@ fn Public.point_latest(self, forecast_time: Hour, address: Address) {
   @root.rename(draft, "{forecast_time}/latest", durable: false)
 }
 
-fn piece_path(deposit: Deposit) -> Text { "pieces/{deposit.name}" }
 fn draft_folder(forecast_time: Hour) -> Text { "{forecast_time}/.draft" }
 
 fn revision_folder(edition: Edition, number: RevisionNumber) -> Text {

@@ -142,6 +142,10 @@ pub fn restore(terms: Terms, number: RevisionNumber, statuses: [Status]) -> Revi
     restored.terms == terms and restored.number == number and restored.statuses == statuses
   }
 
+  claim every published: Revision {
+    if published.terms == terms and published.statuses == statuses { result is not none }
+  }
+
   if statuses.size != terms.pieces.size or not statuses.has(:fresh) { return none }
   if statuses.has(:borrowed) and terms.previous_run is none { return none }
   for at, piece in terms.pieces {
