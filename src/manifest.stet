@@ -87,6 +87,17 @@ fn Entry.has_own_file(self) -> Bool {
 
 // Returns the file that was published for this deposit, if it's in this revision.
 pub fn Manifest.file_of(self, deposit: Deposit) -> File? {
+  claim if result is some(file) { @lists(deposit, file) }
+
+  // Every piece that was published is found.
+  claim every revision: Revision {
+    if @describes(revision) {
+      every at, entry in @pieces {
+        if revision.source(at) == deposit { result == entry.file }
+      }
+    }
+  }
+
   if @forecast_time != deposit.edition.forecast_time { return none }
   entry = try @pieces.first_where(listed => listed.name == deposit.name)
   if entry.from_run == deposit.edition.run { entry.file } else { none }
@@ -113,4 +124,11 @@ pub spec fn Manifest.describes(self, revision: Revision) -> Bool {
           :omitted => entry.from_run is none
         }
     }
+}
+
+// Whether this file is labeled with the deposit's name, run and forecast time.
+pub spec fn Manifest.lists(self, deposit: Deposit, file: File) -> Bool {
+  @forecast_time == deposit.edition.forecast_time and any entry in @pieces {
+    entry.name == deposit.name and entry.from_run == deposit.edition.run and entry.file == file
+  }
 }

@@ -65,3 +65,17 @@ test "a manifest is read back only on its own terms" {
   (was, now) = each((`"borrow"`, `"required"`), ("rain", "snow"), ("[0, 6,", "[3, 6,"))
   expect listed.to_revision(samples.terms(samples.policy_json.replace(was, now))) is none
 }
+
+test "a published file is found only under its own name, run and forecast time" {
+  lent = Deposit { edition: edition("2027-01-07T18Z", "2027-01-07T00Z"), name: "rain" }
+  expect partial_manifest().file_of(lent)?.sha256 == "bb"
+
+  other = each(
+    Deposit { ..lent, name: "wind" },
+    Deposit { ..lent, name: "temperature" },
+    Deposit { ..lent, edition: edition("2027-01-07T18Z", "2027-01-07T06Z") },
+    Deposit { ..lent, edition: edition("2027-01-07T12Z", "2027-01-07T00Z") },
+  )
+
+  expect partial_manifest().file_of(other) is none
+}

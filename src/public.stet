@@ -25,19 +25,24 @@ pub fn Public.open(path: Path) -> Public { Public { root: io.Folder.open_to_edit
 
 // Returns the edition's last revision, or none if it has none.
 pub fn Public.last_revision(self, terms: Terms) -> Revision? {
-  number = try @last_number(terms.edition)
-  revision = @manifest(terms.edition, number).to_revision(terms)
-  if revision?.number != number {
-    fail bad_file(@root, manifest_path(terms.edition, number), "it doesn't fit the edition's terms")
-  }
-
+  (revision, _) = @read_revision(terms, try @last_number(terms.edition))
   revision
 }
 
-fn Public.manifest(self, edition: Edition, number: RevisionNumber) -> Manifest {
-  path = manifest_path(edition, number)
+fn Public.read_revision(self, terms: Terms, number: RevisionNumber) -> (Revision, Manifest) {
+  claim if succeeds {
+    (found, its_manifest) = result
+    found.terms == terms and found.number == number and its_manifest.describes(found)
+  }
+
+  path = manifest_path(terms.edition, number)
   text = @root.read(path)
-  json.decode_saved<Manifest>(text) catch e { fail bad_file(@root, path, "{e}") }
+  listed = json.decode_saved<Manifest>(text) catch e { fail bad_file(@root, path, "{e}") }
+  if listed.to_revision(terms) is some(revision) and revision.number == number {
+    return (revision, listed)
+  }
+
+  fail bad_file(@root, path, "it doesn't fit the edition's terms")
 }
 
 fn Public.last_number(self, edition: Edition) -> RevisionNumber? {
@@ -73,7 +78,7 @@ fn Public.write_draft(self, draft: Str, revision: Revision, shelf: Shelf) {
 
   @root.make_folders("{draft}/pieces", durable: false)
   before = if revision.number > 1 {
-    @manifest(revision.terms.edition, revision.number - 1)
+    @read_revision(revision.terms, revision.number - 1).1
   } else {
     none
   }
@@ -95,6 +100,16 @@ fn Public.write_draft(self, draft: Str, revision: Revision, shelf: Shelf) {
 // Takes a piece from the revision before, or returns none if that doesn't have it. A hard link
 // takes no time or room, but some disks have none, and Linux may refuse one to another user's file.
 fn Public.carry_over(self, draft: Str, deposit: Deposit, before: Manifest?) -> File? {
+  claim if succeeds { result == before?.file_of(deposit) }
+
+  // The file comes from the folder of the manifest that labels it, and keeps its name.
+  claim if succeeds and result is not none and before is some(earlier) {
+    was_linked_or_copied(
+      "{earlier.forecast_time}/run-{earlier.run}/r{earlier.revision}/pieces/{deposit.name}",
+      "{draft}/pieces/{deposit.name}",
+    )
+  }
+
   listed = try before
   file = try listed.file_of(deposit)
   edition = Edition { forecast_time: listed.forecast_time, run: listed.run }
@@ -179,4 +194,11 @@ fn revision_folder(edition: Edition, number: RevisionNumber) -> Text {
 
 fn manifest_path(edition: Edition, number: RevisionNumber) -> Text {
   "{revision_folder(edition, number)}/manifest.json"
+}
+
+// The claims' terms, which spell out their paths and don't use the functions above.
+
+spec fn was_linked_or_copied(from: Str, to: Str) -> Bool {
+  file_details.make_hard_link_in(_, from, to) returned _
+    or io.Folder.copy_file(_, from, to) returned _
 }
