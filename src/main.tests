@@ -177,6 +177,24 @@ test "nothing is built on a manifest that's been tampered with" with scenarios {
   })
 }
 
+test "a published file that's been cut short or removed isn't carried over" with scenarios {
+  with_agency(() => {
+    agency.publish_partial()
+    path = "{public_06}/r1/pieces/wind"
+    if each(false, true) { write_file(path, "wi") } else { scenarios.remove_file(path) }
+    expect agency.run(deposit_command("temperature", "06")) == CommandResult {
+      ..failure(3, "{path}: it doesn't match its manifest"),
+      stdout: says("06", ["deposited temperature"]),
+    }
+
+    expect agency.revision("06", 2) is none
+
+    write_file(path, contents("wind", "06"))
+    expect agency.run("seal").exit_code == 0
+    expect agency.revision("06", 2) == "wind:06 rain:00 temperature:06"
+  })
+}
+
 test "a late older run is published, but doesn't become the latest" with scenarios {
   with_agency(() => {
     agency.publish_partial()

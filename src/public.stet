@@ -115,6 +115,12 @@ fn Public.carry_over(self, draft: Str, deposit: Deposit, before: Manifest?) -> F
   edition = Edition { forecast_time: listed.forecast_time, run: listed.run }
   from = "{revision_folder(edition, listed.revision)}/{piece_path(deposit.name)}"
   to = "{draft}/{piece_path(deposit.name)}"
+
+  // Checking the checksum too would mean reading every piece for every revision.
+  if @root.stat(from)?.size != file.bytes {
+    fail bad_file(@root, from, "it doesn't match its manifest")
+  }
+
   file_details.make_hard_link_in(@root, from, to) catch io.Error {
     reason: :denied | :unsupported,
     ..,
