@@ -103,7 +103,11 @@ pub fn Manifest.file_of(self, deposit: Deposit) -> File? {
   if entry.from_run == deposit.edition.run { entry.file } else { none }
 }
 
-pub fn Manifest.encode(self) -> Text { "{json.pretty(json.encode(self))}\n" }
+pub fn Manifest.encode(self) -> Text {
+  claim json.means_as_saved(result, self)
+
+  "{json.pretty(json.encode(self))}\n"
+}
 
 // Whether a reader learns the truth about this revision: which it is, and each piece's status, the
 // run that made it and where its file is.

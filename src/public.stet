@@ -54,6 +54,22 @@ fn Public.last_number(self, edition: Edition) -> RevisionNumber? {
 pub fn Public.publish(self, turn: Turn, revision: Revision, shelf: Shelf) {
   require turn.forecast_time == revision.terms.edition.forecast_time
 
+  // What appears under the revision's name is a finished draft of it, which was begun from nothing.
+  claim if succeeds { io.Folder.rename_new returned _ }
+  claim before io.Folder.rename_new(_, from, to) {
+    own = revision.terms.edition
+    to == "{own.forecast_time}/run-{own.run}/r{revision.number}"
+      and last Public.write_draft(_, from, revision, _) returned _
+      and after Public.write_draft returned _ { io.Folder.remove_tree never called }
+  }
+
+  claim before Public.write_draft(_, folder, _, _) {
+    last io.Folder.remove_tree(_, folder) returned _
+  }
+
+  // The turn only covers one forecast time, so no other may share its draft.
+  claim before Public.write_draft(_, folder, _, _) { folder == "{turn.forecast_time}/.draft" }
+
   edition = revision.terms.edition
   draft = draft_folder(edition.forecast_time)
   @root.make_folders("{edition.forecast_time}")
@@ -76,6 +92,36 @@ fn Public.write_draft(self, draft: Str, revision: Revision, shelf: Shelf) {
         or revision.terms.previous_run == copied.edition.run)
   }
 
+  // A required piece's file is never another run's, whatever its label says.
+  claim before Public.copy_in(_, _, copied, _) { is_own_if_required(copied, revision.terms) }
+  claim before Public.carry_over(_, _, kept, _) { is_own_if_required(kept, revision.terms) }
+
+  // Files are only carried over from this edition's revision just before.
+  claim before Public.carry_over(_, _, _, lender) {
+    if lender is some(earlier) {
+      earlier.forecast_time == revision.terms.edition.forecast_time
+        and earlier.run == revision.terms.edition.run
+        and earlier.revision == revision.number - 1
+    } else {
+      revision.number == 1
+    }
+  }
+
+  // The manifest that's saved describes this revision, and each file is the one that its label
+  // names.
+  claim if succeeds { io.Folder.save returned _ }
+  claim before io.Folder.save(_, path, saved) {
+    path == "{draft}/manifest.json"
+      and any Manifest.encode(listed) returned encoded {
+        saved == encoded.bytes and listed.describes(revision) and every entry in listed.pieces {
+          if entry.file is some(file) and entry.from_run is some(run) {
+            edition = Edition { forecast_time: listed.forecast_time, run }
+            was_placed(draft, Deposit { edition, name: entry.name }, file)
+          }
+        }
+      }
+  }
+
   @root.make_folders("{draft}/pieces", durable: false)
   before = if revision.number > 1 {
     @read_revision(revision.terms, revision.number - 1).1
@@ -85,6 +131,17 @@ fn Public.write_draft(self, draft: Str, revision: Revision, shelf: Shelf) {
 
   var files = List<File?>()
   for at in 0..revision.statuses.size {
+    invariant files.size == at
+    invariant every done, slot in files {
+      if revision.source(done) is some(deposit) {
+        slot is some(file)
+          and file.path == "pieces/{deposit.name}"
+          and was_placed(draft, deposit, file)
+      } else {
+        slot is none
+      }
+    }
+
     if revision.source(at) is some(deposit) {
       files.push(@carry_over(draft, deposit, before) else @copy_in(draft, deposit, shelf))
     } else {
@@ -133,6 +190,15 @@ fn Public.carry_over(self, draft: Str, deposit: Deposit, before: Manifest?) -> F
 
 // The checksum is of the bytes as they're copied, so it's right for the published file.
 fn Public.copy_in(self, draft: Str, deposit: Deposit, shelf: Shelf) -> File {
+  claim before io.Folder.open(_, from) {
+    from == "{deposit.edition.forecast_time}/run-{deposit.edition.run}/pieces/{deposit.name}"
+  }
+
+  claim before io.Folder.create_new(_, to) { to == "{draft}/pieces/{deposit.name}" }
+  claim if succeeds {
+    result.path == "pieces/{deposit.name}" and io.File.sync returned _
+  }
+
   path = piece_path(deposit.name)
   source = shelf.open_piece(deposit)
   target = @root.create_new("{draft}/{path}", replacing: none, mode: read_only)
@@ -207,4 +273,20 @@ fn manifest_path(edition: Edition, number: RevisionNumber) -> Text {
 spec fn was_linked_or_copied(from: Str, to: Str) -> Bool {
   file_details.make_hard_link_in(_, from, to) returned _
     or io.Folder.copy_file(_, from, to) returned _
+}
+
+// Whether this deposit has been put in the draft, as this file.
+spec fn was_placed(draft: Str, deposit: Deposit, file: File) -> Bool {
+  (any Public.copy_in(_, folder, copied, _) returned made {
+    folder == draft and copied == deposit and made == file
+  })
+    or any Public.carry_over(_, folder, kept, _) returned made {
+      folder == draft and kept == deposit and made == file
+    }
+}
+
+spec fn is_own_if_required(deposit: Deposit, terms: Terms) -> Bool {
+  every piece in terms.pieces {
+    if piece.name == deposit.name and piece.rule == :required { deposit.edition == terms.edition }
+  }
 }
