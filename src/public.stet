@@ -25,6 +25,11 @@ pub fn Public.open(path: Path) -> Public { Public { root: io.Folder.open_to_edit
 
 // Returns the edition's last revision, or none if it has none.
 pub fn Public.last_revision(self, terms: Terms) -> Revision? {
+  claim if succeeds and result is some(found) { found.terms == terms }
+  claim if succeeds {
+    last Public.last_number(_, terms.edition) returned highest and highest == result?.number
+  }
+
   (revision, _) = @read_revision(terms, try @last_number(terms.edition))
   revision
 }
@@ -69,6 +74,7 @@ pub fn Public.publish(self, turn: Turn, revision: Revision, shelf: Shelf) {
 
   // The turn only covers one forecast time, so no other may share its draft.
   claim before Public.write_draft(_, folder, _, _) { folder == "{turn.forecast_time}/.draft" }
+  claim before io.Folder.remove_tree(_, removed) { removed == "{turn.forecast_time}/.draft" }
 
   edition = revision.terms.edition
   draft = draft_folder(edition.forecast_time)
