@@ -34,5 +34,6 @@
 - A file that changes between the start of its deposit and the end of the copy isn't taken.
 - A newer run's partial edition does displace an older run's complete one as the latest.
 - Trouble with one edition doesn't hold up the others, but the command exits with 3, even a deposit
-  whose own piece was stored and published.
+  whose own piece was stored and published. Only the latest link waits, and only while a newer run's
+  public folder can't be listed.
 - The shared folder can't be the public one, or inside it.

@@ -304,6 +304,27 @@ test "a damaged edition is reported, and doesn't hold up the others" with scenar
   })
 }
 
+test "trouble with an older run's public folder doesn't hold up the latest link" with scenarios {
+  with_agency(() => {
+    _ = agency.deposit("rain", "00")
+    blocked = "public/2027-01-07T18Z/run-2027-01-07T00Z"
+    write_file(blocked, "in the way")
+    agency.set_clock("07:30")
+    result = agency.run(deposit_command("wind", "06"))
+    expect result.exit_code == 3 and result.stderr == "lastpiece: {blocked}: it isn't a folder\n"
+    expect agency.latest() == "06 r1"
+  })
+}
+
+test "an older run doesn't become the latest while a newer one can't be read" with scenarios {
+  with_agency(() => {
+    _ = agency.deposit("rain", "00")
+    write_file(public_06, "in the way")
+    expect agency.run(deposit_command("wind", "00")).exit_code == 3
+    expect agency.revision("00", 1) is not none and agency.latest() is none
+  })
+}
+
 test "a closed output doesn't stop a publication" with scenarios {
   with_agency(() => {
     _ = agency.deposit("wind", "00")

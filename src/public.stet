@@ -232,9 +232,13 @@ pub fn Public.advance_latest(self, turn: Turn) {
 
   var published = List<Address>()
   for edition in layout.editions_in(@root, turn.forecast_time) {
-    if @last_number(edition) is some(number) {
-      published.push(Address { run: edition.run, number })
+    found = @last_number(edition) catch e {
+      // Whatever an older run has published, it isn't the latest.
+      if not published.any(address => address.run > edition.run) { fail e }
+      none
     }
+
+    if found is some(number) { published.push(Address { run: edition.run, number }) }
   }
 
   next = latest.successor(@latest(turn.forecast_time), published)
