@@ -230,8 +230,35 @@ pub fn Public.advance_latest(self, turn: Turn) {
       and if current is some(was) { latest.is_newer(next, was) }
   }
 
+  // It's moved to the successor, if there is one, and to nothing but a revision that was found
+  // here.
+  claim if succeeds {
+    last latest.successor returned chosen
+      and if chosen is some(address) {
+        Public.point_latest(_, turn.forecast_time, address) returned _
+      }
+  }
+
+  claim before Public.point_latest(_, forecast_time, next) {
+    forecast_time == turn.forecast_time and was_found(forecast_time, next)
+  }
+
+  // No run is overlooked, unless a newer one is published.
+  claim before latest.successor(current, candidates) {
+    last Public.latest(_, turn.forecast_time) returned seen
+      and seen == current
+      and last layout.editions_in(_, turn.forecast_time) returned listed
+      and (every edition in listed { Public.last_number(_, edition) called })
+      and has_all_found(candidates)
+      and every Public.last_number(_, unread) failed _ {
+        any address in candidates { address.run.number > unread.run.number }
+      }
+  }
+
   var published = List<Address>()
   for edition in layout.editions_in(@root, turn.forecast_time) {
+    invariant every address in published { was_found(turn.forecast_time, address) }
+
     found = @last_number(edition) catch e {
       // Whatever an older run has published, it isn't the latest.
       if not published.any(address => address.run > edition.run) { fail e }
@@ -259,6 +286,13 @@ pub fn Public.latest(self, forecast_time: Hour) -> Address? {
 
 // A new link is renamed over the old one, so readers never find it missing.
 fn Public.point_latest(self, forecast_time: Hour, address: Address) {
+  claim if succeeds { io.Folder.rename returned _ }
+  claim before io.Folder.rename(_, from, to) {
+    to == "{forecast_time}/latest"
+      and last file_details.make_symlink_below(_, from, target) returned _
+      and target == "run-{address.run}/r{address.number}"
+  }
+
   // The link mustn't outlast its revision in a power cut.
   @make_durable(Edition { forecast_time, run: address.run })
 
@@ -298,5 +332,19 @@ spec fn was_placed(draft: Str, deposit: Deposit, file: File) -> Bool {
 spec fn is_own_if_required(deposit: Deposit, terms: Terms) -> Bool {
   every piece in terms.pieces {
     if piece.name == deposit.name and piece.rule == :required { deposit.edition == terms.edition }
+  }
+}
+
+spec fn was_found(forecast_time: Hour, address: Address) -> Bool {
+  any Public.last_number(_, edition) returned highest {
+    edition.forecast_time == forecast_time
+      and edition.run == address.run
+      and highest == address.number
+  }
+}
+
+spec fn has_all_found(addresses: [Address]) -> Bool {
+  every Public.last_number(_, edition) returned highest {
+    if highest is some(number) { addresses.has(Address { run: edition.run, number }) }
   }
 }
