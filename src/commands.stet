@@ -7,6 +7,7 @@ import ./desk { Desk, State }
 import ./hours { Hour }
 import ./layout { BadFile }
 import ./policy { Edition, Refusal, Terms }
+import ./public { Public }
 import ./sealing { Deposit }
 import ./shelf { Shelf, Turn }
 
@@ -26,6 +27,11 @@ fn Report.attempt(edit self, work: fn(edit Report) fails io.Error | BadFile) {
 }
 
 pub fn deposit(desk: Desk, piece: Deposit, file: Path, wait: Duration, edit report: Report) {
+  // Whoever stores a piece goes on to publish what it completes.
+  claim if succeeds { Shelf.put(_, _, piece, _, _) returned _ }
+  claim after Shelf.put returned _ { settle_all called }
+  claim before settle_all(_, held, _, _) { held.forecast_time == piece.edition.forecast_time }
+
   // These are checked before anything is made, so that a refusal leaves nothing behind.
   _ = terms_for(desk.shelf, piece)
   source = file_details.open_regular_file(file)
@@ -46,6 +52,15 @@ fn terms_for(shelf: Shelf, piece: Deposit) -> Terms {
 }
 
 pub fn seal(desk: Desk, only: Hour?, wait: Duration, edit report: Report) {
+  // Unless a problem is reported, every forecast time that was asked for has been settled.
+  claim if succeeds and report.problems.size == old report.problems.size {
+    last Shelf.forecast_times returned listed and every hour in listed {
+      if only is none or only == hour {
+        any settle_all(_, turn, _, _) returned _ { turn.forecast_time == hour }
+      }
+    }
+  }
+
   for forecast_time in forecast_times(desk.shelf, only) {
     report.attempt((edit notes) => {
       settle_all(desk, desk.shelf.take_turn(forecast_time, wait), none, edit notes)
@@ -83,6 +98,16 @@ fn forecast_times(shelf: Shelf, only: Hour?) -> List<Hour> {
 // Publishes what's due in every run, since a piece may be the one that the next run has to borrow.
 // It reports each publication, and what holds up the `asked` edition.
 fn settle_all(desk: Desk, turn: Turn, asked: Edition?, edit report: Report) {
+  // Unless a problem is reported, every edition that's open has been settled.
+  claim if succeeds and report.problems.size == old report.problems.size {
+    last Shelf.editions(_, turn.forecast_time) returned listed
+      and every edition in listed { was_settled(edition) }
+  }
+
+  // The link is looked at last, so it takes in all that was just published.
+  claim if succeeds { Public.advance_latest returned _ }
+  claim before Desk.settle { Public.advance_latest never called }
+
   for edition in desk.shelf.editions(turn.forecast_time) {
     report.attempt((edit notes) => {
       // An edition has no terms if its first deposit was cut short.
@@ -107,4 +132,9 @@ fn describe(state: State) -> Text {
     :published(revision) => "{revision}"
     :withdrawn(number) => "closed, since revision {number} was removed from the public folder"
   }
+}
+
+spec fn was_settled(edition: Edition) -> Bool {
+  Shelf.terms(_, edition) returned none
+    or any Desk.settle(_, _, terms) returned _ { terms.edition == edition }
 }

@@ -78,7 +78,11 @@ pub fn Policy.terms_for(self, edition: Edition, now: Moment) -> Terms {
       and result.deadline.seconds() == edition.run.number * 3600 + @deadline_minutes * 60
   }
 
-  claim if succeeds { edition.run.start() <= now }
+  claim succeeds
+    == (@run_hours.has(edition.run.number % 24)
+      and edition.run.start() <= now
+      and edition.run.number <= edition.forecast_time.number
+      and edition.run.number * 60 + @deadline_minutes < hours.end * 60)
 
   if not @run_hours.has(edition.run.of_day()) { fail Refusal.unscheduled_run }
   if edition.run.start() > now { fail Refusal.future_run }

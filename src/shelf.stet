@@ -36,6 +36,8 @@ pub fn Shelf.editions(self, forecast_time: Hour) -> List<Edition> {
 
 // Returns none if the edition hasn't been opened.
 pub fn Shelf.terms(self, edition: Edition) -> Terms? {
+  claim if succeeds and result is some(found) { found.edition == edition }
+
   path = terms_path(edition)
   text = @root.read(path) catch io.Error { reason: :missing, .. } { return none }
   terms = json.decode_saved<Terms>(text) catch e { fail bad_file(@root, path, "{e}") }
@@ -45,11 +47,31 @@ pub fn Shelf.terms(self, edition: Edition) -> Terms? {
 
 // Returns the edition's own pieces, and the previous run's for the same forecast time.
 pub fn Shelf.deposits_for(self, terms: Terms) -> List<Deposit> {
+  claim if succeeds {
+    was_gathered(terms.edition, result)
+      and if terms.previous_run is some(run) {
+        was_gathered(Edition { ..terms.edition, run }, result)
+      }
+  }
+
+  claim if succeeds {
+    every deposit in result {
+      any Shelf.deposits_of returned found { found.has(deposit) }
+    }
+  }
+
   own = @deposits_of(terms.edition)
   own + @deposits_of(Edition { ..terms.edition, run: terms.previous_run else return own })
 }
 
 fn Shelf.deposits_of(self, edition: Edition) -> List<Deposit> {
+  claim if succeeds {
+    last layout.names_in(_, "{edition.forecast_time}/run-{edition.run}/pieces") returned listed
+      and every deposit: Deposit {
+        result.has(deposit) == (deposit.edition == edition and listed.has(deposit.name))
+      }
+  }
+
   // A file that's still being saved has a hidden name, which isn't a piece's.
   names = layout.names_in(@root, pieces_folder(edition))
   names.filter_map(name => Deposit { edition, name: try PieceName.of(name) })
@@ -62,6 +84,13 @@ pub fn Shelf.open_piece(self, deposit: Deposit) -> io.File {
 }
 
 pub fn Shelf.take_turn(self, forecast_time: Hour, wait: Duration) -> Turn {
+  claim if succeeds {
+    result.forecast_time == forecast_time
+      and io.Folder.open_to_write(_, "{forecast_time}/.lock") returned _
+      and last io.File.lock(locked, _, false) returned _
+      and locked.name == result.lock.name
+  }
+
   @root.make_folders("{forecast_time}")
 
   // On NFS, a lock on the folder itself might not keep out other machines.
@@ -74,6 +103,8 @@ pub fn Shelf.take_turn(self, forecast_time: Hour, wait: Duration) -> Turn {
 pub fn Shelf.open_edition(self, turn: Turn, terms: Terms) {
   require turn.forecast_time == terms.edition.forecast_time
 
+  claim before io.Folder.save(_, to) { last io.Folder.exists(_, to) returned false }
+
   @root.make_folders(edition_folder(terms.edition))
   path = terms_path(terms.edition)
   if not @root.exists(path) { @root.save(path, "{json.pretty(json.encode(terms))}\n") }
@@ -84,6 +115,13 @@ pub fn Shelf.open_edition(self, turn: Turn, terms: Terms) {
 // still writing it. Returns false if the same bytes were there already.
 pub fn Shelf.put(self, turn: Turn, deposit: Deposit, source: io.File, seen: io.Stat) -> Bool {
   require turn.forecast_time == deposit.edition.forecast_time
+
+  // A piece is stored under its own name, run and forecast time, and never replaced.
+  claim if succeeds and result { io.Folder.save_with returned _ }
+  claim before io.Folder.save_with(_, to) {
+    to == "{deposit.edition.forecast_time}/run-{deposit.edition.run}/pieces/{deposit.name}"
+      and last io.Folder.exists(_, to) returned false
+  }
 
   path = piece_path(deposit)
   if @root.exists(path) {
@@ -127,3 +165,10 @@ fn receipt_path(edition: Edition) -> Text { "{edition_folder(edition)}/receipt" 
 fn terms_path(edition: Edition) -> Text { "{edition_folder(edition)}/terms.json" }
 fn pieces_folder(edition: Edition) -> Text { "{edition_folder(edition)}/pieces" }
 fn piece_path(deposit: Deposit) -> Text { "{pieces_folder(deposit.edition)}/{deposit.name}" }
+
+// Whether the edition's pieces were looked for, and all that were found are among `deposits`.
+spec fn was_gathered(edition: Edition, deposits: [Deposit]) -> Bool {
+  any Shelf.deposits_of(_, asked) returned found {
+    asked == edition and every deposit in found { deposits.has(deposit) }
+  }
+}
