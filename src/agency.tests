@@ -1,5 +1,6 @@
 // Helpers for the tests that run the real main on a simulated machine. Unless they say otherwise,
 // their editions are forecasts for 18Z on 7 January 2027, and a run is named by its hour that day.
+// The next day's hours follow on, so its 06Z is "30".
 import codec
 import io
 import json
@@ -9,6 +10,7 @@ import time
 import server/scenarios {
   CommandResult, checkpoint, move_clock, main_host, run_command, write_file,
 }
+import ./hours { Hour }
 import ./manifest { Manifest }
 import ./samples
 
@@ -21,8 +23,19 @@ pub fn set_up() {
   set_clock("06:30")
 }
 
+// Spells an hour as the program does, without using the program's code.
+pub fn in_full(hour: Str) -> Text {
+  number = hour.to_int() else panic("that's an hour")
+  "2027-01-{(7 + number / 24).zero_pad(2)}T{(number % 24).zero_pad(2)}Z"
+}
+
+fn in_short(hour: Hour) -> Text {
+  (hour.number - samples.hour("2027-01-07T00Z").number).zero_pad(2)
+}
+
 pub fn set_clock(time_of_day: Str) {
-  wanted = time.parse("2027-01-07T{time_of_day}:00Z") else panic("that's a time")
+  (hour, some(minute)) = time_of_day.cut(':') else panic("that's a time")
+  wanted = time.parse(in_full(hour).replace("Z", ":{minute}:00Z")) else panic("that's a time")
   move_clock(wanted - Moment.from_ms(checkpoint().at))
 }
 
@@ -36,7 +49,7 @@ pub fn contents(piece: Str, run_hour: Str, hour: Str = "18") -> Text {
 pub fn deposit_command(piece: Str, run_hour: Str, hour: Str = "18") -> Text {
   file = "jobs/{piece}-{run_hour}-{hour}"
   write_file(file, contents(piece, run_hour, hour))
-  "deposit --run 2027-01-07T{run_hour}Z --for 2027-01-07T{hour}Z {piece} {file}"
+  "deposit --run {in_full(run_hour)} --for {in_full(hour)} {piece} {file}"
 }
 
 // Deposits a piece, which has to succeed, and returns what was printed.
@@ -55,7 +68,7 @@ pub fn publish_partial() {
 
 // Returns the output that has these lines about one run's edition.
 pub fn says(run_hour: Str, lines: [Str], hour: Str = "18") -> Text {
-  lines.map(line => "2027-01-07T{hour}Z from run 2027-01-07T{run_hour}Z: {line}\n").join("")
+  lines.map(line => "{in_full(hour)} from run {in_full(run_hour)}: {line}\n").join("")
 }
 
 pub fn failure(exit_code: Int, message: Str) -> CommandResult {
@@ -77,12 +90,12 @@ pub fn read_public(path: Str) -> Text? {
 // Reads a revision as a reader would, checks each file against its manifest and its producer's, and
 // returns its labels, as in "wind:06 rain:00 temperature:-". It's none if there's no manifest.
 pub fn revision(run_hour: Str, number: Int, hour: Str = "18") -> Text? {
-  folder = "public/2027-01-07T{hour}Z/run-2027-01-07T{run_hour}Z/r{number}"
+  folder = "public/{in_full(hour)}/run-{in_full(run_hour)}/r{number}"
   listed = json.decode_saved<Manifest>(try read_public("{folder}/manifest.json")) catch e {
     panic("{e}")
   }
 
-  expect "{listed.forecast_time} {listed.run}" == "2027-01-07T{hour}Z 2027-01-07T{run_hour}Z"
+  expect "{listed.forecast_time} {listed.run}" == "{in_full(hour)} {in_full(run_hour)}"
   expect listed.revision == number
   var labels = List<Text>()
   for entry in listed.pieces {
@@ -93,7 +106,7 @@ pub fn revision(run_hour: Str, number: Int, hour: Str = "18") -> Text? {
       continue
     }
 
-    from_hour = from_run.of_day().zero_pad(2)
+    from_hour = in_short(from_run)
     expected = contents(entry.name, from_hour, hour)
     expect stored == expected and file.path == "pieces/{entry.name}"
     expect file.bytes == expected.size and file.sha256 == codec.hex(sha256.sha256(expected))
@@ -106,7 +119,13 @@ pub fn revision(run_hour: Str, number: Int, hour: Str = "18") -> Text? {
 
 // Returns the run and the revision that a reader finds through the latest link, as in "06 r2".
 pub fn latest(hour: Str = "18") -> Text? {
-  text = try read_public("public/2027-01-07T{hour}Z/latest/manifest.json")
+  text = try read_public("public/{in_full(hour)}/latest/manifest.json")
   listed = json.decode_saved<Manifest>(text) catch e { panic("{e}") }
-  "{listed.run.of_day().zero_pad(2)} r{listed.revision}"
+  "{in_short(listed.run)} r{listed.revision}"
+}
+
+pub fn revision_count() -> Int {
+  main_host().edit_disk(disk => disk.files.count((path, _) => {
+    path.starts_with("public/") and path.ends_with("/manifest.json")
+  }))
 }

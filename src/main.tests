@@ -1,10 +1,11 @@
 // These tests run the real main on a simulated machine.
-import json
 import sim
 import tasks
 import unix { FileControl }
 import server/scenarios { CommandResult, check_concurrent, read_file, write_file }
 import ./agency { contents, deposit_command, failure, says }
+import ./model { Model, Product }
+import ./policy { Piece, Policy, Rule }
 import ./samples
 
 fn with_agency(scene: fn()) {
@@ -486,99 +487,35 @@ test "after a kill, a power cut or a failing disk, a retry finishes the job once
   })
 }
 
-// A plain model of a day's work, written from the spec.
+// Comparisons with the model in model.tests.
 
-table Run | hour: Str {
-  night   | "00"
-  morning | "06"
-  noon    | "12"
+table Run | hour: Int {
+  night   | 0
+  morning | 6
+  noon    | 12
 }
 
-type Product = wind | rain | temperature
 type Step = deposit(Run, Product) | seal | pass_deadline
-
-// `rules` has the rule for each product. The clock starts at noon, when every run has started.
-type Model {
-  rules: [policy.Rule; 3],
-  is_past_noon_deadline: Bool = false,
-  arrived: List<(Run, Product)> = [],
-  revisions: [List<Text>; 3] = [[], [], []],
-}
-
-// Returns the labels of what a run could publish now, or none if it has to wait.
-fn Model.labels(self, run: Run) -> Text? {
-  if not Product.all.any(product => @arrived.has((run, product))) { return none }
-  var labels = List<Text>()
-  for product in Product.all {
-    rule = @rules[Int(product)]
-    lender = Run.all.get(Int(run) - 1)
-    if @arrived.has((run, product)) {
-      labels.push("{product.name}:{run.hour}")
-    } else if run == :noon and not @is_past_noon_deadline {
-      return none
-    } else if rule.name.contains("borrow")
-        and lender is some(old_run)
-        and @arrived.has((old_run, product)) {
-      labels.push("{product.name}:{old_run.hour}")
-    } else if rule.name.contains("omit") {
-      labels.push("{product.name}:-")
-    } else {
-      return none
-    }
-  }
-
-  labels.join(" ")
-}
-
-fn Model.publish(edit self) {
-  for run in Run.all {
-    labels = @labels(run) else continue
-    if @revisions[Int(run)].last() != labels { @revisions[Int(run)].push(labels) }
-  }
-}
-
-fn Model.check_public_folder(self) {
-  var newest: Text? = none
-  for run in Run.all {
-    expected = @revisions[Int(run)]
-    for at in 0..=expected.size { expect agency.revision(run.hour, at + 1) == expected.get(at) }
-    if not expected.is_empty() { newest = "{run.hour} r{expected.size}" }
-  }
-
-  expect agency.latest() == newest
-}
-
 type Steps = List<Step> where it.size <= 20
 
-test "under any policy, the public folder matches the model" (rules: [policy.Rule; 3], steps: Steps)
+fn pieces_with(rules: [Rule; 3]) -> List<Piece> {
+  Product.all.map(product => Piece { name: product.name, rule: rules[Int(product)] })
+}
+
+test "under any policy, the public folder matches the model" (rules: [Rule; 3], steps: Steps)
     with scenarios {
   set_time_limit(120s)
   with_agency(() => {
-    pieces =
-      Product.all.map(product => policy.Piece { name: product.name, rule: rules[Int(product)] })
-    chosen = policy.Policy { run_hours: [0, 6, 12, 18], deadline_minutes: 90, pieces }
-    write_file("shared/policy.json", json.encode(chosen))
-    agency.set_clock("12:00")
-
-    var model = Model { rules }
+    chosen = Policy { run_hours: [0, 6, 12, 18], deadline_minutes: 90, pieces: pieces_with(rules) }
+    var office = Model.new(chosen, 12 * 60)  // By noon, every run has started.
     for step in steps {
       match step {
-        :deposit(run, product) => {
-          _ = agency.deposit(product.name, run.hour)
-          model.arrived.push((run, product))
-          model.publish()
-        }
-        :seal => {
-          expect agency.run("seal").exit_code == 0
-          model.publish()
-        }
-        :pass_deadline => {
-          agency.set_clock("13:30")
-          model.is_past_noon_deadline = true
-        }
+        :deposit(run, product) => office.deposit(18, run.hour, product)
+        :seal => office.seal(none)
+        :pass_deadline => office.set_clock(13 * 60 + 30)
       }
 
-      model.check_public_folder()
+      office.check_public_folder()
     }
   })
 }
