@@ -5,7 +5,8 @@
   lead time. So the 06Z run's forecast for 18Z borrows from the 00Z run's forecast for 18Z. An
   edition is one run's forecast for one such hour, and each hour has its own latest edition.
 - **What is "the previous run"?** We take it as the run just before on the schedule. If that run has
-  no such piece of its own, nothing is borrowed from further back.
+  no such piece of its own, nothing is borrowed from further back. It's the borrower's own schedule
+  that counts, so just after a change it may pass over a run that was made, or name one that wasn't.
 - **May a producer correct a piece?** The spec speaks only of late pieces, so no. Depositing the
   same bytes again is harmless, and other bytes are refused.
 - **How far does "any invocation" reach?** A deposit seals whatever is due for its own forecast

@@ -129,3 +129,7 @@ pub fn revision_count() -> Int {
     path.starts_with("public/") and path.ends_with("/manifest.json")
   }))
 }
+
+pub fn remove_tree(path: Str) {
+  main_host().run_function(() => io.remove_tree(system.any_path(path)))
+}

@@ -1,11 +1,12 @@
 // These tests run the real main on a simulated machine.
+import random { Rng }
 import sim
 import tasks
 import unix { FileControl }
 import server/scenarios { CommandResult, check_concurrent, read_file, write_file }
 import ./agency { contents, deposit_command, failure, says }
 import ./model { Model, Product }
-import ./policy { Piece, Policy, Rule }
+import ./policy { Piece, Policy, Rule, RunHours }
 import ./samples
 
 fn with_agency(scene: fn()) {
@@ -56,6 +57,23 @@ test "an edition keeps the policy that its first piece arrived under" with scena
     _ = agency.deposit("rain", "06")
     _ = agency.deposit("snow", "00")
     expect agency.run(deposit_command("snow", "06")).exit_code == 1
+  })
+}
+
+test "the borrower's own policy says what it may borrow, and from which run" with scenarios {
+  with_agency(() => {
+    _ = agency.deposit("rain", "00")
+    _ = agency.deposit("rain", "06")
+    (was, now, labels): (Str, Str, Text?) = each(
+      ("[0, 6, 12, 18]", "[0, 12]", "wind:12 rain:00 temperature:-"),
+      ("[0, 6, 12, 18]", "[0, 6, 9, 12]", none),
+      (`"borrow"`, `"required"`, none),
+    )
+
+    write_file("shared/policy.json", samples.policy_json.replace(was, now))
+    agency.set_clock("13:30")
+    _ = agency.deposit("wind", "12")
+    expect agency.revision("12", 1) == labels
   })
 }
 
@@ -341,7 +359,7 @@ test "a revision that's removed from the public folder isn't published again" wi
     agency.publish_partial()
     _ = agency.deposit("temperature", "06")
     removed = each("public/2027-01-07T18Z", public_06, "{public_06}/r2")
-    scenarios.main_host().run_function(() => io.remove_tree(system.any_path(removed)))
+    agency.remove_tree(removed)
 
     expect agency.run("seal") == CommandResult {}
     closed = "closed, since revision 2 was removed from the public folder"
@@ -517,5 +535,75 @@ test "under any policy, the public folder matches the model" (rules: [Rule; 3], 
 
       office.check_public_folder()
     }
+  })
+}
+
+fn pick<T: Copy>(edit rng: Rng, choices: [T]) -> T { choices[rng.below(choices.size)] }
+
+// Its pieces come in any order, and one may be left out, so a position isn't a name.
+fn draw_policy(edit rng: Rng) -> Policy {
+  rules: List<Rule> = [:required, :omit, :borrow, :borrow, :borrow_or_omit, :borrow_or_omit]
+  var pieces = Product.all.map(product => Piece { name: product.name, rule: pick(edit rng, rules) })
+  rng.shuffle(edit pieces)
+  if rng.chance(0.25) { pieces.truncate(2) }
+  schedules: List<RunHours> = [[0, 6, 12, 18], [0, 6, 12, 18], [12, 0], [18, 6], [18, 0, 12], [6]]
+  Policy {
+    run_hours: pick(edit rng, schedules),
+    deadline_minutes: pick(edit rng, [0, 90, 480]),  // The last is after the next run starts.
+    pieces,
+  }
+}
+
+// Plays a history that runs from an evening to the next morning. Steps that are generated one by
+// one seldom meet in so large a world, so these are weighted toward deposits.
+fn play_night(seed: Int) -> Model {
+  forecast_times = [30, 36]  // They're a run apart, so a lead time could be mistaken for one.
+  var rng = random.new(seed), minute = 22 * 60
+  var office = Model.new(draw_policy(edit rng), minute)
+  for _ in 0..70 {
+    hour = pick(edit rng, forecast_times)
+    match rng.below(20) {
+      0 | 1 => office.set_policy(draw_policy(edit rng))
+      2 => office.seal(none)
+      3 => office.seal(hour)
+      4..=6 => {
+        minute += pick(edit rng, [-60, 30, 90, 120, 240])
+        office.set_clock(minute)
+      }
+      else => office.deposit(
+        hour,
+        pick(edit rng, [6, 12, 18, 18, 24, 24, 30]),
+        pick(edit rng, Product.all),
+      )
+    }
+
+    office.check_links()
+  }
+
+  office.check_public_folder()
+  office
+}
+
+test "through a night of changing policies, two forecast times match the model" (seed: Int)
+    with scenarios {
+  set_time_limit(120s)
+  with_agency(() => { _ = play_night(seed) })
+}
+
+test "drawn nights often borrow for both times, across midnight and across policies"
+    with scenarios {
+  set_time_limit(120s)
+  with_agency(() => {
+    nights = List.filled_by(12, seed => {
+      for folder in ["shared", "public"] { agency.remove_tree(folder) }
+      agency.set_up()
+      play_night(seed).loans()
+    })
+
+    for_both = nights.count(loans => Set.of(loans.map(loan => loan.borrower.hour)).size == 2)
+    at_midnight =
+      nights.count(loans => loans.any(loan => loan.lender.run < 24 <= loan.borrower.run))
+    at_change = nights.count(loans => loans.any(loan => loan.lender.policy != loan.borrower.policy))
+    expect for_both >= 6 and at_midnight >= 6 and at_change >= 6
   })
 }

@@ -9,7 +9,7 @@ pub type Product = wind | rain | temperature
 
 // One run's forecast for one hour. Each revision is given by its labels, as `agency.revision` has
 // them.
-data Forecast {
+pub data Forecast {
   hour: Int,
   run: Int,
   policy: Policy,
@@ -119,17 +119,36 @@ fn Model.publish(edit self, only: Int?, result: CommandResult) {
 }
 
 pub fn Model.check_public_folder(self) {
-  var newest = Map<Int, Text?>()
-  for forecast in @forecasts.sorted_by(forecast => forecast.run) {
+  for forecast in @forecasts {
     (run, hour, expected) = (name(forecast.run), name(forecast.hour), forecast.revisions)
     for at in 0..=expected.size {
       expect agency.revision(run, at + 1, hour) == expected.get(at)
     }
+  }
 
+  expect agency.revision_count() == @forecasts.sum(forecast => forecast.revisions.size)
+  @check_links()
+}
+
+pub fn Model.check_links(self) {
+  var newest = Map<Int, Text?>()
+  for forecast in @forecasts.sorted_by(forecast => forecast.run) {
     edit link = newest.get_or_insert(forecast.hour, none)
-    if not expected.is_empty() { link = "{run} r{expected.size}" }
+    if not forecast.revisions.is_empty() {
+      link = "{name(forecast.run)} r{forecast.revisions.size}"
+    }
   }
 
   for hour, link in newest { expect agency.latest(name(hour)) == link }
-  expect agency.revision_count() == @forecasts.sum(forecast => forecast.revisions.size)
+}
+
+// A forecast that has been published with a piece of its lender's.
+pub data Loan { borrower: Forecast, lender: Forecast }
+
+pub fn Model.loans(self) -> List<Loan> {
+  @forecasts.filter_map(borrower => {
+    lender = try @lender(borrower)
+    if not borrower.revisions.any(labels => labels.contains(":{name(lender.run)}")) { return none }
+    Loan { borrower, lender }
+  })
 }
