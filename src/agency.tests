@@ -2,6 +2,7 @@
 // their editions are forecasts for 18Z on 7 January 2027, and a run is named by its hour that day.
 // The next day's hours follow on, so its 06Z is "30".
 import codec
+import file_details
 import io
 import json
 import sha256
@@ -132,4 +133,8 @@ pub fn revision_count() -> Int {
 
 pub fn remove_tree(path: Str) {
   main_host().run_function(() => io.remove_tree(system.any_path(path)))
+}
+
+pub fn set_mode(path: Str, mode: Int) {
+  main_host().run_function(() => file_details.chmod(system.any_path(path), mode))
 }

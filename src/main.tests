@@ -1,5 +1,9 @@
 // These tests run the real main on a simulated machine.
+import codec
+import file_details
+import json
 import random { Rng }
+import sha256
 import sim
 import tasks
 import unix { FileControl }
@@ -207,6 +211,8 @@ test "a published file that's been cut short or removed isn't carried over" with
     }
 
     expect agency.revision("06", 2) is none
+    expect not scenarios.main_host()
+      .edit_disk(disk => disk.is_folder("public/2027-01-07T18Z/.draft"))
 
     write_file(path, contents("wind", "06"))
     expect agency.run("seal").exit_code == 0
@@ -385,6 +391,103 @@ test "status shows where each edition stands, and publishes nothing" with scenar
   })
 }
 
+test "revisions go on past the tenth, though r10 is listed before r9" with scenarios {
+  with_agency(() => {
+    pieces = List.filled_by(11, at => Piece { name: "level{at}", rule: :omit })
+    write_file("shared/policy.json", json.encode(Policy {
+      run_hours: [0],
+      deadline_minutes: 0,
+      pieces,
+    }))
+
+    for at, piece in pieces {
+      _ = agency.deposit(piece.name, "00")
+      expect agency.latest() == "00 r{at + 1}"
+    }
+
+    expect agency.revision("00", 11) == pieces.map(piece => "{piece.name}:00").join(" ")
+  })
+}
+
+test "a piece that takes several reads is copied, summed and compared whole" with scenarios {
+  with_agency(() => {
+    _ = agency.deposit("rain", "00")
+    command = deposit_command("wind", "00")
+    var large = List.filled_by(300_000, at => u8(at % 251))
+    write_file("jobs/wind-00-18", large)
+    expect agency.run(command).exit_code == 0
+    expect agency.run(command) == CommandResult { stdout: says("00", ["already has wind"]) }
+
+    folder = "public/2027-01-07T18Z/run-2027-01-07T00Z/r1"
+    listed = read_file("{folder}/manifest.json") else panic("it's published")
+    expect scenarios.read_file_bytes("{folder}/pieces/wind") == large
+    expect listed.contains(`"bytes": 300000,`) and listed.contains(codec.hex(sha256.sha256(large)))
+
+    large[299_999] = 255
+    write_file("jobs/wind-00-18", large)
+    expect agency.run(command).exit_code == 1
+  })
+}
+
+test "a damaged record is reported, and never taken for a missing one" with scenarios {
+  with_agency(() => {
+    agency.publish_partial()
+    write_file("{shared_06}/pieces/rain", contents("rain", "06"))
+    path = each("{shared_06}/receipt", "{shared_06}/terms.json", "{public_06}/r1/manifest.json")
+    write_file(path, each("", "0"))
+    result = agency.run("seal")
+    expect result.exit_code == 3 and result.stderr.starts_with("lastpiece: {path}: ")
+    expect agency.revision_count() == 1
+  })
+}
+
+test "a piece isn't omitted because its lender's folder can't be read" with scenarios {
+  with_agency(() => {
+    _ = agency.deposit("temperature", "00")
+    for piece in ["wind", "rain"] { _ = agency.deposit(piece, "06") }
+    agency.set_clock("07:30")
+
+    lender = "shared/2027-01-07T18Z/run-2027-01-07T00Z/pieces"
+    agency.set_mode(lender, 0)
+    expect agency.run("seal").exit_code == 3 and agency.revision_count() == 0
+
+    agency.set_mode(lender, 0o755)
+    expect agency.run("seal").exit_code == 0
+    expect agency.revision("06", 1) == "wind:06 rain:06 temperature:00"
+  })
+}
+
+test "a latest link that leads somewhere else is left alone" with scenarios {
+  with_agency(() => {
+    agency.publish_partial()
+    scenarios.main_host().run_function(() => {
+      io.remove("public/2027-01-07T18Z/latest")
+      file_details.make_symlink("pinned", "public/2027-01-07T18Z/latest")
+    })
+
+    expect agency.run("seal")
+      == failure(3, "public/2027-01-07T18Z/latest: it doesn't lead to a revision")
+    target = scenarios.main_host()
+      .run_function(() => file_details.link_target("public/2027-01-07T18Z/latest"))
+    expect target.utf8() == "pinned"
+  })
+}
+
+test "an edition whose first deposit was cut short isn't sealed until it's made again"
+    with scenarios {
+  with_agency(() => {
+    _ = agency.deposit("wind", "06")
+    agency.remove_tree("{shared_06}/pieces")
+    if each(false, true) { scenarios.remove_file("{shared_06}/terms.json") }
+    agency.set_clock("07:30")
+    expect agency.run("seal") == CommandResult {}
+    expect agency.run("status").exit_code == 0
+
+    agency.publish_partial()
+    expect agency.revision("06", 1) == "wind:06 rain:00 temperature:-"
+  })
+}
+
 // Races and failures.
 
 fn full_command(piece: Str, run_hour: Str) -> Text {
@@ -401,6 +504,23 @@ test "pieces that arrive together publish their edition once" with scenarios {
     expect results.sum(result => result.stdout.count("published")) == 1
     expect agency.revision("06", 1) == "wind:06 rain:06 temperature:06"
     expect agency.revision("06", 2) is none and agency.latest() == "06 r1"
+  })
+}
+
+test "forecast times that are published at once keep their pieces apart" with scenarios {
+  with_agency(() => {
+    hours = ["12", "15", "18"]
+    for hour in hours { _ = agency.deposit("rain", "00", hour) }
+    agency.set_clock("07:30")
+    lines = hours.map(hour => deposit_command("wind", "06", hour))
+    sim.set_max_delay(1s)
+    results = simulate(only: [], () => tasks.map(lines, line => agency.run(line)))
+
+    expect results.all(result => result.exit_code == 0)
+    for hour in hours {
+      expect agency.revision("06", 1, hour) == "wind:06 rain:00 temperature:-"
+      expect agency.latest(hour) == "06 r1"
+    }
   })
 }
 

@@ -16,11 +16,13 @@ set_deadline() {
 END
 }
 
-# Checks that the revision in folder $1 has just the files that its manifest lists, by checksum.
+# Checks that the revision in folder $1 has just the files that its manifest lists, by checksum,
+# and that they're read-only.
 check_revision() {
   listed=$(sed -n 's/.*"sha256": "\(.*\)"/\1/p' "$1/manifest.json" | sort)
   found=$(sha256sum "$1"/pieces/* | cut -d ' ' -f 1 | sort)
   [ "$listed" = "$found" ] || fail "$1 doesn't match its manifest"
+  if stat -c %A "$1/manifest.json" "$1"/pieces/* | grep -q w; then fail "$1 has a writable file"; fi
 }
 
 check_latest() {
