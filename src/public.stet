@@ -51,6 +51,12 @@ fn Public.read_revision(self, terms: Terms, number: RevisionNumber) -> (Revision
 }
 
 fn Public.last_number(self, edition: Edition) -> RevisionNumber? {
+  claim if succeeds {
+    last layout.names_in(_, "{edition.forecast_time}/run-{edition.run}") returned names
+      and (result is none or any name in names { latest.parse_number(name) == result })
+      and every name in names { (latest.parse_number(name) else 0) <= (result else 0) }
+  }
+
   layout.names_in(@root, edition_folder(edition))
     .filter_map(name => latest.parse_number(name))
     .max()

@@ -79,6 +79,10 @@ fn Shelf.deposits_of(self, edition: Edition) -> List<Deposit> {
 
 // Opens a piece, and first makes it durable, in case whoever stored it was killed before doing so.
 pub fn Shelf.open_piece(self, deposit: Deposit) -> io.File {
+  claim before io.Folder.open {
+    io.Folder.sync(_, "{deposit.edition.forecast_time}/run-{deposit.edition.run}/pieces") returned _
+  }
+
   @root.sync(pieces_folder(deposit.edition))
   @root.open(piece_path(deposit))
 }
