@@ -121,7 +121,10 @@ pub fn Shelf.put(self, turn: Turn, deposit: Deposit, source: io.File, seen: io.S
   require turn.forecast_time == deposit.edition.forecast_time
 
   // A piece is stored under its own name, run and forecast time, and never replaced.
-  claim if succeeds and result { io.Folder.save_with returned _ }
+  claim if succeeds {
+    if result { io.Folder.save_with returned _ } else { check_same returned _ }
+  }
+
   claim before io.Folder.save_with(_, to) {
     to == "{deposit.edition.forecast_time}/run-{deposit.edition.run}/pieces/{deposit.name}"
       and last io.Folder.exists(_, to) returned false
