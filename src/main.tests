@@ -220,6 +220,19 @@ test "a published file that's been cut short or removed isn't carried over" with
   })
 }
 
+test "a published file that's been changed, but has the same size, isn't carried over"
+    with scenarios {
+  with_agency(() => {
+    agency.publish_partial()
+    path = "{public_06}/r1/pieces/wind"
+    write_file(path, contents("wind", "00"))
+    expect agency.run(deposit_command("temperature", "06")) == CommandResult {
+      ..failure(3, "{path}: it doesn't match its manifest"),
+      stdout: says("06", ["deposited temperature"]),
+    }
+  })
+}
+
 test "a late older run is published, but doesn't become the latest" with scenarios {
   with_agency(() => {
     agency.publish_partial()
