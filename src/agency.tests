@@ -138,3 +138,9 @@ pub fn remove_tree(path: Str) {
 pub fn set_mode(path: Str, mode: Int) {
   main_host().run_function(() => file_details.chmod(system.any_path(path), mode))
 }
+
+pub fn make_symlink(target: Str, path: Str) {
+  main_host().run_function(() => {
+    file_details.make_symlink_below(io.Folder.open_to_edit("."), path, target)
+  })
+}

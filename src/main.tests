@@ -233,6 +233,43 @@ test "a published file that's been changed, but has the same size, isn't carried
   })
 }
 
+type Damage = flip_bit(at: u8, bit: u8) | cut(u8) | add(u8) | remove | link | folder
+
+fn Damage.apply(self, path: Str) {
+  var bytes = (agency.read_public(path) else panic("it's there")).into_bytes()
+  agency.remove_tree(path)
+  match self {
+    :flip_bit(at, bit) => {
+      bytes[Int(at) % bytes.size] ^= u8(1) << (bit % 8)
+      write_file(path, bytes)
+    }
+    :cut(size) => write_file(path, bytes[..Int(size) % bytes.size])
+    :add(byte) => write_file(path, bytes + [byte])
+    :remove => {}
+    :link => agency.make_symlink("x".repeat(bytes.size), path)  // It has the file's size.
+    :folder => write_file("{path}/inside", bytes)
+  }
+}
+
+test "however a published piece is damaged, the next revision waits until it's mended" (
+  damage: Damage,
+  is_borrowed: Bool,
+) with scenarios {
+  with_agency(() => {
+    agency.publish_partial()
+    (piece, run) = if is_borrowed { ("rain", "00") } else { ("wind", "06") }
+    path = "{public_06}/r1/pieces/{piece}"
+    damage.apply(path)
+    expect agency.run(deposit_command("temperature", "06")).exit_code == 3
+    expect agency.revision_count() == 1
+
+    agency.remove_tree(path)
+    write_file(path, contents(piece, run))
+    expect agency.run("seal").exit_code == 0
+    expect agency.revision("06", 2) == "wind:06 rain:00 temperature:06"
+  })
+}
+
 test "a late older run is published, but doesn't become the latest" with scenarios {
   with_agency(() => {
     agency.publish_partial()
