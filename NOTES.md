@@ -32,7 +32,7 @@
 - Once an edition's last revision is removed from the public folder, the edition is closed: its pieces
   are still taken, but nothing more is published.
 - Nothing is built on a revision whose manifest doesn't fit its terms, or from which a file that's needed
-  is missing or has another size. The edition waits, with exit code 3, until that's put right.
+  is missing or has changed. The edition waits, with exit code 3, until that's put right.
 - The latest link doesn't fall back when its revision is removed. If the link is removed too, the next
   deposit or `seal` for that hour points it at the newest revision that's left.
 - A file that changes between the start of its deposit and the end of the copy isn't taken.

@@ -184,12 +184,7 @@ fn Public.carry_over(self, draft: Str, deposit: Deposit, before: Manifest?) -> F
   edition = Edition { forecast_time: listed.forecast_time, run: listed.run }
   from = "{revision_folder(edition, listed.revision)}/{piece_path(deposit.name)}"
   to = "{draft}/{piece_path(deposit.name)}"
-
-  // Checking the checksum too would mean reading every piece for every revision.
-  if @root.stat(from)?.size != file.bytes {
-    fail bad_file(@root, from, "it doesn't match its manifest")
-  }
-
+  @check_file(from, file)
   file_details.make_hard_link_in(@root, from, to) catch io.Error {
     reason: :denied | :unsupported,
     ..,
@@ -198,6 +193,21 @@ fn Public.carry_over(self, draft: Str, deposit: Deposit, before: Manifest?) -> F
   }
 
   file
+}
+
+// Fails unless there's a regular file at `path`, with the size and the checksum that are listed.
+fn Public.check_file(self, path: Str, listed: File) {
+  is_intact = @root.stat(path) is some(found)
+    and found.kind == :file
+    and found.size == listed.bytes
+    and checksum(@root.open(path)) == listed.sha256
+  if not is_intact { fail bad_file(@root, path, "it doesn't match its manifest") }
+}
+
+fn checksum(file: io.File) -> Text {
+  var hash = sha256.Sha256.new()
+  file.read_with(chunk => hash.add(chunk))
+  codec.hex(hash.digest())
 }
 
 // The checksum is of the bytes as they're copied, so it's right for the published file.
