@@ -400,6 +400,18 @@ test "an older run doesn't become the latest while a newer one can't be read" wi
   })
 }
 
+test "a stray name in the public folder doesn't capture the latest link" with scenarios {
+  with_agency(() => {
+    agency.publish_partial()
+    write_file("{public_06}/r7", "")
+    expect agency.run("seal").exit_code == 3
+
+    scenarios.remove_file("{public_06}/r7")
+    _ = agency.deposit("temperature", "06")
+    expect agency.latest() == "06 r2"
+  })
+}
+
 test "a closed output doesn't stop a publication" with scenarios {
   with_agency(() => {
     _ = agency.deposit("wind", "00")
