@@ -412,6 +412,36 @@ test "a stray name in the public folder doesn't capture the latest link" with sc
   })
 }
 
+type Stray = file | folder | broken_manifest | copy_of(hour: Text)
+
+test "the latest link only moves to a folder whose manifest says that it's that revision"
+    with scenarios {
+  with_agency(() => {
+    agency.publish_partial()
+    agency.set_clock("12:00")
+    for piece in ["wind", "rain", "temperature"] { _ = agency.deposit(piece, "12", "15") }
+    noon = "public/2027-01-07T18Z/run-2027-01-07T12Z"
+    path = each("{public_06}/r2", "{noon}/r1", "{noon}/r10")
+    stray: Stray = each(:file, :folder, :broken_manifest, :copy_of("18"), :copy_of("15"))
+    match stray {
+      :file => write_file(path, "")
+      :folder => write_file("{path}/pieces/wind", "gale")
+      :broken_manifest => write_file("{path}/manifest.json", "[]")
+      :copy_of(hour) => {
+        text = agency.read_public("public/{agency.in_full(hour)}/latest/manifest.json")
+        write_file("{path}/manifest.json", text else panic("it's published"))
+      }
+    }
+
+    result = agency.run("seal")
+    expect agency.latest() == "06 r1"
+    expect result.exit_code == 3 and result.stderr.starts_with("lastpiece: {path}")
+
+    agency.remove_tree(path)
+    expect agency.run("seal") == CommandResult {} and agency.latest() == "06 r1"
+  })
+}
+
 test "a closed output doesn't stop a publication" with scenarios {
   with_agency(() => {
     _ = agency.deposit("wind", "00")
