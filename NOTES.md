@@ -39,5 +39,5 @@
 - A newer run's partial edition does displace an older run's complete one as the latest.
 - Trouble with one edition doesn't hold up the others, but the command exits with 3, even a deposit
   whose own piece was stored and published. Only the latest link waits, and only while a newer run's
-  public folder can't be listed.
+  public folder can't be listed, or what's named as the newest revision doesn't have its own manifest.
 - The shared folder can't be the public one, or inside it.

@@ -1,7 +1,7 @@
 // The manifest, which tells readers what a revision holds and where each piece came from.
 import json { Json }
 import ./hours { Hour }
-import ./policy { PieceName, Terms }
+import ./policy { Edition, PieceName, Terms }
 import ./sealing { Deposit, Revision, RevisionNumber, Status }
 
 pub data Manifest {
@@ -20,6 +20,8 @@ pub data Entry { name: PieceName, status: Status, from_run: Hour?, file: File? }
 pub data File { path: Text, bytes: Size, sha256: Text }
 
 pub Manifest is Json { is_saved = true }
+
+pub fn Manifest.edition(self) -> Edition { Edition { forecast_time: @forecast_time, run: @run } }
 
 pub fn piece_path(name: PieceName) -> Text { "pieces/{name}" }
 

@@ -41,13 +41,17 @@ fn Public.read_revision(self, terms: Terms, number: RevisionNumber) -> (Revision
   }
 
   path = manifest_path(terms.edition, number)
-  text = @root.read(path)
-  listed = json.decode_saved<Manifest>(text) catch e { fail bad_file(@root, path, "{e}") }
+  listed = @read_manifest(path)
   if listed.to_revision(terms) is some(revision) and revision.number == number {
     return (revision, listed)
   }
 
   fail bad_file(@root, path, "it doesn't fit the edition's terms")
+}
+
+fn Public.read_manifest(self, path: Str) -> Manifest {
+  text = @root.read(path)
+  json.decode_saved<Manifest>(text) catch e { fail bad_file(@root, path, "{e}") }
 }
 
 fn Public.last_number(self, edition: Edition) -> RevisionNumber? {
@@ -181,8 +185,7 @@ fn Public.carry_over(self, draft: Str, deposit: Deposit, before: Manifest?) -> F
 
   listed = try before
   file = try listed.file_of(deposit)
-  edition = Edition { forecast_time: listed.forecast_time, run: listed.run }
-  from = "{revision_folder(edition, listed.revision)}/{piece_path(deposit.name)}"
+  from = "{revision_folder(listed.edition(), listed.revision)}/{piece_path(deposit.name)}"
   to = "{draft}/{piece_path(deposit.name)}"
   @check_file(from, file)
   file_details.make_hard_link_in(@root, from, to) catch io.Error {
@@ -309,8 +312,24 @@ fn Public.point_latest(self, forecast_time: Hour, address: Address) {
       and target == "run-{address.run}/r{address.number}"
   }
 
+  // The link never goes back, so a folder's name isn't enough to move it.
+  claim before io.Folder.rename {
+    folder = "{forecast_time}/run-{address.run}/r{address.number}"
+    last Public.read_manifest(_, "{folder}/manifest.json") returned found
+      and found.forecast_time == forecast_time
+      and found.run == address.run
+      and found.revision == address.number
+  }
+
+  edition = Edition { forecast_time, run: address.run }
+  path = manifest_path(edition, address.number)
+  listed = @read_manifest(path)
+  if listed.edition() != edition or listed.revision != address.number {
+    fail bad_file(@root, path, "it's for another revision")
+  }
+
   // The link mustn't outlast its revision in a power cut.
-  @make_durable(Edition { forecast_time, run: address.run })
+  @make_durable(edition)
 
   draft = "{forecast_time}/.latest"
   @root.remove(draft, durable: false)
