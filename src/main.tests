@@ -599,6 +599,34 @@ test "pieces that arrive together publish their edition once" with scenarios {
   })
 }
 
+// Takes a turn as flock(1) would, or returns none if someone else has it.
+fn try_lock() -> io.Lock? {
+  scenarios.main_host().run_function(() => {
+    io.make_folders("shared/2027-01-07T18Z")
+    lock: io.Lock? = io.lock("shared/2027-01-07T18Z/.lock", 0s) catch e {
+      expect e.reason == :busy
+      none
+    }
+
+    lock
+  })
+}
+
+test "a deposit that waited for a lock that's been removed doesn't take it for its turn"
+    with scenarios {
+  with_agency(() => {
+    remover = try_lock()
+    waiting = scenarios.start_command(full_command("wind", "06"))
+    expect waiting.wait_for_exit(2s) is none
+
+    agency.remove_tree("shared/2027-01-07T18Z")
+    newcomer = try_lock()
+    _ = take remover
+    expect waiting.wait_for_exit(2s) == 3
+    expect newcomer is not none and read_file("{shared_06}/pieces/wind") is none
+  })
+}
+
 test "forecast times that are published at once keep their pieces apart" with scenarios {
   with_agency(() => {
     hours = ["12", "15", "18"]
