@@ -125,6 +125,8 @@ pub fn latest(hour: Str = "18") -> Text? {
   "{in_short(listed.run)} r{listed.revision}"
 }
 
+pub fn all_files() -> Map<Text, List<u8>> { main_host().edit_disk(disk => disk.files) }
+
 pub fn revision_count() -> Int {
   main_host().edit_disk(disk => disk.files.count((path, _) => {
     path.starts_with("public/") and path.ends_with("/manifest.json")

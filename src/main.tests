@@ -627,6 +627,31 @@ test "a deposit that waited for a lock that's been removed doesn't take it for i
   })
 }
 
+test "whenever its holder replaces the lock, no file changes until the new one is released"
+    with scenarios {
+  set_time_limit(120s)
+  with_agency(() => {
+    for piece in ["wind", "rain"] { _ = agency.deposit(piece, "06") }
+    agency.set_clock("07:30")
+    command = if each(false, true) { "seal" } else { deposit_command("temperature", "06") }
+    operation = each(1..=300)
+    (_, meddled) = sim.pause_at_file_operation(
+      operation,
+      1m,
+      () => agency.run("--wait 0s {command}"),
+      _ => {
+        removed = try try_lock()
+        agency.remove_tree("shared/2027-01-07T18Z/.lock")
+        _ = take removed
+        some((try try_lock(), agency.all_files()))
+      },
+    )
+
+    if meddled is some(some((_, files))) { expect agency.all_files() == files }
+    if operation == 300 { expect meddled is none }  // So no operation was left out.
+  })
+}
+
 test "forecast times that are published at once keep their pieces apart" with scenarios {
   with_agency(() => {
     hours = ["12", "15", "18"]
