@@ -98,8 +98,13 @@ pub fn Shelf.take_turn(self, forecast_time: Hour, wait: Duration) -> Turn {
   @root.make_folders("{forecast_time}")
 
   // On NFS, a lock on the folder itself might not keep out other machines.
-  lock = @root.open_to_write("{forecast_time}/.lock", durable: false)
+  path = "{forecast_time}/.lock"
+  lock = @root.open_to_write(path, durable: false)
   lock.lock(wait)
+
+  // A file that was removed during the wait keeps nobody out.
+  is_in_place = @root.stat(path) is some(named) and named.is_same_file(lock.stat())
+  if not is_in_place { fail lock.error(:changed) }
   Turn { forecast_time, lock }
 }
 
