@@ -64,6 +64,22 @@ test "an edition keeps the policy that its first piece arrived under" with scena
   })
 }
 
+test "a deposit that fails doesn't tie its edition to the policy of the moment" with scenarios {
+  with_agency(() => {
+    _ = agency.deposit("rain", "00")
+    holder = try_lock()
+    waiting = scenarios.start_command(full_command("wind", "06"))
+    expect waiting.wait_for_exit(2s) is none
+    write_file("jobs/wind-06-18", "half")
+    _ = take holder
+    expect waiting.wait_for_exit(2s) == 3
+
+    write_file("shared/policy.json", samples.policy_json.replace(`"borrow"`, `"required"`))
+    agency.set_clock("07:30")
+    expect agency.deposit("wind", "06") == says("06", ["deposited wind", "waiting for rain"])
+  })
+}
+
 test "the borrower's own policy says what it may borrow, and from which run" with scenarios {
   with_agency(() => {
     _ = agency.deposit("rain", "00")
