@@ -80,6 +80,32 @@ test "a deposit that fails doesn't tie its edition to the policy of the moment" 
   })
 }
 
+test "however a first deposit ends, the policy is kept just if its piece was stored"
+    with scenarios {
+  set_time_limit(120s)
+  with_agency(() => {
+    _ = agency.deposit("rain", "00")
+    command = deposit_command("wind", "06")
+    _ = simulate(except: [:clock_jump], () => agency.run(command))
+    is_stored = read_file("{shared_06}/pieces/wind") is not none
+
+    write_file("shared/policy.json", samples.policy_json.replace(`"borrow"`, `"required"`))
+    agency.set_clock("07:30")
+    _ = agency.deposit("wind", "06")
+    expect (agency.revision("06", 1) is not none) == is_stored
+  })
+}
+
+test "a published edition keeps its policy, even if its pieces are cleared out" with scenarios {
+  with_agency(() => {
+    agency.publish_partial()
+    agency.remove_tree("{shared_06}/pieces")
+    write_file("shared/policy.json", samples.policy_json.replace("rain", "snow"))
+    _ = agency.deposit("rain", "06")
+    expect agency.revision("06", 2) == "wind:06 rain:06 temperature:-"
+  })
+}
+
 test "the borrower's own policy says what it may borrow, and from which run" with scenarios {
   with_agency(() => {
     _ = agency.deposit("rain", "00")
