@@ -46,7 +46,8 @@ pub fn deposit(desk: Desk, piece: Deposit, file: Path, wait: Duration, edit repo
 }
 
 fn terms_for(shelf: Shelf, piece: Deposit) -> Terms {
-  terms = shelf.terms(piece.edition) else shelf.policy().terms_for(piece.edition, Clock.now())
+  terms =
+    shelf.binding_terms(piece.edition) else shelf.policy().terms_for(piece.edition, Clock.now())
   if not terms.has_piece(piece.name) { fail Refusal.unknown_piece }
   terms
 }

@@ -108,15 +108,35 @@ pub fn Shelf.take_turn(self, forecast_time: Hour, wait: Duration) -> Turn {
   Turn { forecast_time, lock }
 }
 
-// Saves the edition's terms, unless it has some, and makes room for its pieces.
+// Returns the terms that the edition has to keep. Any that were left by a deposit that failed bind
+// nobody, until a piece has arrived under them.
+pub fn Shelf.binding_terms(self, edition: Edition) -> Terms? {
+  claim if succeeds {
+    (last Shelf.terms(_, edition) returned saved and saved == result)
+      or (result is none
+        and Shelf.receipt(_, edition) returned none
+        and last Shelf.deposits_of(_, edition) returned found
+        and found.is_empty())
+  }
+
+  if @deposits_of(edition).is_empty() and @receipt(edition) is none { return none }
+  @terms(edition)
+}
+
+// Saves the edition's terms, unless it's bound by some, and makes room for its pieces.
 pub fn Shelf.open_edition(self, turn: Turn, terms: Terms) {
   require turn.forecast_time == terms.edition.forecast_time
 
-  claim before io.Folder.save(_, to) { last io.Folder.exists(_, to) returned false }
+  claim before io.Folder.save(_, to) {
+    to == "{terms.edition.forecast_time}/run-{terms.edition.run}/terms.json"
+      and last Shelf.binding_terms(_, terms.edition) returned none
+  }
 
   @root.make_folders(edition_folder(terms.edition))
-  path = terms_path(terms.edition)
-  if not @root.exists(path) { @root.save(path, "{json.pretty(json.encode(terms))}\n") }
+  if @binding_terms(terms.edition) is none {
+    @root.save(terms_path(terms.edition), "{json.pretty(json.encode(terms))}\n")
+  }
+
   @root.make_folders(pieces_folder(terms.edition))
 }
 
