@@ -508,6 +508,22 @@ test "a revision that's removed from the public folder isn't published again" wi
   })
 }
 
+test "a number isn't used twice, even if its receipt couldn't be saved" with scenarios {
+  with_agency(() => {
+    _ = agency.deposit("rain", "00")
+    _ = agency.deposit("wind", "06")
+    agency.set_clock("07:30")
+    agency.set_mode(shared_06, 0o555)
+    expect agency.run("seal").exit_code == 3
+    first = agency.revision("06", 1)
+
+    agency.remove_tree("{public_06}/r1")
+    agency.set_mode(shared_06, 0o755)
+    _ = agency.deposit("rain", "06")
+    expect [first, agency.revision("06", 1)].count(labels => labels is not none) == 1
+  })
+}
+
 test "status shows where each edition stands, and publishes nothing" with scenarios {
   with_agency(() => {
     expect agency.run("status") == CommandResult {}
