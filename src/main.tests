@@ -828,6 +828,49 @@ test "after a kill, a power cut or a failing disk, a retry finishes the job once
   })
 }
 
+test "however its publisher ends, a revision appears once, even if it's then removed"
+    with scenarios {
+  set_time_limit(120s)
+  with_agency(() => {
+    number = each(1, 2)
+    (command, _) = stages(number == 2)
+    _ = simulate(except: [:clock_jump], () => scenarios.run_command(command))
+    was_published = agency.revision("06", number) is not none
+
+    agency.remove_tree("{public_06}/r{number}")
+    _ = agency.deposit("temperature", "06")
+    expect scenarios.run_command(command).exit_code == 0
+    expect (agency.revision("06", number) is none) == was_published
+  })
+}
+
+test "a revision that a reader has seen comes back unchanged after a power cut" with scenarios {
+  set_time_limit(120s)
+  with_agency(() => {
+    number = each(1, 2)
+    (command, _) = stages(number == 2)
+    path = "{public_06}/r{number}/manifest.json"
+    operation = each(1..=300)
+    (_, seen) = sim.pause_at_file_operation(
+      operation,
+      1m,
+      () => scenarios.run_command(command),
+      _ => {
+        text = read_file(path)
+        scenarios.power_loss()
+        text
+      },
+    )
+
+    if seen is some(some(text)) {
+      _ = agency.deposit("temperature", "06")
+      expect read_file(path) == text and agency.latest() == "06 r{number + 1}"
+    }
+
+    if operation == 300 { expect seen is none }  // So no operation was left out.
+  })
+}
+
 // Comparisons with the model in model.tests.
 
 table Run | hour: Int {
