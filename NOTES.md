@@ -11,9 +11,8 @@
   same bytes again is harmless, and other bytes are refused.
 - **How far does "any invocation" reach?** A deposit seals whatever is due for its own forecast
   hour, in any run. Other hours wait for their own deposits, or for the `seal` command.
-- **Does "published once" have to outlast a revision's removal?** We take it so, and keep a receipt.
-  But if the publisher stops before saving that, and someone removes the revision before the next
-  deposit or `seal` for its hour, that number is used again.
+- **Does "published once" have to outlast a revision's removal?** We take it so, and save a receipt in
+  the shared folder first. So nothing is published while that folder is full or unwritable.
 
 ## Rules that must always hold
 1. Each revision is published once, even when the final pieces arrive together, and never changes.

@@ -113,9 +113,14 @@ fn settle_all(desk: Desk, turn: Turn, asked: Edition?, edit report: Report) {
     report.attempt((edit notes) => {
       // An edition has no terms if its first deposit was cut short.
       terms = desk.shelf.terms(edition) else return
-      state = desk.settle(turn, terms)
+      var state = desk.settle(turn, terms)
+      if state is :sealed(revision) {
+        notes.say(edition, "published {revision}")
+        state = desk.settle(turn, terms)  // More pieces may have arrived since that was sealed.
+      }
+
       match state {
-        :due(revision) => notes.say(edition, "published {revision}")
+        :due(revision) | :sealed(revision) => notes.say(edition, "published {revision}")
         :waiting(_) | :withdrawn(_) => if asked == edition { notes.say(edition, describe(state)) }
         :published(_) => {}
       }
@@ -129,7 +134,7 @@ fn describe(state: State) -> Text {
   match state {
     :waiting(names) if names.is_empty() => "waiting for a piece of its own"
     :waiting(names) => "waiting for {names.join(", ")}"
-    :due(revision) => "{revision} is due"
+    :due(revision) | :sealed(revision) => "{revision} is due"
     :published(revision) => "{revision}"
     :withdrawn(number) => "closed, since revision {number} was removed from the public folder"
   }

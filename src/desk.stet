@@ -1,4 +1,8 @@
 // Compares the shared folder with the public one, and publishes what's due.
+//
+// A revision is drafted, then sealed by saving its number as the edition's receipt, and then
+// published by renaming the draft. So after a crash, a sealed revision's draft is either there to
+// be renamed, or has been published. It's never made again.
 import ./policy { Edition, Terms }
 import ./public { Public }
 import ./sealing { Deposit, Revision, RevisionNumber }
@@ -10,6 +14,7 @@ pub data Desk { shelf: Shelf, public: Public }
 pub type State =
   | waiting(List<Text>)  // for these pieces, or if there are none, for any piece of its own
   | due(Revision)
+  | sealed(Revision)  // Its publisher stopped before renaming the draft.
   | published(Revision)
   | withdrawn(RevisionNumber)  // This revision was published, and someone has removed it.
 
@@ -18,8 +23,12 @@ pub fn Desk.state(self, terms: Terms) -> State {
   claim if succeeds {
     last Shelf.receipt(_, terms.edition) returned noted
       and last Public.last_revision(_, terms) returned standing
-      and if noted is some(gone) and gone > (standing?.number else 0) {
-        result == :withdrawn(gone)
+      and if noted is some(number) and number > (standing?.number else 0) {
+        last Public.draft(_, terms, number) returned kept and match kept {
+          none => result == :withdrawn(number)
+          some(next) if number == (standing?.number else 0) + 1 => result == :sealed(next)
+          some(_) => result == :withdrawn(number - 1)
+        }
       } else {
         last Shelf.deposits_for(_, terms) returned arrived
           and is_decided(result, terms, standing, arrived)
@@ -35,12 +44,27 @@ pub fn Desk.state(self, terms: Terms) -> State {
       and revision.number == (standing?.number else 0) + 1
   }
 
-  // A receipt is saved after its revision, so without the lock it has to be read before it.
+  // A draft only counts if it has the receipt, and follows the last revision.
+  claim if succeeds and result is :sealed(revision) {
+    revision.terms == terms
+      and last Shelf.receipt(_, terms.edition) returned noted
+      and last Public.last_revision(_, terms) returned standing
+      and noted == revision.number
+      and revision.number == (standing?.number else 0) + 1
+  }
+
+  // Without the lock, any other order could take a publication under way for a removal.
   claim before Shelf.receipt(_, _) { Public.last_revision never called }
+  claim before Public.draft { Public.last_revision never called }
 
   receipt = @shelf.receipt(terms.edition)
+  draft = if receipt is some(number) { @public.draft(terms, number) } else { none }
   found = @public.last_revision(terms)
-  if receipt is some(number) and number > (found?.number else 0) { return :withdrawn(number) }
+  highest = found?.number else 0
+  if receipt is some(number) and number > highest {
+    sealed = draft else return :withdrawn(number)
+    return if number - 1 == highest { :sealed(sealed) } else { :withdrawn(number - 1) }
+  }
 
   deposits = @shelf.deposits_for(terms)
   if found is some(last) {
@@ -54,42 +78,74 @@ pub fn Desk.state(self, terms: Terms) -> State {
 
 // Publishes the edition's next revision if it's due, and returns the state that it was found in.
 pub fn Desk.settle(self, turn: Turn, terms: Terms) -> State {
-  // What's published is what was just found to be due, once.
-  claim before Public.publish(_, _, sent, _) {
-    last Desk.state(_, terms) returned found and found == :due(sent) and Public.publish never called
+  // Only what was just found to be due is drafted, so a sealed draft is left as it is.
+  claim before Public.prepare(_, _, drafted, _) {
+    last Desk.state(_, terms) returned found
+      and found == :due(drafted)
+      and Shelf.save_receipt never called
   }
 
-  // What's due is published, or else this fails.
+  // What's published is a whole draft, once, and only after its receipt has been saved.
+  claim before Public.publish(_, _, sent) {
+    last Desk.state(_, terms) returned found
+      and is_ready(found, sent)
+      and Shelf.save_receipt(_, _, terms.edition, sent.number) returned _
+      and Public.publish never called
+  }
+
+  // What's due or sealed is published, or else this fails.
   claim if succeeds { last Desk.state(_, terms) returned found and found == result }
-  claim if succeeds and result is :due(due) { Public.publish(_, _, due, _) returned _ }
-
-  // A receipt is only saved for a revision that's there, since any other would close the edition.
-  claim before Shelf.save_receipt(_, _, edition, number) {
-    edition == terms.edition
-      and Public.make_durable(_, edition) returned _
-      and last Desk.state(_, terms) returned found
-      and match found {
-        :due(due) => number == due.number and Public.publish(_, _, due, _) returned _
-        :published(standing) => number == standing.number
-        :waiting(_) | :withdrawn(_) => false
-      }
+  claim if succeeds and result is :due(next) | :sealed(next) {
+    Public.publish(_, _, next) returned _
   }
 
-  // The last revision always ends up with one, even if its publisher was killed before saving it.
-  claim if succeeds and result is :due(standing) | :published(standing) {
+  // A receipt is only saved for a draft or a revision that's there. Any other would close the
+  // edition.
+  claim before Shelf.save_receipt(_, _, edition, number) {
+    edition == terms.edition and last Desk.state(_, terms) returned found and match found {
+      :due(next) | :sealed(next) => number == next.number and is_ready(found, next)
+      :published(standing) =>
+        number == standing.number and Public.make_durable(_, edition) returned _
+      :waiting(_) | :withdrawn(_) => false
+    }
+  }
+
+  // The last revision always ends up with one, even if it had been lost.
+  claim if succeeds and result is :due(standing) | :sealed(standing) | :published(standing) {
     Shelf.save_receipt(_, _, terms.edition, standing.number) returned _
       or (last Shelf.receipt(_, terms.edition) returned noted and noted == standing.number)
   }
 
   state = @state(terms)
-  if state is :due(revision) { @public.publish(turn, revision, @shelf) }
-  if state is :due(revision) | :published(revision)
-      and @shelf.receipt(terms.edition) != revision.number {
-    @public.make_durable(terms.edition)
-    @shelf.save_receipt(turn, terms.edition, revision.number)
+  match state {
+    :due(revision) | :sealed(revision) => {
+      if state is :due(_) {
+        @public.prepare(turn, revision, @shelf)
+      } else {
+        @public.check_draft(revision)
+      }
+
+      // Even if the receipt is there, its writer may have been killed before it was durable.
+      @shelf.save_receipt(turn, terms.edition, revision.number)
+      @public.publish(turn, revision)
+    }
+    :published(revision) => {
+      @public.make_durable(terms.edition)
+      if @shelf.receipt(terms.edition) != revision.number {
+        @shelf.save_receipt(turn, terms.edition, revision.number)
+      }
+    }
+    :waiting(_) | :withdrawn(_) => {}
   }
 
   state
+}
+
+// Whether this revision is the one to publish in this state, and its draft has been made or
+// checked.
+spec fn is_ready(state: State, revision: Revision) -> Bool {
+  (state == :due(revision) and last Public.prepare(_, _, revision, _) returned _)
+    or (state == :sealed(revision) and Public.check_draft(_, revision) returned _)
 }
 
 // Whether this state is what src/sealing decides, given the last revision and the deposits.

@@ -12,10 +12,11 @@ import ./sealing { Deposit }
 import ./shelf { Conflict, Shelf }
 
 // There's one way to publish, so nothing can go round the claims along it.
+claim never uses Public.prepare except [Desk.settle]
 claim never uses Public.publish except [Desk.settle]
 claim never uses Shelf.save_receipt except [Desk.settle]
 claim never uses io.Folder.rename_new except [Public.publish]
-claim never uses io.Folder.remove_tree except [Public.publish]
+claim never uses io.Folder.remove_tree except [Public.prepare]
 
 // The latest link is only moved by the function that checks what it leads to.
 claim never uses Public.point_latest except [Public.advance_latest]

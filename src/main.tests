@@ -253,8 +253,7 @@ test "a published file that's been cut short or removed isn't carried over" with
     }
 
     expect agency.revision("06", 2) is none
-    expect not scenarios.main_host()
-      .edit_disk(disk => disk.is_folder("public/2027-01-07T18Z/.draft"))
+    expect not scenarios.main_host().edit_disk(disk => disk.is_folder("{public_06}/.r2"))
 
     write_file(path, contents("wind", "06"))
     expect agency.run("seal").exit_code == 0
@@ -521,6 +520,53 @@ test "a number isn't used twice, even if its receipt couldn't be saved" with sce
     agency.set_mode(shared_06, 0o755)
     _ = agency.deposit("rain", "06")
     expect [first, agency.revision("06", 1)].count(labels => labels is not none) == 1
+  })
+}
+
+// Leaves revision 2 as its publisher would, if it stopped just before the rename.
+fn seal_without_publishing() {
+  agency.publish_partial()
+  _ = agency.deposit("temperature", "06")
+  scenarios.main_host().run_function(() => {
+    io.Folder.open_to_edit(".").rename("{public_06}/r2", "{public_06}/.r2")
+  })
+}
+
+test "a sealed draft is published as it is, and a piece that came since makes the next revision"
+    with scenarios {
+  with_agency(() => {
+    seal_without_publishing()
+    expect agency.run("status").stdout.contains("revision 2 (borrowed rain) is due")
+    expect agency.deposit("rain", "06") == says("06", [
+      "deposited rain",
+      "published revision 2 (borrowed rain)",
+      "published revision 3 (complete)",
+    ])
+  })
+}
+
+test "a sealed draft that's been damaged waits until it's mended" (damage: Damage) with scenarios {
+  with_agency(() => {
+    seal_without_publishing()
+    path = "{public_06}/.r2/pieces/temperature"
+    damage.apply(path)
+    expect agency.run("seal") == failure(3, "{path}: it doesn't match its manifest")
+    expect agency.revision("06", 2) is none
+
+    agency.remove_tree(path)
+    write_file(path, contents("temperature", "06"))
+    expect agency.run("seal").exit_code == 0
+    expect agency.revision("06", 2) == "wind:06 rain:00 temperature:06"
+  })
+}
+
+test "removing the last revision closes an edition, even if the next is sealed" with scenarios {
+  with_agency(() => {
+    seal_without_publishing()
+    agency.remove_tree("{public_06}/r1")
+    closed = "closed, since revision 1 was removed from the public folder"
+    expect agency.deposit("rain", "06") == says("06", ["deposited rain", closed])
+    expect agency.revision("06", 2) is none
   })
 }
 

@@ -1,5 +1,6 @@
 // The public folder, which readers use without any lock. So a revision is put together under a
-// hidden name, and appears by one rename, which the kernel refuses if that revision exists.
+// hidden name, .rNUMBER, and appears by one rename, which the kernel refuses if that revision
+// exists.
 //
 //     FORECAST_TIME/latest -> run-RUN/rNUMBER
 //     FORECAST_TIME/run-RUN/rNUMBER/manifest.json
@@ -30,17 +31,34 @@ pub fn Public.last_revision(self, terms: Terms) -> Revision? {
     last Public.last_number(_, terms.edition) returned highest and highest == result?.number
   }
 
-  (revision, _) = @read_revision(terms, try @last_number(terms.edition))
+  number = try @last_number(terms.edition)
+  @read_revision(revision_folder(terms.edition, number), terms, number).0
+}
+
+// Returns the revision in this draft, or none if there's no such draft.
+pub fn Public.draft(self, terms: Terms, number: RevisionNumber) -> Revision? {
+  claim if succeeds and result is some(found) { found.terms == terms and found.number == number }
+
+  folder = draft_folder(terms.edition, number)
+  (revision, _) = @read_revision(folder, terms, number) catch io.Error { reason: :missing, .. } {
+    return none
+  }
+
   revision
 }
 
-fn Public.read_revision(self, terms: Terms, number: RevisionNumber) -> (Revision, Manifest) {
+fn Public.read_revision(
+  self,
+  folder: Str,
+  terms: Terms,
+  number: RevisionNumber,
+) -> (Revision, Manifest) {
   claim if succeeds {
     (found, its_manifest) = result
     found.terms == terms and found.number == number and its_manifest.describes(found)
   }
 
-  path = manifest_path(terms.edition, number)
+  path = manifest_path(folder)
   listed = @read_manifest(path)
   if listed.to_revision(terms) is some(revision) and revision.number == number {
     return (revision, listed)
@@ -66,38 +84,61 @@ fn Public.last_number(self, edition: Edition) -> RevisionNumber? {
     .max()
 }
 
-pub fn Public.publish(self, turn: Turn, revision: Revision, shelf: Shelf) {
+// Makes a durable draft of the revision.
+pub fn Public.prepare(self, turn: Turn, revision: Revision, shelf: Shelf) {
   require turn.forecast_time == revision.terms.edition.forecast_time
 
-  // What appears under the revision's name is a finished draft of it, which was begun from nothing.
-  claim if succeeds { io.Folder.rename_new returned _ }
-  claim before io.Folder.rename_new(_, from, to) {
-    own = revision.terms.edition
-    to == "{own.forecast_time}/run-{own.run}/r{revision.number}"
-      and last Public.write_draft(_, from, revision, _) returned _
-      and after Public.write_draft returned _ { io.Folder.remove_tree never called }
+  // It's finished, and was begun from nothing.
+  claim if succeeds {
+    last Public.write_draft(_, folder, revision, _) returned _
+      and is_draft_of(folder, revision)
+      and after Public.write_draft returned _ {
+        io.Folder.remove_tree never called
+          and Public.make_durable(_, revision.terms.edition) returned _
+      }
   }
 
   claim before Public.write_draft(_, folder, _, _) {
     last io.Folder.remove_tree(_, folder) returned _
   }
 
-  // The turn only covers one forecast time, so no other may share its draft.
-  claim before Public.write_draft(_, folder, _, _) { folder == "{turn.forecast_time}/.draft" }
-  claim before io.Folder.remove_tree(_, removed) { removed == "{turn.forecast_time}/.draft" }
+  claim before io.Folder.remove_tree(_, removed) { is_draft_of(removed, revision) }
 
   edition = revision.terms.edition
-  draft = draft_folder(edition.forecast_time)
+  draft = draft_folder(edition, revision.number)
   @root.make_folders("{edition.forecast_time}")
   @root.make_folders(edition_folder(edition))
   @root.remove_tree(draft, durable: false)  // An invocation that was killed may have left one.
   @write_draft(draft, revision, shelf) catch e {
-    // This frees the room that it took. If that fails too, the next publication removes it.
+    // This frees the room that it took. If that fails too, the next attempt removes it.
     @root.remove_tree(draft, durable: false) catch _ {}
     fail e
   }
 
-  @root.rename_new(draft, revision_folder(edition, revision.number))
+  @make_durable(edition)
+}
+
+// Fails unless each file in the revision's draft still matches its manifest.
+pub fn Public.check_draft(self, revision: Revision) {
+  draft = draft_folder(revision.terms.edition, revision.number)
+  (_, listed) = @read_revision(draft, revision.terms, revision.number)
+  for entry in listed.pieces {
+    if entry.file is some(file) { @check_file("{draft}/{file.path}", file) }
+  }
+}
+
+// Gives the revision's draft its public name.
+pub fn Public.publish(self, turn: Turn, revision: Revision) {
+  require turn.forecast_time == revision.terms.edition.forecast_time
+
+  claim if succeeds { io.Folder.rename_new returned _ }
+  claim before io.Folder.rename_new(_, from, to) {
+    own = revision.terms.edition
+    is_draft_of(from, revision) and to == "{own.forecast_time}/run-{own.run}/r{revision.number}"
+  }
+
+  (edition, number) = (revision.terms.edition, revision.number)
+  @root.rename_new(draft_folder(edition, number), revision_folder(edition, number))
 }
 
 fn Public.write_draft(self, draft: Str, revision: Revision, shelf: Shelf) {
@@ -140,7 +181,8 @@ fn Public.write_draft(self, draft: Str, revision: Revision, shelf: Shelf) {
 
   @root.make_folders("{draft}/pieces", durable: false)
   before = if revision.number > 1 {
-    @read_revision(revision.terms, revision.number - 1).1
+    number = revision.number - 1
+    @read_revision(revision_folder(revision.terms.edition, number), revision.terms, number).1
   } else {
     none
   }
@@ -167,7 +209,7 @@ fn Public.write_draft(self, draft: Str, revision: Revision, shelf: Shelf) {
 
   @root.sync("{draft}/pieces")
   text = manifest.of(revision, files, Clock.now()).encode()
-  @root.save("{draft}/manifest.json", text, mode: read_only)
+  @root.save(manifest_path(draft), text, mode: read_only)
 }
 
 // Takes a piece from the revision before, or returns none if that doesn't have it. A hard link
@@ -322,7 +364,7 @@ fn Public.point_latest(self, forecast_time: Hour, address: Address) {
   }
 
   edition = Edition { forecast_time, run: address.run }
-  path = manifest_path(edition, address.number)
+  path = manifest_path(revision_folder(edition, address.number))
   listed = @read_manifest(path)
   if listed.edition() != edition or listed.revision != address.number {
     fail bad_file(@root, path, "it's for another revision")
@@ -337,17 +379,22 @@ fn Public.point_latest(self, forecast_time: Hour, address: Address) {
   @root.rename(draft, "{forecast_time}/latest", durable: false)
 }
 
-fn draft_folder(forecast_time: Hour) -> Text { "{forecast_time}/.draft" }
+fn draft_folder(edition: Edition, number: RevisionNumber) -> Text {
+  "{edition_folder(edition)}/.r{number}"
+}
 
 fn revision_folder(edition: Edition, number: RevisionNumber) -> Text {
   "{edition.forecast_time}/{Address { run: edition.run, number }}"
 }
 
-fn manifest_path(edition: Edition, number: RevisionNumber) -> Text {
-  "{revision_folder(edition, number)}/manifest.json"
-}
+fn manifest_path(folder: Str) -> Text { "{folder}/manifest.json" }
 
 // The claims' terms, which spell out their paths and don't use the functions above.
+
+spec fn is_draft_of(folder: Str, revision: Revision) -> Bool {
+  own = revision.terms.edition
+  folder == "{own.forecast_time}/run-{own.run}/.r{revision.number}"
+}
 
 spec fn was_linked_or_copied(from: Str, to: Str) -> Bool {
   file_details.make_hard_link_in(_, from, to) returned _

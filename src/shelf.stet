@@ -178,8 +178,8 @@ fn check_same(stored: io.File, source: io.File) {
   })
 }
 
-// Returns the last revision that's known to have been published. It's kept here so that clearing
-// out the public folder doesn't get old editions published again.
+// Returns the last revision that was sealed. It's kept here so that clearing out the public folder
+// doesn't get old editions published again.
 pub fn Shelf.receipt(self, edition: Edition) -> RevisionNumber? {
   path = receipt_path(edition)
   text = @root.read(path) catch io.Error { reason: :missing, .. } { return none }
