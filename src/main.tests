@@ -147,6 +147,17 @@ test "a file that changes while its deposit waits for the lock isn't taken" with
   })
 }
 
+test "a deposit that has waited for its turn follows the policy that it then finds" with scenarios {
+  with_agency(() => {
+    holder = try_lock()
+    waiting = scenarios.start_command(full_command("rain", "06"))
+    expect waiting.wait_for_exit(2s) is none
+    write_file("shared/policy.json", samples.policy_json.replace("rain", "snow"))
+    _ = take holder
+    expect waiting.wait_for_exit(2s) == 1
+  })
+}
+
 test "of two different files for one piece, just one is taken" with scenarios {
   with_agency(() => {
     command = "{agency.folders} {deposit_command("wind", "06")}"
@@ -560,6 +571,16 @@ test "a sealed draft that's been damaged waits until it's mended" (damage: Damag
   })
 }
 
+test "a sealed draft whose manifest is damaged isn't taken for a removed revision" with scenarios {
+  with_agency(() => {
+    seal_without_publishing()
+    path = "{public_06}/.r2/manifest.json"
+    write_file(path, "")
+    result = agency.run("seal")
+    expect result.exit_code == 3 and result.stderr.starts_with("lastpiece: {path}: ")
+  })
+}
+
 test "removing the last revision closes an edition, even if the next is sealed" with scenarios {
   with_agency(() => {
     seal_without_publishing()
@@ -871,6 +892,20 @@ test "after a kill, a power cut or a failing disk, a retry finishes the job once
         expect read_file("{public_06}/r{at + 1}/manifest.json") == text
       }
     }
+  })
+}
+
+// Moving the latest link syncs its revision, which would hide a missing sync of the newest run.
+test "an older run's revision is durable too, once a deposit has succeeded" with scenarios {
+  set_time_limit(120s)
+  with_agency(() => {
+    agency.publish_partial()
+    command = deposit_command("wind", "00")
+    result = simulate(except: [:clock_jump], () => agency.run(command))
+    if result.exit_code != 0 { expect agency.run(command).exit_code == 0 }
+    scenarios.power_loss()
+    expect agency.revision("00", 1) == "wind:00 rain:00 temperature:-"
+    expect agency.latest() == "06 r1"
   })
 }
 
