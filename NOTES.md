@@ -13,6 +13,12 @@
   hour, in any run. Other hours wait for their own deposits, or for the `seal` command.
 - **Does "published once" have to outlast a revision's removal?** We take it so, and save a receipt in
   the shared folder first. So nothing is published while that folder is full or unwritable.
+- **Should a retired forecast time stay closed?** Nothing remembers it once both its folders are removed.
+  So late pieces open it again, from revision 1, and an older run may then be its latest.
+- **Does removing an edition from the public folder condemn it?** We take it not. The next run may still
+  borrow its pieces. If the latest link is removed too, an older run becomes the latest, even a late one.
+- **Is the shared folder trusted?** We take it so, and record no checksum until publication. A file that's
+  copied straight in or damaged there is published as it's found, even if it's empty or half written.
 
 ## Rules that must always hold
 1. Each revision is published once, even when the final pieces arrive together, and never changes.
