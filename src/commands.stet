@@ -8,8 +8,8 @@ import ./hours { Hour }
 import ./layout { BadFile }
 import ./policy { Edition, Refusal, Terms }
 import ./public { Public }
-import ./sealing { Deposit }
 import ./shelf { Shelf, Turn }
+import ./versioning { Deposit }
 
 // What a command has to say on standard output, and on standard error.
 pub data Report { lines: List<Text> = [], problems: List<Text> = [] }
@@ -121,7 +121,7 @@ fn settle_all(desk: Desk, turn: Turn, asked: Edition?, edit report: Report) {
 
       match state {
         :due(revision) | :sealed(revision) => notes.say(edition, "published {revision}")
-        :waiting(_) | :withdrawn(_) => if asked == edition { notes.say(edition, describe(state)) }
+        :waiting(_) | :closed(_) => if asked == edition { notes.say(edition, describe(state)) }
         :published(_) => {}
       }
     })
@@ -136,7 +136,7 @@ fn describe(state: State) -> Text {
     :waiting(names) => "waiting for {names.join(", ")}"
     :due(revision) | :sealed(revision) => "{revision} is due"
     :published(revision) => "{revision}"
-    :withdrawn(number) => "closed, since revision {number} was removed from the public folder"
+    :closed(number) => "closed, since revision {number} was removed from the public folder"
   }
 }
 

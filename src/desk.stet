@@ -5,8 +5,9 @@
 // be renamed, or has been published. It's never made again.
 import ./policy { Edition, Terms }
 import ./public { Public }
-import ./sealing { Deposit, Revision, RevisionNumber }
+import ./sealing { Revision, RevisionNumber }
 import ./shelf { Shelf, Turn }
+import ./versioning { Deposit }
 
 pub data Desk { shelf: Shelf, public: Public }
 
@@ -16,7 +17,7 @@ pub type State =
   | due(Revision)
   | sealed(Revision)  // Its publisher stopped before renaming the draft.
   | published(Revision)
-  | withdrawn(RevisionNumber)  // This revision was published, and someone has removed it.
+  | closed(RevisionNumber)  // This revision was published, and someone has removed it.
 
 pub fn Desk.state(self, terms: Terms) -> State {
   // The answer follows from what was just read of this edition.
@@ -25,9 +26,9 @@ pub fn Desk.state(self, terms: Terms) -> State {
       and last Public.last_revision(_, terms) returned standing
       and if noted is some(number) and number > (standing?.number else 0) {
         last Public.draft(_, terms, number) returned kept and match kept {
-          none => result == :withdrawn(number)
+          none => result == :closed(number)
           some(next) if number == (standing?.number else 0) + 1 => result == :sealed(next)
-          some(_) => result == :withdrawn(number - 1)
+          some(_) => result == :closed(number - 1)
         }
       } else {
         last Shelf.deposits_for(_, terms) returned arrived
@@ -62,8 +63,8 @@ pub fn Desk.state(self, terms: Terms) -> State {
   found = @public.last_revision(terms)
   highest = found?.number else 0
   if receipt is some(number) and number > highest {
-    sealed = draft else return :withdrawn(number)
-    return if number - 1 == highest { :sealed(sealed) } else { :withdrawn(number - 1) }
+    sealed = draft else return :closed(number)
+    return if number - 1 == highest { :sealed(sealed) } else { :closed(number - 1) }
   }
 
   deposits = @shelf.deposits_for(terms)
@@ -106,7 +107,7 @@ pub fn Desk.settle(self, turn: Turn, terms: Terms) -> State {
       :due(next) | :sealed(next) => number == next.number and is_ready(found, next)
       :published(standing) =>
         number == standing.number and Public.make_durable(_, edition) returned _
-      :waiting(_) | :withdrawn(_) => false
+      :waiting(_) | :closed(_) => false
     }
   }
 
@@ -135,7 +136,7 @@ pub fn Desk.settle(self, turn: Turn, terms: Terms) -> State {
         @shelf.save_receipt(turn, terms.edition, revision.number)
       }
     }
-    :waiting(_) | :withdrawn(_) => {}
+    :waiting(_) | :closed(_) => {}
   }
 
   state

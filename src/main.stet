@@ -8,8 +8,8 @@ import ./hours { Hour }
 import ./layout { BadFile }
 import ./policy { Edition, PieceName, Refusal }
 import ./public { Public }
-import ./sealing { Deposit }
 import ./shelf { Conflict, Shelf }
+import ./versioning { Deposit }
 
 // There's one way to publish, so nothing can go round the claims along it.
 claim never uses Public.prepare except [Desk.settle]

@@ -2,7 +2,8 @@
 import json { Json }
 import ./hours { Hour }
 import ./policy { Edition, PieceName, Terms }
-import ./sealing { Deposit, Revision, RevisionNumber, Status }
+import ./sealing { Revision, RevisionNumber, Status }
+import ./versioning { Deposit }
 
 pub data Manifest {
   forecast_time: Hour,

@@ -1,5 +1,5 @@
 import ./samples { edition }
-import ./sealing { Deposit }
+import ./versioning { Deposit }
 
 const partial_json = `
   {

@@ -15,8 +15,9 @@ import ./latest { Address }
 import ./layout { bad_file, edition_folder }
 import ./manifest { File, Manifest, piece_path }
 import ./policy { Edition, Terms }
-import ./sealing { Deposit, Revision, RevisionNumber }
+import ./sealing { Revision, RevisionNumber }
 import ./shelf { Shelf, Turn }
+import ./versioning { Deposit }
 
 pub type Public { root: io.Folder }
 

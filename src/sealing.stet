@@ -1,8 +1,6 @@
 // Decides when an edition is sealed, and what each of its revisions holds.
 import ./policy { Edition, Piece, PieceName, Terms }
-
-// A piece that a producer has put in the shared folder.
-pub data Deposit { edition: Edition, name: PieceName }
+import ./versioning { Deposit }
 
 pub type Status = fresh | borrowed | omitted
 pub type RevisionNumber = Int where it >= 1

@@ -10,7 +10,8 @@ import json
 import ./hours { Hour }
 import ./layout { bad_file, edition_folder }
 import ./policy { Edition, PieceName, Policy, Terms }
-import ./sealing { Deposit, RevisionNumber }
+import ./sealing { RevisionNumber }
+import ./versioning { Deposit }
 
 pub type Shelf { root: io.Folder }
 
