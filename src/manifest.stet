@@ -3,7 +3,7 @@ import json { Json }
 import ./hours { Hour }
 import ./policy { Edition, PieceName, Terms }
 import ./sealing { Revision, RevisionNumber, Status }
-import ./versioning { Deposit }
+import ./versioning { Deposit, Version }
 
 pub data Manifest {
   forecast_time: Hour,
@@ -14,8 +14,8 @@ pub data Manifest {
   pieces: List<Entry>,
 }
 
-// An omitted piece has no run and no file.
-pub data Entry { name: PieceName, status: Status, from_run: Hour?, file: File? }
+// An omitted piece has no run, no version and no file. Older manifests have no versions at all.
+pub data Entry { name: PieceName, status: Status, from_run: Hour?, version: Version?, file: File? }
 
 // `path` is relative to the manifest.
 pub data File { path: Text, bytes: Size, sha256: Text }
@@ -34,11 +34,12 @@ pub fn of(revision: Revision, files: [File?], now: Moment) -> Manifest {
   claim result.run == revision.terms.edition.run and result.revision == revision.number
   claim result.partial == any entry in result.pieces { entry.status != :fresh }
 
-  // Every piece is listed, with its status and the run that made it.
+  // Every piece is listed, with its status, its version and the run that made it.
   claim result.pieces.size == revision.terms.pieces.size
   claim every at, entry in result.pieces {
     entry.name == revision.terms.pieces[at].name
       and entry.status == revision.statuses[at]
+      and entry.version == revision.versions[at]
       and entry.file == files[at]
       and match entry.status {
         :fresh => entry.from_run == result.run
@@ -56,6 +57,7 @@ pub fn of(revision: Revision, files: [File?], now: Moment) -> Manifest {
     name: revision.terms.pieces[at].name,
     status: revision.statuses[at],
     from_run: revision.source(at)?.edition.run,
+    version: revision.versions[at],
     file: files[at],
   })
 
@@ -78,10 +80,18 @@ pub fn Manifest.to_revision(self, terms: Terms) -> Revision? {
     if written.terms == terms and @describes(written) { result == written }
   }
 
-  revision = try sealing.restore(terms, @revision, @pieces.map(entry => entry.status))
+  pieces = @pieces.map(entry => Entry { ..entry, version: entry.held_version() })
+  statuses = pieces.map(entry => entry.status)
+  revision = try sealing.restore(terms, @revision, statuses, pieces.map(entry => entry.version))
   if not @pieces.all(entry => entry.has_own_file()) { return none }
-  if of(revision, @pieces.map(entry => entry.file), @published_at) != self { return none }
+  rebuilt = of(revision, @pieces.map(entry => entry.file), @published_at)
+  if rebuilt != (Manifest { ..self, pieces }) { return none }
   revision
+}
+
+// A file that was published before there were versions is version 1.
+fn Entry.held_version(self) -> Version? {
+  if @version is none and @file is not none { 1 } else { @version }
 }
 
 fn Entry.has_own_file(self) -> Bool {
@@ -103,7 +113,11 @@ pub fn Manifest.file_of(self, deposit: Deposit) -> File? {
 
   if @forecast_time != deposit.edition.forecast_time { return none }
   entry = try @pieces.first_where(listed => listed.name == deposit.name)
-  if entry.from_run == deposit.edition.run { entry.file } else { none }
+  if entry.from_run != deposit.edition.run or entry.held_version() != deposit.version {
+    return none
+  }
+
+  entry.file
 }
 
 pub fn Manifest.encode(self) -> Text {
@@ -113,7 +127,7 @@ pub fn Manifest.encode(self) -> Text {
 }
 
 // Whether a reader learns the truth about this revision: which it is, and each piece's status, the
-// run that made it and where its file is.
+// run that made it, its version and where its file is.
 pub spec fn Manifest.describes(self, revision: Revision) -> Bool {
   @forecast_time == revision.terms.edition.forecast_time
     and @run == revision.terms.edition.run
@@ -123,6 +137,7 @@ pub spec fn Manifest.describes(self, revision: Revision) -> Bool {
     and every at, entry in @pieces {
       entry.name == revision.terms.pieces[at].name
         and entry.status == revision.statuses[at]
+        and entry.is_labeled(revision.versions[at])
         and (entry.file is none) == (entry.status == :omitted)
         and (if entry.file is some(file) { file.path == "pieces/{entry.name}" })
         and match entry.status {
@@ -133,9 +148,16 @@ pub spec fn Manifest.describes(self, revision: Revision) -> Bool {
     }
 }
 
-// Whether this file is labeled with the deposit's name, run and forecast time.
+// Whether this file is labeled with the deposit's name, version, run and forecast time.
 pub spec fn Manifest.lists(self, deposit: Deposit, file: File) -> Bool {
   @forecast_time == deposit.edition.forecast_time and any entry in @pieces {
-    entry.name == deposit.name and entry.from_run == deposit.edition.run and entry.file == file
+    entry.name == deposit.name
+      and entry.from_run == deposit.edition.run
+      and entry.is_labeled(deposit.version)
+      and entry.file == file
   }
+}
+
+spec fn Entry.is_labeled(self, version: Version?) -> Bool {
+  if @file is none { @version == version } else { (@version else 1) == version }
 }

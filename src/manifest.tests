@@ -13,6 +13,7 @@ const partial_json = `
         "name": "wind",
         "status": "fresh",
         "from_run": "2027-01-07T06Z",
+        "version": 1,
         "file": {
           "path": "pieces/wind",
           "bytes": 4,
@@ -23,6 +24,7 @@ const partial_json = `
         "name": "rain",
         "status": "borrowed",
         "from_run": "2027-01-07T00Z",
+        "version": 2,
         "file": {
           "path": "pieces/rain",
           "bytes": 7,
@@ -41,7 +43,7 @@ fn partial_manifest() -> Manifest {
   terms = samples.terms()
   deposits = [
     Deposit { edition: terms.edition, name: "wind" },
-    Deposit { edition: edition("2027-01-07T18Z", "2027-01-07T00Z"), name: "rain" },
+    Deposit { edition: edition("2027-01-07T18Z", "2027-01-07T00Z"), name: "rain", version: 2 },
   ]
 
   revision = sealing.first_revision(terms, deposits, terms.deadline) else panic("it's due")
@@ -66,11 +68,12 @@ test "a manifest is read back only on its own terms" {
   expect listed.to_revision(samples.terms(samples.policy_json.replace(was, now))) is none
 }
 
-test "a published file is found only under its own name, run and forecast time" {
-  lent = Deposit { edition: edition("2027-01-07T18Z", "2027-01-07T00Z"), name: "rain" }
+test "a published file is found only under its own name, version, run and forecast time" {
+  lent = Deposit { edition: edition("2027-01-07T18Z", "2027-01-07T00Z"), name: "rain", version: 2 }
   expect partial_manifest().file_of(lent)?.sha256 == "bb"
 
   other = each(
+    Deposit { ..lent, version: 1 },
     Deposit { ..lent, name: "wind" },
     Deposit { ..lent, name: "temperature" },
     Deposit { ..lent, edition: edition("2027-01-07T18Z", "2027-01-07T06Z") },
@@ -78,4 +81,12 @@ test "a published file is found only under its own name, run and forecast time" 
   )
 
   expect partial_manifest().file_of(other) is none
+}
+
+test "a manifest from before there were versions holds version 1 of each file" {
+  older = partial_json.lines().filter(line => not line.contains("version")).join("\n")
+  listed = json.decode_saved<Manifest>(older)
+  expect listed.to_revision(samples.terms())?.versions == [1, 1, none]
+  expect listed.file_of(Deposit { edition: listed.edition(), name: "wind" })?.sha256 == "aa"
+  expect partial_manifest().to_revision(samples.terms())?.versions == [1, 2, none]
 }

@@ -174,7 +174,8 @@ fn Public.write_draft(self, draft: Str, revision: Revision, shelf: Shelf) {
         saved == encoded.bytes and listed.describes(revision) and every entry in listed.pieces {
           if entry.file is some(file) and entry.from_run is some(run) {
             edition = Edition { forecast_time: listed.forecast_time, run }
-            was_placed(draft, Deposit { edition, name: entry.name }, file)
+            entry.version is some(version)
+              and was_placed(draft, Deposit { edition, name: entry.name, version }, file)
           }
         }
       }

@@ -1,15 +1,16 @@
 // Decides when an edition is sealed, and what each of its revisions holds.
-import ./policy { Edition, Piece, PieceName, Terms }
-import ./versioning { Deposit }
+import ./policy { Edition, Piece, Terms }
+import ./versioning { Deposit, Version }
 
 pub type Status = fresh | borrowed | omitted
 pub type RevisionNumber = Int where it >= 1
 
-// `statuses` has an item for each of the pieces in `terms`, in the same order.
+// `statuses` and `versions` have an item for each of the pieces in `terms`, in the same order.
 pub type Revision {
   pub readonly terms: Terms,
   pub readonly number: RevisionNumber,
   pub readonly statuses: List<Status>,
+  pub readonly versions: List<Version?>,
 }
   // Every piece is accounted for, in a way that its rule permits.
   claim @statuses.size == @terms.pieces.size
@@ -23,6 +24,10 @@ pub type Revision {
 
   claim if @statuses.has(:borrowed) { @terms.previous_run is not none }
 
+  // Each piece that's there has a version.
+  claim @versions.size == @statuses.size
+  claim every at in 0..@statuses.size { (@versions[at] is none) == (@statuses[at] == :omitted) }
+
   // An old forecast is never passed off as a new one.
   claim @statuses.has(:fresh)
 
@@ -33,6 +38,7 @@ pub fn Revision.source(self, at: Int) -> Deposit? {
   claim (result is none) == (@statuses[at] == :omitted)
   claim if result is some(deposit) {
     deposit.name == @terms.pieces[at].name
+      and deposit.version == @versions[at]
       and deposit.edition.forecast_time == @terms.edition.forecast_time
       and if @statuses[at] == :fresh {
         deposit.edition.run == @terms.edition.run
@@ -41,12 +47,12 @@ pub fn Revision.source(self, at: Int) -> Deposit? {
       }
   }
 
-  match @statuses[at] {
-    :fresh => Deposit { edition: @terms.edition, name: @terms.pieces[at].name }
-    :borrowed => loan(@terms, @terms.pieces[at])
-    :omitted => none
-  }
+  version = try @versions[at]
+  run = if @statuses[at] == :fresh { @terms.edition.run } else { try @terms.previous_run }
+  Deposit { edition: Edition { ..@terms.edition, run }, name: @terms.pieces[at].name, version }
 }
+
+fn Revision.sources(self) -> List<Deposit?> { List.filled_by(@statuses.size, at => @source(at)) }
 
 // As text, it looks like "revision 1 (borrowed rain; omitted temperature)".
 pub Revision is Shown {
@@ -82,10 +88,15 @@ pub fn first_revision(terms: Terms, deposits: [Deposit], now: Moment) -> Revisio
     }
   }
 
+  seal(terms, 1, deposits, now)
+}
+
+fn seal(terms: Terms, number: RevisionNumber, deposits: [Deposit], now: Moment) -> Revision? {
   if terms.pieces.any(piece => is_awaited(terms, piece, deposits, now)) { return none }
   statuses = terms.pieces.map(piece => best_status(terms, piece, deposits))
   if not statuses.has(:fresh) { return none }
-  Revision { terms, number: 1, statuses }
+  versions = terms.pieces.map(piece => best_source(terms, piece, deposits)?.version)
+  Revision { terms, number, statuses, versions }
 }
 
 // Returns the revision that follows this one, or none if no late piece improves on it. This doesn't
@@ -119,39 +130,43 @@ pub fn Revision.next(self, deposits: [Deposit]) -> Revision? {
     }
   }
 
-  statuses = List.filled_by(@statuses.size, at => {
-    better(@statuses[at], best_status(@terms, @terms.pieces[at], deposits))
-  })
-
-  if statuses == @statuses { return none }
-  Revision { terms: @terms, number: @number + 1, statuses }
-}
-
-table better(a: Status, b: Status) -> Status {
-  :fresh   | _        => :fresh
-  _        | :fresh   => :fresh
-  :omitted | :omitted => :omitted
-  _        | _        => :borrowed
+  offered = @sources().filter_map(held => held) + deposits
+  next = try seal(@terms, @number + 1, offered, @terms.deadline)
+  if next.statuses == @statuses { none } else { next }
 }
 
 // Rebuilds a revision that was published. Returns none if it couldn't have been, on these terms.
-pub fn restore(terms: Terms, number: RevisionNumber, statuses: [Status]) -> Revision? {
+pub fn restore(
+  terms: Terms,
+  number: RevisionNumber,
+  statuses: [Status],
+  versions: [Version?],
+) -> Revision? {
   claim if result is some(restored) {
-    restored.terms == terms and restored.number == number and restored.statuses == statuses
+    restored.terms == terms
+      and restored.number == number
+      and restored.statuses == statuses
+      and restored.versions == versions
   }
 
   claim every published: Revision {
-    if published.terms == terms and published.statuses == statuses { result is not none }
+    if published.terms == terms
+        and published.statuses == statuses
+        and published.versions == versions {
+      result is not none
+    }
   }
 
   if statuses.size != terms.pieces.size or not statuses.has(:fresh) { return none }
+  if versions.size != statuses.size { return none }
   if statuses.has(:borrowed) and terms.previous_run is none { return none }
   for at, piece in terms.pieces {
     if statuses[at] == :borrowed and not piece.rule.may_borrow { return none }
     if statuses[at] == :omitted and not piece.rule.may_omit { return none }
+    if (statuses[at] == :omitted) != (versions[at] is none) { return none }
   }
 
-  Revision { terms, number, statuses }
+  Revision { terms, number, statuses, versions }
 }
 
 // Returns the names of the pieces that an unsealed edition is waiting for.
@@ -169,17 +184,19 @@ fn is_awaited(terms: Terms, piece: Piece, deposits: [Deposit], now: Moment) -> B
 }
 
 fn best_status(terms: Terms, piece: Piece, deposits: [Deposit]) -> Status {
-  if deposits.has(Deposit { edition: terms.edition, name: piece.name }) { return :fresh }
-  if piece.rule.may_borrow and loan(terms, piece) is some(lent) and deposits.has(lent) {
-    return :borrowed
-  }
-
-  :omitted
+  source = best_source(terms, piece, deposits) else return :omitted
+  if source.edition == terms.edition { :fresh } else { :borrowed }
 }
 
-// Returns the one deposit that could stand in for this piece.
-fn loan(terms: Terms, piece: Piece) -> Deposit? {
-  Deposit { edition: Edition { ..terms.edition, run: try terms.previous_run }, name: piece.name }
+// Returns the edition's own deposit of this piece, or else the one that may stand in for it.
+fn best_source(terms: Terms, piece: Piece, deposits: [Deposit]) -> Deposit? {
+  if find(terms.edition, piece, deposits) is some(own) { return own }
+  if not piece.rule.may_borrow { return none }
+  find(Edition { ..terms.edition, run: try terms.previous_run }, piece, deposits)
+}
+
+fn find(edition: Edition, piece: Piece, deposits: [Deposit]) -> Deposit? {
+  deposits.first_where(deposit => deposit.edition == edition and deposit.name == piece.name)
 }
 
 // The claims' terms, which are written from the spec and call none of the code above.

@@ -1,3 +1,4 @@
+import ./policy { PieceName }
 import ./samples { edition }
 
 fn deposits_of(
@@ -53,7 +54,8 @@ test "an edition with nothing of its own isn't sealed" {
 }
 
 fn partial() -> Revision {
-  restore(samples.terms(), 1, [:fresh, :borrowed, :omitted]) else panic("that's permitted")
+  restore(samples.terms(), 1, [:fresh, :borrowed, :omitted], [1, 1, none])
+    else panic("that's permitted")
 }
 
 test "a late piece makes the next revision, and nothing else does" {
@@ -71,7 +73,10 @@ test "a revision keeps the pieces that the shared folder has lost" {
 }
 
 test "a revision that breaks its terms isn't restored" {
-  expect restore(samples.terms(), 1, [:borrowed, :fresh, :fresh]) is none
-  expect restore(samples.terms(), 1, [:fresh, :omitted, :fresh]) is none
-  expect restore(samples.terms(), 1, [:fresh, :fresh]) is none
+  expect restore(samples.terms(), 1, [:borrowed, :fresh, :fresh], [1, 1, 1]) is none
+  expect restore(samples.terms(), 1, [:fresh, :omitted, :fresh], [1, none, 1]) is none
+  expect restore(samples.terms(), 1, [:fresh, :fresh], [1, 1]) is none
+  expect restore(samples.terms(), 1, [:fresh, :fresh, :fresh], [1, 1]) is none
+  expect restore(samples.terms(), 1, [:fresh, :fresh, :fresh], [1, 1, none]) is none
+  expect restore(samples.terms(), 1, [:fresh, :fresh, :omitted], [1, 1, 1]) is none
 }
