@@ -68,11 +68,11 @@ pub fn Desk.state(self, terms: Terms) -> State {
   }
 
   deposits = @shelf.deposits_for(terms)
+  now = Clock.now()
   if found is some(last) {
-    return if last.next(deposits) is some(next) { :due(next) } else { :published(last) }
+    return if last.next(deposits, [], now) is some(next) { :due(next) } else { :published(last) }
   }
 
-  now = Clock.now()
   if sealing.first_revision(terms, deposits, now) is some(first) { return :due(first) }
   :waiting(sealing.awaited(terms, deposits, now))
 }
@@ -151,15 +151,16 @@ spec fn is_ready(state: State, revision: Revision) -> Bool {
 
 // Whether this state is what src/sealing decides, given the last revision and the deposits.
 spec fn is_decided(state: State, terms: Terms, standing: Revision?, arrived: [Deposit]) -> Bool {
-  if standing is some(revision) {
-    match revision.next(arrived) {
-      some(next) => state == :due(next)
-      none => state == :published(revision)
+  last Clock.now returned now
+    and if standing is some(revision) {
+      match revision.next(arrived, [], now) {
+        some(next) => state == :due(next)
+        none => state == :published(revision)
+      }
+    } else {
+      match sealing.first_revision(terms, arrived, now) {
+        some(first) => state == :due(first)
+        none => state is :waiting(_)
+      }
     }
-  } else {
-    last Clock.now returned now and match sealing.first_revision(terms, arrived, now) {
-      some(first) => state == :due(first)
-      none => state is :waiting(_)
-    }
-  }
 }

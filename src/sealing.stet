@@ -1,6 +1,6 @@
 // Decides when an edition is sealed, and what each of its revisions holds.
 import ./policy { Edition, Piece, Terms }
-import ./versioning { Deposit, Version }
+import ./versioning { Deposit, Notice, Version, is_condemned, was_withdrawn }
 
 pub type Status = fresh | borrowed | omitted
 pub type RevisionNumber = Int where it >= 1
@@ -73,18 +73,17 @@ fn Revision.gap(self, status: Status) -> Text? {
 
 // Returns revision 1, or none if the edition can't be sealed yet.
 pub fn first_revision(terms: Terms, deposits: [Deposit], now: Moment) -> Revision? {
-  // Before the deadline it takes every piece. After that, it takes all that can't be done without.
-  claim (result is not none)
-    == if now < terms.deadline {
-      every piece in terms.pieces { has_arrived(terms, piece, deposits) }
-    } else {
-      (any piece in terms.pieces { has_arrived(terms, piece, deposits) })
-        and every piece in terms.pieces { is_covered(terms, piece, deposits) }
-    }
-
+  claim (result is not none) == can_be_sealed(terms, deposits, now < terms.deadline)
   claim if result is some(first) {
     first.terms == terms and first.number == 1 and every at in 0..terms.pieces.size {
       is_best(first.statuses[at], terms, terms.pieces[at], deposits)
+    }
+  }
+
+  // It holds just the versions that it was given.
+  claim if result is some(first) {
+    every at in 0..terms.pieces.size {
+      if first.source(at) is some(held) { deposits.has(held) }
     }
   }
 
@@ -99,16 +98,27 @@ fn seal(terms: Terms, number: RevisionNumber, deposits: [Deposit], now: Moment) 
   Revision { terms, number, statuses, versions }
 }
 
-// Returns the revision that follows this one, or none if no late piece improves on it. This doesn't
-// read the time, so a machine whose clock is behind can't hold a late piece back.
-pub fn Revision.next(self, deposits: [Deposit]) -> Revision? {
-  claim (result is not none) == any at in 0..@statuses.size {
-    (@statuses[at] != :fresh and has_arrived(@terms, @terms.pieces[at], deposits))
-      or (@statuses[at] == :omitted and can_be_borrowed(@terms, @terms.pieces[at], deposits))
+// Returns the revision that follows this one. It's none if nothing has changed, or if this one
+// holds a bad version and the edition can't be sealed without it. `deposits` are the versions in
+// force.
+pub fn Revision.next(self, deposits: [Deposit], notices: [Notice], now: Moment) -> Revision? {
+  claim if is_sound(self, notices) {
+    (result is not none) == any at in 0..@statuses.size {
+      (@statuses[at] != :fresh and has_arrived(@terms, @terms.pieces[at], deposits))
+        or (@statuses[at] == :omitted and can_be_borrowed(@terms, @terms.pieces[at], deposits))
+    }
+  } else {
+    (result is not none) == can_be_sealed(
+      @terms,
+      @choices(deposits, notices),
+      now < @terms.deadline and every status in @statuses { status == :fresh },
+    )
   }
 
   claim if result is some(next) {
-    next.terms == @terms and next.number == @number + 1 and next.statuses != @statuses
+    next.terms == @terms
+      and next.number == @number + 1
+      and (next.statuses != @statuses or not is_sound(self, notices))
   }
 
   // A piece is the best that's been deposited, unless what's published is at least as good.
@@ -122,17 +132,55 @@ pub fn Revision.next(self, deposits: [Deposit]) -> Revision? {
     }
   }
 
-  // Readers never lose a piece or get a staler one, even if the shared folder has lost it.
+  // Only through a withdrawal do readers lose a piece or get a staler one, even if the shared
+  // folder has lost it.
   claim if result is some(next) {
     every at, status in @statuses {
-      (if status == :fresh { next.statuses[at] == :fresh })
-        and (if status == :borrowed { next.statuses[at] != :omitted })
+      if @source(at) is some(held) and not was_withdrawn(held, notices) {
+        (if status == :fresh { next.statuses[at] == :fresh })
+          and (if status == :borrowed { next.statuses[at] != :omitted })
+      }
     }
   }
 
-  offered = @sources().filter_map(held => held) + deposits
-  next = try seal(@terms, @number + 1, offered, @terms.deadline)
-  if next.statuses == @statuses { none } else { next }
+  // A bad version is never carried on.
+  claim if result is some(next)
+      and (every deposit in deposits { not is_condemned(deposit, notices) }) {
+    is_sound(next, notices)
+  }
+
+  next = try seal(@terms, @number + 1, @choices(deposits, notices), @judged_at(now))
+  if next.statuses == @statuses and next.versions == @versions { none } else { next }
+}
+
+// Returns the names of the pieces that a suspended edition is waiting for.
+pub fn Revision.awaited(self, deposits: [Deposit], notices: [Notice], now: Moment) -> List<Text> {
+  awaited(@terms, @choices(deposits, notices), @judged_at(now))
+}
+
+// Returns what the next revision can be made of. This one's pieces come first, in the versions now
+// in force, so that none is dropped because the shared folder has lost it.
+fn Revision.choices(self, deposits: [Deposit], notices: [Notice]) -> List<Deposit> {
+  claim every choice: Deposit {
+    result.has(choice)
+      == (deposits.has(choice) or any at in 0..@statuses.size {
+        @source(at) is some(held) and held.in_force(notices) == choice
+      })
+  }
+
+  @sources().filter_map(held => held?.in_force(notices)) + deposits
+}
+
+// A partial revision shows that the deadline has passed, so a machine whose clock is behind can't
+// hold the next one back.
+fn Revision.judged_at(self, now: Moment) -> Moment {
+  if @statuses.all(status => status == :fresh) { now } else { @terms.deadline }
+}
+
+pub fn Revision.holds_bad(self, notices: [Notice]) -> Bool {
+  claim result == not is_sound(self, notices)
+
+  @sources().any(source => source is some(held) and held.is_bad(notices))
 }
 
 // Rebuilds a revision that was published. Returns none if it couldn't have been, on these terms.
@@ -199,7 +247,24 @@ fn find(edition: Edition, piece: Piece, deposits: [Deposit]) -> Deposit? {
   deposits.first_where(deposit => deposit.edition == edition and deposit.name == piece.name)
 }
 
+// Whether the revision holds no bad version.
+pub spec fn is_sound(revision: Revision, notices: [Notice]) -> Bool {
+  every at in 0..revision.statuses.size {
+    if revision.source(at) is some(held) { not is_condemned(held, notices) }
+  }
+}
+
 // The claims' terms, which are written from the spec and call none of the code above.
+
+// Before the deadline it takes every piece. After that, it takes all that can't be done without.
+spec fn can_be_sealed(terms: Terms, deposits: [Deposit], is_early: Bool) -> Bool {
+  if is_early {
+    every piece in terms.pieces { has_arrived(terms, piece, deposits) }
+  } else {
+    (any piece in terms.pieces { has_arrived(terms, piece, deposits) })
+      and every piece in terms.pieces { is_covered(terms, piece, deposits) }
+  }
+}
 
 spec fn has_arrived(terms: Terms, piece: Piece, deposits: [Deposit]) -> Bool {
   any deposit in deposits {

@@ -58,18 +58,22 @@ fn partial() -> Revision {
     else panic("that's permitted")
 }
 
+fn after_partial(deposits: [Deposit], notices: [Notice] = []) -> Revision? {
+  partial().next(deposits, notices, samples.terms().deadline - 1h)  // The clock is behind.
+}
+
 test "a late piece makes the next revision, and nothing else does" {
   deposits = own(["wind"]) + previous(["wind", "rain"])
-  expect partial().next(deposits) is none
-  expect partial().next(deposits + own(["rain"]))?.statuses == [:fresh, :fresh, :omitted]
-  expect partial().next(deposits + own(["rain"]))?.number == 2
-  expect partial().next(deposits + previous(["temperature"]))?.statuses
+  expect after_partial(deposits) is none
+  expect after_partial(deposits + own(["rain"]))?.statuses == [:fresh, :fresh, :omitted]
+  expect after_partial(deposits + own(["rain"]))?.number == 2
+  expect after_partial(deposits + previous(["temperature"]))?.statuses
     == [:fresh, :borrowed, :borrowed]
 }
 
 test "a revision keeps the pieces that the shared folder has lost" {
-  expect partial().next([]) is none
-  expect partial().next(own(["temperature"]))?.statuses == [:fresh, :borrowed, :fresh]
+  expect after_partial([]) is none
+  expect after_partial(own(["temperature"]))?.statuses == [:fresh, :borrowed, :fresh]
 }
 
 test "a revision that breaks its terms isn't restored" {
@@ -79,4 +83,27 @@ test "a revision that breaks its terms isn't restored" {
   expect restore(samples.terms(), 1, [:fresh, :fresh, :fresh], [1, 1]) is none
   expect restore(samples.terms(), 1, [:fresh, :fresh, :fresh], [1, 1, none]) is none
   expect restore(samples.terms(), 1, [:fresh, :fresh, :omitted], [1, 1, 1]) is none
+}
+
+test "a correction replaces a borrowed version, even if the shared folder has lost its file" {
+  next = after_partial([], [previous(["rain"])[0].notice(:corrected, "units")])
+  expect next?.statuses == [:fresh, :borrowed, :omitted] and next?.versions == [1, 2, none]
+  expect after_partial([], [previous(["wind"])[0].notice(:corrected, "units")]) is none
+}
+
+test "a withdrawn piece is waited for until the deadline, and then follows its rule" {
+  terms = samples.terms()
+  whole = restore(terms, 1, [:fresh, :fresh, :fresh], [1, 1, 1]) else panic("that's permitted")
+  (name, lent, statuses): (PieceName, List<PieceName>, List<Status>?) = each(
+    ("wind", ["wind"], none),
+    ("rain", [], none),
+    ("rain", ["rain"], [:fresh, :borrowed, :fresh]),
+    ("temperature", [], [:fresh, :fresh, :omitted]),
+  )
+
+  notices = [own([name])[0].notice(:withdrawn, "gaps")]
+  expect whole.holds_bad(notices)
+  expect whole.next(previous(lent), notices, terms.deadline - 1us) is none
+  expect whole.awaited(previous(lent), notices, terms.deadline - 1us) == [name]
+  expect whole.next(previous(lent), notices, terms.deadline)?.statuses == statuses
 }
