@@ -42,8 +42,12 @@ pub fn set_clock(time_of_day: Str) {
 
 pub fn run(command: Str) -> CommandResult { run_command("{folders} {command}") }
 
-pub fn contents(piece: Str, run_hour: Str, hour: Str = "18") -> Text {
-  "{piece} for {hour}Z from {run_hour}Z"
+pub fn contents(piece: Str, run_hour: Str, hour: Str = "18", version: Int = 1) -> Text {
+  "{piece} for {hour}Z from {run_hour}Z{version_label(version)}"
+}
+
+pub fn version_label(version: Int) -> Text {
+  if version == 1 { "" } else { "v{version}" }
 }
 
 // Writes a producer's file, and returns the command that deposits it.
@@ -53,9 +57,25 @@ pub fn deposit_command(piece: Str, run_hour: Str, hour: Str = "18") -> Text {
   "deposit --run {in_full(run_hour)} --for {in_full(hour)} {piece} {file}"
 }
 
-// Deposits a piece, which has to succeed, and returns what was printed.
+// Writes the file that readers should get as this version, and returns the command that hands it
+// in.
+pub fn correct_command(piece: Str, run_hour: Str, version: Int = 2, hour: Str = "18") -> Text {
+  file = "jobs/{piece}-{run_hour}-{hour}{version_label(version)}"
+  write_file(file, contents(piece, run_hour, hour, version))
+  "correct --run {in_full(run_hour)} --for {in_full(hour)} --reason rerun {piece} {file}"
+}
+
 pub fn deposit(piece: Str, run_hour: Str, hour: Str = "18") -> Text {
-  result = run(deposit_command(piece, run_hour, hour))
+  output_of(deposit_command(piece, run_hour, hour))
+}
+
+pub fn correct(piece: Str, run_hour: Str, version: Int = 2) -> Text {
+  output_of(correct_command(piece, run_hour, version))
+}
+
+// Runs a command, which has to succeed, and returns what was printed.
+pub fn output_of(command: Str) -> Text {
+  result = run(command)
   expect result == CommandResult { stdout: result.stdout }
   result.stdout
 }
@@ -89,7 +109,7 @@ pub fn read_public(path: Str) -> Text? {
 }
 
 // Reads a revision as a reader would, checks each file against its manifest and its producer's, and
-// returns its labels, as in "wind:06 rain:00 temperature:-". It's none if there's no manifest.
+// returns its labels, as in "wind:06 rain:00v2 temperature:-". It's none if there's no manifest.
 pub fn revision(run_hour: Str, number: Int, hour: Str = "18") -> Text? {
   folder = "public/{in_full(hour)}/run-{in_full(run_hour)}/r{number}"
   listed = json.decode_saved<Manifest>(try read_public("{folder}/manifest.json")) catch e {
@@ -102,17 +122,18 @@ pub fn revision(run_hour: Str, number: Int, hour: Str = "18") -> Text? {
   for entry in listed.pieces {
     stored = read_public("{folder}/pieces/{entry.name}")
     (some(file), some(from_run)) = (entry.file, entry.from_run) else {
-      expect entry.status == :omitted and stored is none
+      expect entry.status == :omitted and stored is none and entry.version is none
       labels.push("{entry.name}:-")
       continue
     }
 
     from_hour = in_short(from_run)
-    expected = contents(entry.name, from_hour, hour)
+    version = entry.version else panic("a new manifest gives each file's version")
+    expected = contents(entry.name, from_hour, hour, version)
     expect stored == expected and file.path == "pieces/{entry.name}"
     expect file.bytes == expected.size and file.sha256 == codec.hex(sha256.sha256(expected))
     expect entry.status == if from_run == listed.run { :fresh } else { :borrowed }
-    labels.push("{entry.name}:{from_hour}")
+    labels.push("{entry.name}:{from_hour}{version_label(version)}")
   }
 
   labels.join(" ")

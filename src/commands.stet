@@ -9,7 +9,7 @@ import ./layout { BadFile }
 import ./policy { Edition, Refusal, Terms }
 import ./public { Public }
 import ./shelf { Shelf, Turn }
-import ./versioning { Deposit }
+import ./versioning { Deposit, Reason }
 
 // What a command has to say on standard output, and on standard error.
 pub data Report { lines: List<Text> = [], problems: List<Text> = [] }
@@ -28,21 +28,65 @@ fn Report.attempt(edit self, work: fn(edit Report) fails io.Error | BadFile) {
 
 pub fn deposit(desk: Desk, piece: Deposit, file: Path, wait: Duration, edit report: Report) {
   // Whoever stores a piece goes on to publish what it completes.
-  claim if succeeds { Shelf.put(_, _, piece, _, _) returned _ }
+  claim if succeeds {
+    any Desk.durable_notices returned known {
+      piece.in_force(known) is some(compared) and Shelf.put(_, _, compared, _, _) returned _
+    }
+  }
+
   claim after Shelf.put returned _ { settle_all called }
   claim before settle_all(_, held, _, _) { held.forecast_time == piece.edition.forecast_time }
 
   // These are checked before anything is made, so that a refusal leaves nothing behind.
   _ = terms_for(desk.shelf, piece)
+  (source, seen) = open_source(file)
+
+  turn = desk.shelf.take_turn(piece.edition.forecast_time, wait)
+  current = piece.in_force(desk.durable_notices(turn)) else fail Refusal.withdrawn_piece
+  desk.shelf.open_edition(turn, terms_for(desk.shelf, piece))
+  is_new = desk.shelf.put(turn, current, source, seen)
+  report.say(piece.edition, "{if is_new { "deposited" } else { "already has" }} {piece.name}")
+  settle_all(desk, turn, piece.edition, edit report)
+}
+
+pub fn correct(
+  desk: Desk,
+  piece: Deposit,
+  file: Path,
+  reason: Reason,
+  wait: Duration,
+  edit report: Report,
+) {
+  // Even a repeat goes on to publish, since the first try may have crashed.
+  claim if succeeds { Shelf.correct(_, _, piece) returned _ }
+  claim after Shelf.correct returned _ { settle_all called }
+  claim before settle_all(_, held) { held.forecast_time == piece.edition.forecast_time }
+
+  check_deposited(desk, piece)
+  (source, seen) = open_source(file)
+
+  turn = desk.shelf.take_turn(piece.edition.forecast_time, wait)
+  check_deposited(desk, piece)  // The forecast time may have just been retired.
+  notices = desk.durable_notices(turn)
+  news = if desk.shelf.correct(turn, piece, source, seen, reason, notices) {
+    "corrected {piece.name} to version {piece.newest(notices).version + 1}"
+  } else {
+    "already has {piece.name}"
+  }
+
+  report.say(piece.edition, news)
+  settle_all(desk, turn, piece.edition, edit report)
+}
+
+fn check_deposited(desk: Desk, piece: Deposit) {
+  if not desk.shelf.has(piece) { fail Refusal.never_deposited }
+}
+
+fn open_source(file: Path) -> (io.File, io.Stat) {
   source = file_details.open_regular_file(file)
   seen = source.stat()
   if seen.size == 0 { fail Refusal.empty_piece }
-
-  turn = desk.shelf.take_turn(piece.edition.forecast_time, wait)
-  desk.shelf.open_edition(turn, terms_for(desk.shelf, piece))
-  is_new = desk.shelf.put(turn, piece, source, seen)
-  report.say(piece.edition, "{if is_new { "deposited" } else { "already has" }} {piece.name}")
-  settle_all(desk, turn, piece.edition, edit report)
+  (source, seen)
 }
 
 fn terms_for(shelf: Shelf, piece: Deposit) -> Terms {

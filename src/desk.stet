@@ -5,9 +5,9 @@
 // be renamed, or has been published. It's never made again.
 import ./policy { Edition, Terms }
 import ./public { Public }
-import ./sealing { Revision, RevisionNumber }
+import ./sealing { Revision, RevisionNumber, is_sound }
 import ./shelf { Shelf, Turn }
-import ./versioning { Deposit }
+import ./versioning { Deposit, Notice }
 
 pub data Desk { shelf: Shelf, public: Public }
 
@@ -18,6 +18,13 @@ pub type State =
   | sealed(Revision)  // Its publisher stopped before renaming the draft.
   | published(Revision)
   | closed(RevisionNumber)  // This revision was published, and someone has removed it.
+
+// Returns the notices, having made sure that nothing that's built on them can outlast them.
+pub fn Desk.durable_notices(self, turn: Turn) -> List<Notice> {
+  notices = @shelf.notices(turn.forecast_time)
+  if not notices.is_empty() { @shelf.make_notices_durable(turn) }
+  notices
+}
 
 pub fn Desk.state(self, terms: Terms) -> State {
   // The answer follows from what was just read of this edition.
@@ -31,8 +38,9 @@ pub fn Desk.state(self, terms: Terms) -> State {
           some(_) => result == :closed(number - 1)
         }
       } else {
-        last Shelf.deposits_for(_, terms) returned arrived
-          and is_decided(result, terms, standing, arrived)
+        last Shelf.notices(_, terms.edition.forecast_time) returned known
+          and last Shelf.deposits_for(_, terms, known) returned arrived
+          and is_decided(result, terms, standing, arrived, known)
       }
   }
 
@@ -43,6 +51,11 @@ pub fn Desk.state(self, terms: Terms) -> State {
       and last Public.last_revision(_, terms) returned standing
       and revision.number > (noted else 0)
       and revision.number == (standing?.number else 0) + 1
+  }
+
+  // Nothing that's due holds a bad version.
+  claim if succeeds and result is :due(revision) {
+    last Shelf.notices(_, terms.edition.forecast_time) returned known and is_sound(revision, known)
   }
 
   // A draft only counts if it has the receipt, and follows the last revision.
@@ -67,10 +80,15 @@ pub fn Desk.state(self, terms: Terms) -> State {
     return if number - 1 == highest { :sealed(sealed) } else { :closed(number - 1) }
   }
 
-  deposits = @shelf.deposits_for(terms)
+  notices = @shelf.notices(terms.edition.forecast_time)
+  deposits = @shelf.deposits_for(terms, notices)
   now = Clock.now()
   if found is some(last) {
-    return if last.next(deposits, [], now) is some(next) { :due(next) } else { :published(last) }
+    return if last.next(deposits, notices, now) is some(next) {
+      :due(next)
+    } else {
+      :published(last)
+    }
   }
 
   if sealing.first_revision(terms, deposits, now) is some(first) { return :due(first) }
@@ -150,10 +168,16 @@ spec fn is_ready(state: State, revision: Revision) -> Bool {
 }
 
 // Whether this state is what src/sealing decides, given the last revision and the deposits.
-spec fn is_decided(state: State, terms: Terms, standing: Revision?, arrived: [Deposit]) -> Bool {
+spec fn is_decided(
+  state: State,
+  terms: Terms,
+  standing: Revision?,
+  arrived: [Deposit],
+  notices: [Notice],
+) -> Bool {
   last Clock.now returned now
     and if standing is some(revision) {
-      match revision.next(arrived, [], now) {
+      match revision.next(arrived, notices, now) {
         some(next) => state == :due(next)
         none => state == :published(revision)
       }

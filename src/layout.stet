@@ -17,6 +17,8 @@ pub fn bad_file(root: io.Folder, path: Str, problem: Str) -> BadFile {
 
 pub fn edition_folder(edition: Edition) -> Text { "{edition.forecast_time}/run-{edition.run}" }
 
+pub fn notices_path(forecast_time: Hour) -> Text { "{forecast_time}/notices.json" }
+
 // A folder that hasn't been made yet has no names.
 pub fn names_in(root: io.Folder, folder: Str) -> List<Text> {
   root.list_names(folder) catch io.Error { reason: :missing, .. } { [] }

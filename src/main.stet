@@ -9,7 +9,7 @@ import ./layout { BadFile }
 import ./policy { Edition, PieceName, Refusal }
 import ./public { Public }
 import ./shelf { Conflict, Shelf }
-import ./versioning { Deposit }
+import ./versioning { Deposit, Reason }
 
 // There's one way to publish, so nothing can go round the claims along it.
 claim never uses Public.prepare except [Desk.settle]
@@ -31,13 +31,20 @@ data Options {
 }
 
 type Command =
-  | deposit(piece: PieceName, file: cli.File, Target)  // hand in a piece, and publish what's due
-  | seal(Scope)                                        // publish what's due, as after a deadline
-  | status(Scope)                                      // show where each edition stands
+  | deposit(piece: PieceName, file: cli.File, Target)     // hand in a piece, and publish what's due
+  | correct(piece: PieceName, file: cli.File, Amendment)  // replace a piece with a new version
+  | seal(Scope)                                           // publish what's due, as after a deadline
+  | status(Scope)                                         // show where each edition stands
 
 data Target {
   run: Hour,            // when the model run started, as in 2027-01-07T06Z
   forecast_time: Hour,  // the hour that the piece is a forecast for
+}
+
+data Amendment {
+  run: Hour,            // the model run that deposited the piece
+  forecast_time: Hour,  // the hour that the piece is a forecast for
+  reason: Reason,       // what was wrong, which readers are told
 }
 
 data Scope {
@@ -49,7 +56,16 @@ Options is cli.Cli {
 }
 
 Target is cli.Cli { run as "--run HOUR", forecast_time as "--for HOUR" }
+
+Amendment is cli.Cli {
+  run as "--run HOUR", forecast_time as "--for HOUR", reason as "--reason TEXT"
+}
+
 Scope is cli.Cli { forecast_time as "--for HOUR" }
+
+fn Amendment.piece(self, name: PieceName) -> Deposit {
+  Deposit { edition: Edition { forecast_time: @forecast_time, run: @run }, name }
+}
 
 const refused: u8 = 1
 const misused: u8 = 2
@@ -69,6 +85,16 @@ fn run(options: Options, edit report: Report) {
     :deposit(name, file, target) => {
       edition = Edition { forecast_time: target.forecast_time, run: target.run }
       commands.deposit(desk, Deposit { edition, name }, file.path(), wait, edit report)
+    }
+    :correct(name, file, amendment) => {
+      commands.correct(
+        desk,
+        amendment.piece(name),
+        file.path(),
+        amendment.reason,
+        wait,
+        edit report,
+      )
     }
     :seal(scope) => commands.seal(desk, scope.forecast_time, wait, edit report)
     :status(scope) => commands.status(desk, scope.forecast_time, edit report)

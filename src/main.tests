@@ -8,7 +8,7 @@ import sim
 import tasks
 import unix { FileControl }
 import server/scenarios { CommandResult, check_concurrent, read_file, write_file }
-import ./agency { contents, deposit_command, failure, says }
+import ./agency { contents, correct_command, deposit_command, failure, says }
 import ./model { Model, Product }
 import ./policy { Piece, Policy, Rule, RunHours }
 import ./samples
@@ -702,6 +702,101 @@ test "an edition whose first deposit was cut short isn't sealed until it's made 
 
     agency.publish_partial()
     expect agency.revision("06", 1) == "wind:06 rain:00 temperature:-"
+  })
+}
+
+// Corrections and withdrawals.
+
+// Publishes revision 1 of the 00Z run, and of the 06Z run, which borrows its rain. Both omit
+// temperature.
+fn publish_both() {
+  agency.publish_partial()
+  _ = agency.deposit("wind", "00")
+}
+
+test "a correction revises its own edition and its borrower's, once" with scenarios {
+  with_agency(() => {
+    publish_both()
+    expect agency.correct("rain", "00")
+      == says("00", ["corrected rain to version 2"])
+        + says("06", ["published revision 2 (borrowed rain; omitted temperature)"])
+        + says("00", ["published revision 2 (omitted temperature)"])
+    expect agency.correct("rain", "00") == says("00", ["already has rain"])
+
+    expect agency.revision("06", 1) == "wind:06 rain:00 temperature:-"
+    expect agency.revision("06", 2) == "wind:06 rain:00v2 temperature:-"
+    expect agency.revision("00", 2) == "wind:00 rain:00v2 temperature:-"
+    expect agency.revision_count() == 4 and agency.latest() == "06 r2"
+  })
+}
+
+test "deposits and corrections are compared with the version in force" with scenarios {
+  with_agency(() => {
+    _ = agency.deposit("wind", "06")
+    waiting = "waiting for rain, temperature"
+    same = says("06", ["already has wind", waiting])
+    expect agency.correct("wind", "06", 1) == same
+    expect agency.correct("wind", "06") == says("06", ["corrected wind to version 2", waiting])
+
+    command = deposit_command("wind", "06")
+    expect agency.run(command)
+      == failure(1, "that piece was already deposited, with other contents")
+    expect agency.output_of("{command}v2") == same
+    expect agency.correct("wind", "06", 1) == says("06", ["corrected wind to version 3", waiting])
+  })
+}
+
+test "a mistaken correction changes nothing" with scenarios {
+  with_agency(() => {
+    agency.publish_partial()
+    strangers = [
+      correct_command("rain", "06"),  // It's only borrowed.
+      correct_command("snow", "06"),
+      correct_command("wind", "12"),
+      correct_command("wind", "06", hour: "12"),
+    ]
+
+    command = correct_command("wind", "06")
+    write_file("jobs/wind-06-18v2-empty", "")
+    files = agency.all_files()
+    for stranger in strangers {
+      expect agency.run(stranger) == failure(1, "that run never deposited that piece")
+    }
+
+    for reason in ["", "--reason ''", "--reason ' \t'"] {
+      result = agency.run(command.replace("--reason rerun", reason))
+      expect result.exit_code == 2 and result.stderr.contains("--reason")
+    }
+
+    expect agency.run("{command}-empty") == failure(1, "the file is empty")
+    expect agency.run("{command}x") == failure(3, "jobs/wind-06-18v2x: no such file or folder")
+    expect agency.all_files() == files
+  })
+}
+
+test "a file that changes while its correction waits for the lock isn't taken" with scenarios {
+  with_agency(() => {
+    agency.publish_partial()
+    holder = try_lock()
+    waiting = scenarios.start_command("{agency.folders} {correct_command("wind", "06")}")
+    expect waiting.wait_for_exit(2s) is none
+    write_file("jobs/wind-06-18v2", "half")
+    _ = take holder
+    expect waiting.wait_for_exit(2s) == 3
+    expect agency.deposit("wind", "06") == says("06", ["already has wind"])
+  })
+}
+
+test "damaged notices are reported, and never taken for none" with scenarios {
+  with_agency(() => {
+    for (piece, run) in [("rain", "00"), ("wind", "06")] { _ = agency.deposit(piece, run) }
+    _ = agency.correct("rain", "00")
+    path = "shared/2027-01-07T18Z/notices.json"
+    write_file(path, each("", "[0]"))
+    agency.set_clock("07:30")
+    result = agency.run("seal")
+    expect result.exit_code == 3 and result.stderr.starts_with("lastpiece: {path}: ")
+    expect agency.revision_count() == 0
   })
 }
 

@@ -67,6 +67,8 @@ pub table Refusal   | message: Str {
   deadline_too_late | "the deadline would be after the year 9999"
   unknown_piece     | "the edition has no piece of that name"
   empty_piece       | "the file is empty"
+  never_deposited   | "that run never deposited that piece"
+  withdrawn_piece   | "that piece is withdrawn, until `correct` gives it a new version"
 }
 
 // Returns the terms for an edition whose first piece arrives now.

@@ -16,7 +16,7 @@ import ./layout { bad_file, edition_folder }
 import ./manifest { File, Manifest, piece_path }
 import ./policy { Edition, Terms }
 import ./sealing { Revision, RevisionNumber }
-import ./shelf { Shelf, Turn }
+import ./shelf { Shelf, Turn, stored_in }
 import ./versioning { Deposit }
 
 pub type Public { root: io.Folder }
@@ -259,9 +259,7 @@ fn checksum(file: io.File) -> Text {
 
 // The checksum is of the bytes as they're copied, so it's right for the published file.
 fn Public.copy_in(self, draft: Str, deposit: Deposit, shelf: Shelf) -> File {
-  claim before io.Folder.open(_, from) {
-    from == "{deposit.edition.forecast_time}/run-{deposit.edition.run}/pieces/{deposit.name}"
-  }
+  claim before io.Folder.open(_, from) { from == "{stored_in(deposit)}/{deposit.name}" }
 
   claim before io.Folder.create_new(_, to) { to == "{draft}/pieces/{deposit.name}" }
   claim if succeeds {

@@ -2,16 +2,20 @@
 //
 //     policy.json
 //     FORECAST_TIME/.lock
+//     FORECAST_TIME/notices.json
 //     FORECAST_TIME/run-RUN/terms.json
 //     FORECAST_TIME/run-RUN/pieces/NAME
+//     FORECAST_TIME/run-RUN/vVERSION/NAME
 //     FORECAST_TIME/run-RUN/receipt
+//
+// Version 1 of a piece is in pieces/. A later one only counts once a notice says so.
 import io
 import json
 import ./hours { Hour }
-import ./layout { bad_file, edition_folder }
+import ./layout { bad_file, edition_folder, notices_path }
 import ./policy { Edition, PieceName, Policy, Terms }
 import ./sealing { RevisionNumber }
-import ./versioning { Deposit }
+import ./versioning { Deposit, Notice, Reason, is_condemned }
 
 pub type Shelf { root: io.Folder }
 
@@ -47,7 +51,7 @@ pub fn Shelf.terms(self, edition: Edition) -> Terms? {
 }
 
 // Returns the edition's own pieces, and the previous run's for the same forecast time.
-pub fn Shelf.deposits_for(self, terms: Terms) -> List<Deposit> {
+pub fn Shelf.deposits_for(self, terms: Terms, notices: [Notice]) -> List<Deposit> {
   claim if succeeds {
     was_gathered(terms.edition, result)
       and if terms.previous_run is some(run) {
@@ -57,19 +61,56 @@ pub fn Shelf.deposits_for(self, terms: Terms) -> List<Deposit> {
 
   claim if succeeds {
     every deposit in result {
-      any Shelf.deposits_of returned found { found.has(deposit) }
+      not is_condemned(deposit, notices)
+        and any Shelf.in_force returned found { found.has(deposit) }
     }
   }
 
-  own = @deposits_of(terms.edition)
-  own + @deposits_of(Edition { ..terms.edition, run: terms.previous_run else return own })
+  own = @in_force(terms.edition, notices)
+  own + @in_force(Edition { ..terms.edition, run: terms.previous_run else return own }, notices)
+}
+
+// Returns the version in force of each of the edition's pieces, unless its file has been cleared
+// out.
+fn Shelf.in_force(self, edition: Edition, notices: [Notice]) -> List<Deposit> {
+  claim if succeeds {
+    every deposit in result {
+      deposit.edition == edition and not is_condemned(deposit, notices)
+    }
+  }
+
+  claim if succeeds {
+    last Shelf.deposits_of(_, edition) returned first and every deposit: Deposit {
+      if deposit.version == 1 {
+        result.has(deposit) == (first.has(deposit) and not is_condemned(deposit, notices))
+      }
+    }
+  }
+
+  stored = @deposits_of(edition) + @corrections_of(edition, notices)
+  stored.filter(deposit => not deposit.is_bad(notices))
+}
+
+fn Shelf.corrections_of(self, edition: Edition, notices: [Notice]) -> List<Deposit> {
+  claim if succeeds {
+    every deposit in result { deposit.edition == edition and deposit.version > 1 }
+  }
+
+  var found = List<Deposit>()
+  for name in Set.of(notices.map(notice => notice.piece)) {
+    newest = Deposit { edition, name }.newest(notices)
+    if newest.version > 1 and @has(newest) { found.push(newest) }
+  }
+
+  found
 }
 
 fn Shelf.deposits_of(self, edition: Edition) -> List<Deposit> {
   claim if succeeds {
     last layout.names_in(_, "{edition.forecast_time}/run-{edition.run}/pieces") returned listed
       and every deposit: Deposit {
-        result.has(deposit) == (deposit.edition == edition and listed.has(deposit.name))
+        result.has(deposit)
+          == (deposit.edition == edition and deposit.version == 1 and listed.has(deposit.name))
       }
   }
 
@@ -80,11 +121,9 @@ fn Shelf.deposits_of(self, edition: Edition) -> List<Deposit> {
 
 // Opens a piece, and first makes it durable, in case whoever stored it was killed before doing so.
 pub fn Shelf.open_piece(self, deposit: Deposit) -> io.File {
-  claim before io.Folder.open {
-    io.Folder.sync(_, "{deposit.edition.forecast_time}/run-{deposit.edition.run}/pieces") returned _
-  }
+  claim before io.Folder.open { io.Folder.sync(_, stored_in(deposit)) returned _ }
 
-  @root.sync(pieces_folder(deposit.edition))
+  @root.sync(version_folder(deposit))
   @root.open(piece_path(deposit))
 }
 
@@ -156,17 +195,75 @@ pub fn Shelf.put(self, turn: Turn, deposit: Deposit, source: io.File, seen: io.S
       and last io.Folder.exists(_, to) returned false
   }
 
-  path = piece_path(deposit)
-  if @root.exists(path) {
+  // Only a correction stores a later version, so one whose file is lost fails here.
+  if deposit.version > 1 or @has(deposit) {
     check_same(@open_piece(deposit), source)
     return false
   }
 
-  @root.save_with(path, add => {
+  @store(deposit, source, seen)
+  true
+}
+
+// Stores a copy of `source` as the piece's next version. Returns false if those bytes are in force.
+pub fn Shelf.correct(
+  self,
+  turn: Turn,
+  piece: Deposit,
+  source: io.File,
+  seen: io.Stat,
+  reason: Reason,
+  notices: [Notice],
+) -> Bool {
+  require turn.forecast_time == piece.edition.forecast_time
+
+  // No version that has counted is overwritten, though one that a crash left without a notice is.
+  claim before Shelf.store(_, stored, _, _) {
+    stored.edition == piece.edition
+      and stored.name == piece.name
+      and stored.version == piece.newest(notices).version + 1
+  }
+
+  // The correction takes effect only once its file is stored.
+  claim before Shelf.add_notice(_, _, earlier, notice) {
+    Shelf.store returned _
+      and earlier == notices
+      and notice == piece.newest(notices).notice(:corrected, reason)
+  }
+
+  claim if succeeds {
+    if result {
+      Shelf.add_notice returned _
+    } else {
+      check_same returned _ and Shelf.store never called
+    }
+  }
+
+  replaced = piece.newest(notices)
+  if not replaced.is_bad(notices) and @has_bytes(replaced, source) { return false }
+
+  next = Deposit { ..replaced, version: replaced.version + 1 }
+  @root.make_folders(edition_folder(next.edition))
+  @root.make_folders(version_folder(next))
+  @store(next, source, seen)
+  @add_notice(turn, notices, replaced.notice(:corrected, reason))
+  true
+}
+
+fn Shelf.store(self, deposit: Deposit, source: io.File, seen: io.Stat) {
+  claim before io.Folder.save_with(_, to) { to == "{stored_in(deposit)}/{deposit.name}" }
+
+  @root.save_with(piece_path(deposit), add => {
     source.read_with(chunk => add(chunk))
     if source.stat() != seen { fail source.error(:changed) }
   })
+}
 
+pub fn Shelf.has(self, deposit: Deposit) -> Bool { @root.exists(piece_path(deposit)) }
+
+fn Shelf.has_bytes(self, deposit: Deposit, source: io.File) -> Bool {
+  if not @has(deposit) { return false }
+  check_same(@open_piece(deposit), source) catch Conflict(_) { return false }
   true
 }
 
@@ -177,6 +274,21 @@ fn check_same(stored: io.File, source: io.File) {
     if stored.read_exact(at, chunk.size) != chunk { fail Conflict {} }
     at += chunk.size
   })
+}
+
+// Returns the corrections and withdrawals that have taken effect, oldest first.
+pub fn Shelf.notices(self, forecast_time: Hour) -> List<Notice> {
+  path = notices_path(forecast_time)
+  text = @root.read(path) catch io.Error { reason: :missing, .. } { return [] }
+  json.decode_saved<List<Notice>>(text) catch e { fail bad_file(@root, path, "{e}") }
+}
+
+// A notice can be there without being durable, if its writer was killed.
+pub fn Shelf.make_notices_durable(self, turn: Turn) { @root.sync("{turn.forecast_time}") }
+
+// This one save is what makes a correction or a withdrawal take effect.
+pub fn Shelf.add_notice(self, turn: Turn, earlier: [Notice], notice: Notice) {
+  @root.save(notices_path(turn.forecast_time), versioning.encode(earlier + [notice]))
 }
 
 // Returns the last revision that was sealed. It's kept here so that clearing out the public folder
@@ -197,7 +309,21 @@ pub fn Shelf.save_receipt(self, turn: Turn, edition: Edition, number: RevisionNu
 fn receipt_path(edition: Edition) -> Text { "{edition_folder(edition)}/receipt" }
 fn terms_path(edition: Edition) -> Text { "{edition_folder(edition)}/terms.json" }
 fn pieces_folder(edition: Edition) -> Text { "{edition_folder(edition)}/pieces" }
-fn piece_path(deposit: Deposit) -> Text { "{pieces_folder(deposit.edition)}/{deposit.name}" }
+fn piece_path(deposit: Deposit) -> Text { "{version_folder(deposit)}/{deposit.name}" }
+
+fn version_folder(deposit: Deposit) -> Text {
+  if deposit.version == 1 { return pieces_folder(deposit.edition) }
+  "{edition_folder(deposit.edition)}/v{deposit.version}"
+}
+
+pub spec fn stored_in(deposit: Deposit) -> Text {
+  own = deposit.edition
+  if deposit.version == 1 {
+    "{own.forecast_time}/run-{own.run}/pieces"
+  } else {
+    "{own.forecast_time}/run-{own.run}/v{deposit.version}"
+  }
+}
 
 // Whether the edition's pieces were looked for, and all that were found are among `deposits`.
 spec fn was_gathered(edition: Edition, deposits: [Deposit]) -> Bool {

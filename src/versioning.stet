@@ -17,6 +17,8 @@ pub data Notice { run: Hour, piece: PieceName, version: Version, action: Action,
 
 pub Notice is Json { is_saved = true }
 
+pub fn encode(notices: [Notice]) -> Text { "{json.pretty(json.encode(notices))}\n" }
+
 pub fn Deposit.notice(self, action: Action, reason: Reason) -> Notice {
   Notice { run: @edition.run, piece: @name, version: @version, action, reason }
 }
