@@ -65,6 +65,10 @@ pub fn correct_command(piece: Str, run_hour: Str, version: Int = 2, hour: Str = 
   "correct --run {in_full(run_hour)} --for {in_full(hour)} --reason rerun {piece} {file}"
 }
 
+pub fn withdraw_command(piece: Str, run_hour: Str, hour: Str = "18") -> Text {
+  "withdraw --run {in_full(run_hour)} --for {in_full(hour)} --reason faulty {piece}"
+}
+
 pub fn deposit(piece: Str, run_hour: Str, hour: Str = "18") -> Text {
   output_of(deposit_command(piece, run_hour, hour))
 }
@@ -72,6 +76,8 @@ pub fn deposit(piece: Str, run_hour: Str, hour: Str = "18") -> Text {
 pub fn correct(piece: Str, run_hour: Str, version: Int = 2) -> Text {
   output_of(correct_command(piece, run_hour, version))
 }
+
+pub fn withdraw(piece: Str, run_hour: Str) -> Text { output_of(withdraw_command(piece, run_hour)) }
 
 // Runs a command, which has to succeed, and returns what was printed.
 pub fn output_of(command: Str) -> Text {

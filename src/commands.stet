@@ -78,6 +78,38 @@ pub fn correct(
   settle_all(desk, turn, piece.edition, edit report)
 }
 
+pub fn withdraw(desk: Desk, piece: Deposit, reason: Reason, wait: Duration, edit report: Report) {
+  // The version in force gets a notice, and nothing else does.
+  claim before Shelf.add_notice(_, _, earlier, notice) {
+    last Desk.durable_notices returned known
+      and earlier == known
+      and piece.in_force(known) is some(bad)
+      and notice == bad.notice(:withdrawn, reason)
+  }
+
+  claim before settle_all(_, held) {
+    held.forecast_time == piece.edition.forecast_time
+      and last Desk.durable_notices returned known
+      and (piece.in_force(known) is none or Shelf.add_notice returned _)
+  }
+
+  claim if succeeds { settle_all returned _ }
+
+  check_deposited(desk, piece)
+
+  turn = desk.shelf.take_turn(piece.edition.forecast_time, wait)
+  check_deposited(desk, piece)  // The forecast time may have just been retired.
+  notices = desk.durable_notices(turn)
+  if piece.in_force(notices) is some(current) {
+    desk.shelf.add_notice(turn, notices, current.notice(:withdrawn, reason))
+    report.say(piece.edition, "withdrew {piece.name}")
+  } else {
+    report.say(piece.edition, "already withdrew {piece.name}")
+  }
+
+  settle_all(desk, turn, piece.edition, edit report, lists_suspended: true)
+}
+
 fn check_deposited(desk: Desk, piece: Deposit) {
   if not desk.shelf.has(piece) { fail Refusal.never_deposited }
 }
@@ -129,7 +161,10 @@ fn status_of(desk: Desk, forecast_time: Hour, edit report: Report) {
       terms = desk.shelf.terms(edition) else return
       state = desk.state(terms)
       var news = describe(state)
-      if state is :waiting(_) { news += " (deadline {time.Timestamp.of(terms.deadline)})" }
+      if state is :waiting(_) | :suspended(_, _) {
+        news += " (deadline {time.Timestamp.of(terms.deadline)})"
+      }
+
       if latest is some(address) and address.run == edition.run { news += ", latest" }
       notes.say(edition, news)
     })
@@ -141,8 +176,15 @@ fn forecast_times(shelf: Shelf, only: Hour?) -> List<Hour> {
 }
 
 // Publishes what's due in every run, since a piece may be the one that the next run has to borrow.
-// It reports each publication, and what holds up the `asked` edition.
-fn settle_all(desk: Desk, turn: Turn, asked: Edition?, edit report: Report) {
+// It reports each publication, and what holds up the `asked` edition, or with `lists_suspended`,
+// any suspended one.
+fn settle_all(
+  desk: Desk,
+  turn: Turn,
+  asked: Edition?,
+  edit report: Report,
+  lists_suspended: Bool = false,
+) {
   // Unless a problem is reported, every edition that's open has been settled.
   claim if succeeds and report.problems.size == old report.problems.size {
     last Shelf.editions(_, turn.forecast_time) returned listed
@@ -166,6 +208,9 @@ fn settle_all(desk: Desk, turn: Turn, asked: Edition?, edit report: Report) {
       match state {
         :due(revision) | :sealed(revision) => notes.say(edition, "published {revision}")
         :waiting(_) | :closed(_) => if asked == edition { notes.say(edition, describe(state)) }
+        :suspended(_, _) => if lists_suspended or asked == edition {
+          notes.say(edition, describe(state))
+        }
         :published(_) => {}
       }
     })
@@ -176,12 +221,16 @@ fn settle_all(desk: Desk, turn: Turn, asked: Edition?, edit report: Report) {
 
 fn describe(state: State) -> Text {
   match state {
-    :waiting(names) if names.is_empty() => "waiting for a piece of its own"
-    :waiting(names) => "waiting for {names.join(", ")}"
+    :waiting(names) => describe_wait(names)
+    :suspended(_, names) => "suspended, {describe_wait(names)}"
     :due(revision) | :sealed(revision) => "{revision} is due"
     :published(revision) => "{revision}"
     :closed(number) => "closed, since revision {number} was removed from the public folder"
   }
+}
+
+fn describe_wait(names: [Text]) -> Text {
+  "waiting for {if names.is_empty() { "a piece of its own" } else { names.join(", ") }}"
 }
 
 spec fn was_settled(edition: Edition) -> Bool {

@@ -17,6 +17,8 @@ pub type State =
   | due(Revision)
   | sealed(Revision)  // Its publisher stopped before renaming the draft.
   | published(Revision)
+  // This holds a bad version, and the next waits for these pieces.
+  | suspended(Revision, List<Text>)
   | closed(RevisionNumber)  // This revision was published, and someone has removed it.
 
 // Returns the notices, having made sure that nothing that's built on them can outlast them.
@@ -84,11 +86,9 @@ pub fn Desk.state(self, terms: Terms) -> State {
   deposits = @shelf.deposits_for(terms, notices)
   now = Clock.now()
   if found is some(last) {
-    return if last.next(deposits, notices, now) is some(next) {
-      :due(next)
-    } else {
-      :published(last)
-    }
+    if last.next(deposits, notices, now) is some(next) { return :due(next) }
+    if not last.holds_bad(notices) { return :published(last) }
+    return :suspended(last, last.awaited(deposits, notices, now))
   }
 
   if sealing.first_revision(terms, deposits, now) is some(first) { return :due(first) }
@@ -123,14 +123,18 @@ pub fn Desk.settle(self, turn: Turn, terms: Terms) -> State {
   claim before Shelf.save_receipt(_, _, edition, number) {
     edition == terms.edition and last Desk.state(_, terms) returned found and match found {
       :due(next) | :sealed(next) => number == next.number and is_ready(found, next)
-      :published(standing) =>
+      :published(standing) | :suspended(standing, _) =>
         number == standing.number and Public.make_durable(_, edition) returned _
       :waiting(_) | :closed(_) => false
     }
   }
 
   // The last revision always ends up with one, even if it had been lost.
-  claim if succeeds and result is :due(standing) | :sealed(standing) | :published(standing) {
+  claim if succeeds
+      and result is :due(standing)
+        | :sealed(standing)
+        | :published(standing)
+        | :suspended(standing, _) {
     Shelf.save_receipt(_, _, terms.edition, standing.number) returned _
       or (last Shelf.receipt(_, terms.edition) returned noted and noted == standing.number)
   }
@@ -148,7 +152,7 @@ pub fn Desk.settle(self, turn: Turn, terms: Terms) -> State {
       @shelf.save_receipt(turn, terms.edition, revision.number)
       @public.publish(turn, revision)
     }
-    :published(revision) => {
+    :published(revision) | :suspended(revision, _) => {
       @public.make_durable(terms.edition)
       if @shelf.receipt(terms.edition) != revision.number {
         @shelf.save_receipt(turn, terms.edition, revision.number)
@@ -179,7 +183,8 @@ spec fn is_decided(
     and if standing is some(revision) {
       match revision.next(arrived, notices, now) {
         some(next) => state == :due(next)
-        none => state == :published(revision)
+        none if is_sound(revision, notices) => state == :published(revision)
+        none => state is :suspended(held, _) and held == revision
       }
     } else {
       match sealing.first_revision(terms, arrived, now) {

@@ -33,6 +33,7 @@ data Options {
 type Command =
   | deposit(piece: PieceName, file: cli.File, Target)     // hand in a piece, and publish what's due
   | correct(piece: PieceName, file: cli.File, Amendment)  // replace a piece with a new version
+  | withdraw(piece: PieceName, Amendment)                 // take a bad piece out of use
   | seal(Scope)                                           // publish what's due, as after a deadline
   | status(Scope)                                         // show where each edition stands
 
@@ -95,6 +96,9 @@ fn run(options: Options, edit report: Report) {
         wait,
         edit report,
       )
+    }
+    :withdraw(name, amendment) => {
+      commands.withdraw(desk, amendment.piece(name), amendment.reason, wait, edit report)
     }
     :seal(scope) => commands.seal(desk, scope.forecast_time, wait, edit report)
     :status(scope) => commands.status(desk, scope.forecast_time, edit report)

@@ -8,7 +8,7 @@ import sim
 import tasks
 import unix { FileControl }
 import server/scenarios { CommandResult, check_concurrent, read_file, write_file }
-import ./agency { contents, correct_command, deposit_command, failure, says }
+import ./agency { contents, correct_command, deposit_command, failure, says, withdraw_command }
 import ./model { Model, Product }
 import ./policy { Piece, Policy, Rule, RunHours }
 import ./samples
@@ -746,7 +746,7 @@ test "deposits and corrections are compared with the version in force" with scen
   })
 }
 
-test "a mistaken correction changes nothing" with scenarios {
+test "a mistaken correction or withdrawal changes nothing" with scenarios {
   with_agency(() => {
     agency.publish_partial()
     strangers = [
@@ -754,6 +754,8 @@ test "a mistaken correction changes nothing" with scenarios {
       correct_command("snow", "06"),
       correct_command("wind", "12"),
       correct_command("wind", "06", hour: "12"),
+      withdraw_command("rain", "06"),
+      withdraw_command("wind", "06", hour: "12"),
     ]
 
     command = correct_command("wind", "06")
@@ -764,8 +766,10 @@ test "a mistaken correction changes nothing" with scenarios {
     }
 
     for reason in ["", "--reason ''", "--reason ' \t'"] {
-      result = agency.run(command.replace("--reason rerun", reason))
-      expect result.exit_code == 2 and result.stderr.contains("--reason")
+      for line in [command, withdraw_command("wind", "06").replace("faulty", "rerun")] {
+        result = agency.run(line.replace("--reason rerun", reason))
+        expect result.exit_code == 2 and result.stderr.contains("--reason")
+      }
     }
 
     expect agency.run("{command}-empty") == failure(1, "the file is empty")
@@ -797,6 +801,50 @@ test "damaged notices are reported, and never taken for none" with scenarios {
     result = agency.run("seal")
     expect result.exit_code == 3 and result.stderr.starts_with("lastpiece: {path}: ")
     expect agency.revision_count() == 0
+  })
+}
+
+test "a withdrawn piece is missing, for borrowers too, until it's corrected" with scenarios {
+  with_agency(() => {
+    publish_both()
+    news = ["suspended, waiting for rain"]
+    both = says("06", news) + says("00", news)
+    expect agency.withdraw("rain", "00") == says("00", ["withdrew rain"]) + both
+    expect agency.withdraw("rain", "00") == says("00", ["already withdrew rain"]) + both
+    expect agency.run(deposit_command("rain", "00"))
+      == failure(1, "that piece is withdrawn, until `correct` gives it a new version")
+    expect agency.run("seal") == CommandResult {}
+    expect agency.deposit("temperature", "06") == says("06", ["deposited temperature", news[0]])
+
+    expect agency.correct("rain", "00", 1)  // These are the bytes that were withdrawn.
+      == says("00", ["corrected rain to version 2"])
+        + says("06", ["published revision 2 (borrowed rain)"])
+        + says("00", ["published revision 2 (omitted temperature)"])
+  })
+}
+
+test "an edition that loses a piece early is suspended until its own deadline" with scenarios {
+  with_agency(() => {
+    for piece in ["wind", "rain", "temperature"] { _ = agency.deposit(piece, "06") }
+    write_file("shared/policy.json", samples.policy_json.replace("90", "0"))
+    news = "suspended, waiting for temperature"
+    expect agency.withdraw("temperature", "06") == says("06", ["withdrew temperature", news])
+    expect agency.output_of("status").contains("{news} (deadline 2027-01-07T07:30:00Z)")
+
+    agency.set_clock("07:30")
+    expect agency.output_of("seal") == says("06", ["published revision 2 (omitted temperature)"])
+    expect agency.latest() == "06 r2"
+  })
+}
+
+test "an edition whose only piece is withdrawn isn't made up of loans" with scenarios {
+  with_agency(() => {
+    write_file("shared/policy.json", samples.policy_json.replace("required", "borrow"))
+    publish_both()
+    expect agency.withdraw("wind", "06")
+      == says("06", ["withdrew wind", "suspended, waiting for a piece of its own"])
+    expect agency.deposit("rain", "06")
+      == says("06", ["deposited rain", "published revision 2 (borrowed wind; omitted temperature)"])
   })
 }
 
