@@ -152,6 +152,24 @@ pub fn latest(hour: Str = "18") -> Text? {
   "{in_short(listed.run)} r{listed.revision}"
 }
 
+// Returns the notices that a reader finds, as in "00 rain 1 corrected: rerun", or none if there's
+// no such file.
+pub fn notices(hour: Str = "18") -> List<Text>? {
+  read_notices(hour) catch e { panic("{e}") }
+}
+
+fn read_notices(hour: Str) -> List<Text>? {
+  listed = json.parse(try read_public("public/{in_full(hour)}/notices.json"))
+  var lines = List<Text>()
+  for notice in listed.root().items() {
+    piece = "{in_short(samples.hour(notice.at("run").text()))} {notice.at("piece").text()}"
+    news = "{notice.at("action").text()}: {notice.at("reason").text()}"
+    lines.push("{piece} {notice.at("version").int()} {news}")
+  }
+
+  lines
+}
+
 pub fn all_files() -> Map<Text, List<u8>> { main_host().edit_disk(disk => disk.files) }
 
 pub fn revision_count() -> Int {

@@ -191,10 +191,20 @@ fn settle_all(
       and every edition in listed { was_settled(edition) }
   }
 
-  // The link is looked at last, so it takes in all that was just published.
-  claim if succeeds { Public.advance_latest returned _ }
+  // The link is looked at next, so it takes in all that was just published.
+  claim if succeeds { Public.advance_latest called }
+  claim if succeeds and report.problems.size == old report.problems.size {
+    Public.advance_latest returned _
+  }
+
   claim before Desk.settle { Public.advance_latest never called }
 
+  // Readers are told of every notice, even if an edition or the link is in trouble.
+  claim if succeeds {
+    last Desk.durable_notices returned known and Public.post_notices(_, _, known) returned _
+  }
+
+  notices = desk.durable_notices(turn)
   for edition in desk.shelf.editions(turn.forecast_time) {
     report.attempt((edit notes) => {
       // An edition has no terms if its first deposit was cut short.
@@ -216,7 +226,10 @@ fn settle_all(
     })
   }
 
-  desk.public.advance_latest(turn)
+  report.attempt((edit _notes) => desk.public.advance_latest(turn))
+
+  // These come last, so that a reader who acts on one doesn't fetch the bad version again.
+  desk.public.post_notices(turn, notices)
 }
 
 fn describe(state: State) -> Text {

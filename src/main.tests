@@ -848,6 +848,29 @@ test "an edition whose only piece is withdrawn isn't made up of loans" with scen
   })
 }
 
+test "readers get each notice once, oldest first, even if nothing is published" with scenarios {
+  with_agency(() => {
+    _ = agency.deposit("rain", "00")
+    _ = agency.correct("rain", "00", 1)
+    expect agency.notices() is none
+
+    _ = agency.output_of(correct_command("rain", "00").replace("rerun", `'"mm", not µm'`))
+    for _ in 0..2 { _ = agency.withdraw("rain", "00") }
+    for _ in 0..2 { _ = agency.correct("rain", "00", 3) }
+    expected: List<Text> = [
+      `00 rain 1 corrected: "mm", not µm`,
+      "00 rain 2 withdrawn: faulty",
+      "00 rain 2 corrected: rerun",
+    ]
+
+    expect agency.notices() == expected and agency.notices("12") is none
+
+    path = "public/2027-01-07T18Z/notices.json"
+    if each(false, true) { scenarios.remove_file(path) } else { write_file(path, "[") }
+    expect agency.run("seal") == CommandResult {} and agency.notices() == expected
+  })
+}
+
 // Races and failures.
 
 fn full_command(piece: Str, run_hour: Str) -> Text {

@@ -3,6 +3,7 @@
 // exists.
 //
 //     FORECAST_TIME/latest -> run-RUN/rNUMBER
+//     FORECAST_TIME/notices.json
 //     FORECAST_TIME/run-RUN/rNUMBER/manifest.json
 //     FORECAST_TIME/run-RUN/rNUMBER/pieces/NAME
 import codec
@@ -12,12 +13,12 @@ import json
 import sha256
 import ./hours { Hour }
 import ./latest { Address }
-import ./layout { bad_file, edition_folder }
+import ./layout { bad_file, edition_folder, notices_path }
 import ./manifest { File, Manifest, piece_path }
 import ./policy { Edition, Terms }
 import ./sealing { Revision, RevisionNumber }
 import ./shelf { Shelf, Turn, stored_in }
-import ./versioning { Deposit }
+import ./versioning { Deposit, Notice }
 
 pub type Public { root: io.Folder }
 
@@ -281,6 +282,25 @@ fn Public.copy_in(self, draft: Str, deposit: Deposit, shelf: Shelf) -> File {
 
 // A revision can be there without being durable, if its publisher was killed just after the rename.
 pub fn Public.make_durable(self, edition: Edition) { @root.sync(edition_folder(edition)) }
+
+// Brings the readers' copy of the notices up to date.
+pub fn Public.post_notices(self, turn: Turn, notices: [Notice]) {
+  claim before io.Folder.save(_, to, saved) {
+    to == "{turn.forecast_time}/notices.json"
+      and last versioning.encode(notices) returned encoded
+      and saved == encoded.bytes
+  }
+
+  if notices.is_empty() { return }
+  (path, text) = (notices_path(turn.forecast_time), versioning.encode(notices))
+  @root.make_folders("{turn.forecast_time}")
+  posted = @root.read(path) catch io.Error { reason: :missing, .. } { [] }
+  if posted == text.bytes {
+    @root.sync("{turn.forecast_time}")  // Whoever saved them may have been killed before this.
+  } else {
+    @root.save(path, text)
+  }
+}
 
 // Points the latest link at the newest revision. It goes by what's in the folder, so it also
 // finishes the work of an invocation that was killed.
