@@ -152,6 +152,18 @@ pub fn latest(hour: Str = "18") -> Text? {
   "{in_short(listed.run)} r{listed.revision}"
 }
 
+// Returns what the latest link says, even if there's nothing there.
+pub fn link() -> Text? {
+  main_host().run_function(() => {
+    target = file_details.link_target("public/2027-01-07T18Z/latest") catch e {
+      expect e.reason == :missing
+      return none
+    }
+
+    target.into_text()
+  })
+}
+
 // Returns the notices that a reader finds, as in "00 rain 1 corrected: rerun", or none if there's
 // no such file.
 pub fn notices(hour: Str = "18") -> List<Text>? {

@@ -192,12 +192,12 @@ fn settle_all(
   }
 
   // The link is looked at next, so it takes in all that was just published.
-  claim if succeeds { Public.advance_latest called }
+  claim if succeeds { Desk.settle_link called }
   claim if succeeds and report.problems.size == old report.problems.size {
-    Public.advance_latest returned _
+    Desk.settle_link returned _
   }
 
-  claim before Desk.settle { Public.advance_latest never called }
+  claim before Desk.settle { Desk.settle_link never called }
 
   // Readers are told of every notice, even if an edition or the link is in trouble.
   claim if succeeds {
@@ -226,7 +226,7 @@ fn settle_all(
     })
   }
 
-  report.attempt((edit _notes) => desk.public.advance_latest(turn))
+  report.attempt((edit _notes) => desk.settle_link(turn, notices))
 
   // These come last, so that a reader who acts on one doesn't fetch the bad version again.
   desk.public.post_notices(turn, notices)

@@ -3,6 +3,7 @@
 // A revision is drafted, then sealed by saving its number as the edition's receipt, and then
 // published by renaming the draft. So after a crash, a sealed revision's draft is either there to
 // be renamed, or has been published. It's never made again.
+import ./hours { Hour }
 import ./policy { Edition, Terms }
 import ./public { Public }
 import ./sealing { Revision, RevisionNumber, is_sound }
@@ -162,6 +163,41 @@ pub fn Desk.settle(self, turn: Turn, terms: Terms) -> State {
   }
 
   state
+}
+
+// Puts the latest link where it belongs. Going forward comes first, so that readers go straight to
+// a revision that replaces a bad one.
+pub fn Desk.settle_link(self, turn: Turn, notices: [Notice]) {
+  // It goes back only to get off a bad version, and always does that unless this fails.
+  claim before Public.retreat_latest(_, _, heeded) {
+    heeded == notices and last Desk.is_link_bad(_, turn.forecast_time, notices) returned true
+  }
+
+  claim if succeeds {
+    last Desk.is_link_bad(_, turn.forecast_time, notices) returned is_bad
+      and (not is_bad or Public.retreat_latest returned _)
+  }
+
+  claim before Public.advance_latest(_, _, heeded) { heeded == notices }
+  claim if succeeds { Public.advance_latest returned _ }
+
+  @public.advance_latest(turn, notices) catch e {
+    if @is_link_bad(turn.forecast_time, notices) { @public.retreat_latest(turn, notices) }
+    fail e
+  }
+
+  if @is_link_bad(turn.forecast_time, notices) {
+    @public.retreat_latest(turn, notices)
+    @public.advance_latest(turn, notices)  // A read that failed once may have sent it too far.
+  }
+}
+
+fn Desk.is_link_bad(self, forecast_time: Hour, notices: [Notice]) -> Bool {
+  if notices.is_empty() { return false }
+  address = @public.latest(forecast_time) else return false
+  edition = Edition { forecast_time, run: address.run }
+  if not @public.has_revision(edition, address.number) { return false }
+  @public.own_manifest(edition, address.number).holds_bad(notices)
 }
 
 // Whether this revision is the one to publish in this state, and its draft has been made or

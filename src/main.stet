@@ -18,8 +18,9 @@ claim never uses Shelf.save_receipt except [Desk.settle]
 claim never uses io.Folder.rename_new except [Public.publish]
 claim never uses io.Folder.remove_tree except [Public.prepare]
 
-// The latest link is only moved by the function that checks what it leads to.
-claim never uses Public.point_latest except [Public.advance_latest]
+// The latest link is only moved by the functions that check what it leads to.
+claim never uses Public.point_latest except [Public.advance_latest, Public.retreat_latest]
+claim never uses Public.retreat_latest except [Desk.settle_link]
 claim never uses io.Folder.rename except [Public.point_latest]
 
 // Assembles forecast editions from pieces, and publishes each when its last piece arrives.

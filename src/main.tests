@@ -871,6 +871,64 @@ test "readers get each notice once, oldest first, even if nothing is published" 
   })
 }
 
+test "the latest link goes back past suspended editions, and then forward again" with scenarios {
+  with_agency(() => {
+    publish_both()
+    _ = agency.withdraw("wind", "06")
+    expect agency.run("seal") == CommandResult {} and agency.latest() == "00 r1"
+    _ = agency.deposit("temperature", "00")
+    expect agency.latest() == "00 r2"
+
+    _ = agency.withdraw("wind", "00")
+    expect agency.run("seal") == CommandResult {} and agency.link() is none
+    _ = agency.correct("wind", "06")
+    _ = agency.correct("wind", "00")
+    expect agency.latest() == "06 r2"
+  })
+}
+
+test "the latest link leaves a bad version whose next revision fails, until that's mended"
+    with scenarios {
+  with_agency(() => {
+    publish_both()
+    path = each("{public_06}/r1/pieces/rain", "{public_06}/r2", "{shared_06}/terms.json")
+    kept = agency.read_public(path)
+    write_file(path, "damage")
+    expect agency.run(correct_command("wind", "06")).exit_code == 3
+    expect agency.latest() == "00 r1" and agency.notices() == ["06 wind 1 corrected: rerun"]
+
+    if kept is some(text) { write_file(path, text) } else { scenarios.remove_file(path) }
+    _ = agency.output_of("seal")
+    expect agency.latest() == "06 r2"
+  })
+}
+
+test "a stray in a newer run doesn't keep the latest link on a bad version" with scenarios {
+  with_agency(() => {
+    publish_both()
+    write_file("public/2027-01-07T18Z/run-2027-01-07T12Z/r1", "")
+    expect agency.run(correct_command("wind", "06")).exit_code == 3
+    expect agency.latest() == "06 r2"
+  })
+}
+
+test "a draft that was sealed before a withdrawal keeps its number, but never gets the link"
+    with scenarios {
+  with_agency(() => {
+    seal_without_publishing()
+    agency.remove_tree("public/2027-01-07T18Z/latest")
+    agency.make_symlink("run-2027-01-07T06Z/r1", "public/2027-01-07T18Z/latest")
+    expect agency.withdraw("wind", "06") == says("06", [
+      "withdrew wind",
+      "published revision 2 (borrowed rain)",
+      "suspended, waiting for wind",
+    ])
+    expect agency.link() is none
+    _ = agency.correct("wind", "06")
+    expect agency.latest() == "06 r3"
+  })
+}
+
 // Races and failures.
 
 fn full_command(piece: Str, run_hour: Str) -> Text {

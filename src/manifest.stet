@@ -3,7 +3,7 @@ import json { Json }
 import ./hours { Hour }
 import ./policy { Edition, PieceName, Terms }
 import ./sealing { Revision, RevisionNumber, Status }
-import ./versioning { Deposit, Version }
+import ./versioning { Deposit, Notice, Version, is_condemned }
 
 pub data Manifest {
   forecast_time: Hour,
@@ -120,6 +120,16 @@ pub fn Manifest.file_of(self, deposit: Deposit) -> File? {
   entry.file
 }
 
+// This needs no terms, so it works for an edition that the shared folder has lost.
+pub fn Manifest.holds_bad(self, notices: [Notice]) -> Bool {
+  claim result == @lists_bad(notices)
+
+  @pieces.any(entry => {
+    edition = Edition { forecast_time: @forecast_time, run: entry.from_run else return false }
+    Deposit { edition, name: entry.name, version: entry.version else 1 }.is_bad(notices)
+  })
+}
+
 pub fn Manifest.encode(self) -> Text {
   claim json.means_as_saved(result, self)
 
@@ -155,6 +165,21 @@ pub spec fn Manifest.lists(self, deposit: Deposit, file: File) -> Bool {
       and entry.from_run == deposit.edition.run
       and entry.is_labeled(deposit.version)
       and entry.file == file
+  }
+}
+
+// Whether any piece is labeled with a bad version.
+pub spec fn Manifest.lists_bad(self, notices: [Notice]) -> Bool {
+  any entry in @pieces {
+    entry.from_run is some(run)
+      and is_condemned(
+        Deposit {
+          edition: Edition { forecast_time: @forecast_time, run },
+          name: entry.name,
+          version: entry.version else 1,
+        },
+        notices,
+      )
   }
 }
 

@@ -302,10 +302,53 @@ pub fn Public.post_notices(self, turn: Turn, notices: [Notice]) {
   }
 }
 
-// Points the latest link at the newest revision. It goes by what's in the folder, so it also
-// finishes the work of an invocation that was killed.
-pub fn Public.advance_latest(self, turn: Turn) {
-  // The link only ever moves to something newer than what it was just seen to lead to.
+// Returns the number of the edition's last revision, unless that holds a bad version.
+fn Public.last_sound_number(self, edition: Edition, notices: [Notice]) -> RevisionNumber? {
+  claim if succeeds {
+    last Public.last_number(_, edition) returned highest
+      and if highest is some(found) and not notices.is_empty() {
+        last Public.own_manifest(_, edition, found) returned listed
+          and if listed.lists_bad(notices) { result is none } else { result == found }
+      } else {
+        result == highest
+      }
+  }
+
+  number = try @last_number(edition)
+  if notices.is_empty() { return number }
+  if @own_manifest(edition, number).holds_bad(notices) { none } else { number }
+}
+
+pub fn Public.has_revision(self, edition: Edition, number: RevisionNumber) -> Bool {
+  @root.exists(revision_folder(edition, number))
+}
+
+// Reads a revision's manifest, and fails unless that names the revision.
+pub fn Public.own_manifest(self, edition: Edition, number: RevisionNumber) -> Manifest {
+  claim if succeeds {
+    folder = "{edition.forecast_time}/run-{edition.run}/r{number}"
+    last Public.read_manifest(_, "{folder}/manifest.json") returned found
+      and found == result
+      and result.forecast_time == edition.forecast_time
+      and result.run == edition.run
+      and result.revision == number
+  }
+
+  path = manifest_path(revision_folder(edition, number))
+  listed = @read_manifest(path)
+  if listed.edition() != edition or listed.revision != number {
+    fail bad_file(@root, path, "it's for another revision")
+  }
+
+  listed
+}
+
+// Moves the latest link forward, to the newest edition whose last revision holds no bad version. It
+// goes by what's in the folder, so it also finishes the work of an invocation that was killed.
+pub fn Public.advance_latest(self, turn: Turn, notices: [Notice]) {
+  claim before Public.last_sound_number(_, _, heeded) { heeded == notices }
+
+  // Here the link only moves to something newer than what it was just seen to lead to.
   claim before Public.point_latest(_, forecast_time, next) {
     last Public.latest(_, forecast_time) returned current
       and if current is some(was) { latest.is_newer(next, was) }
@@ -329,9 +372,9 @@ pub fn Public.advance_latest(self, turn: Turn) {
     last Public.latest(_, turn.forecast_time) returned seen
       and seen == current
       and last layout.editions_in(_, turn.forecast_time) returned listed
-      and (every edition in listed { Public.last_number(_, edition) called })
+      and (every edition in listed { Public.last_sound_number(_, edition) called })
       and has_all_found(candidates)
-      and every Public.last_number(_, unread) failed _ {
+      and every Public.last_sound_number(_, unread) failed _ {
         any address in candidates { address.run.number > unread.run.number }
       }
   }
@@ -340,7 +383,7 @@ pub fn Public.advance_latest(self, turn: Turn) {
   for edition in layout.editions_in(@root, turn.forecast_time) {
     invariant every address in published { was_found(turn.forecast_time, address) }
 
-    found = @last_number(edition) catch e {
+    found = @last_sound_number(edition, notices) catch e {
       // Whatever an older run has published, it isn't the latest.
       if not published.any(address => address.run > edition.run) { fail e }
       none
@@ -354,6 +397,36 @@ pub fn Public.advance_latest(self, turn: Turn) {
 
   // Even if the link was right, whoever moved it may have been killed before that was durable.
   @root.sync("{turn.forecast_time}")
+}
+
+// Takes the latest link off a bad version. That can't wait for an edition that's unreadable, so
+// this passes over one, and leaves it for `advance_latest` to report.
+pub fn Public.retreat_latest(self, turn: Turn, notices: [Notice]) {
+  claim before Public.last_sound_number(_, _, heeded) { heeded == notices }
+  claim before Public.point_latest(_, forecast_time, next) {
+    forecast_time == turn.forecast_time and was_found(forecast_time, next)
+  }
+
+  claim if succeeds {
+    Public.point_latest returned _ or io.Folder.remove(_, "{turn.forecast_time}/latest") returned _
+  }
+
+  if @newest_sound(turn.forecast_time, notices) is some(address) {
+    @point_latest(turn.forecast_time, address)
+  } else {
+    @root.remove("{turn.forecast_time}/latest", durable: false)
+  }
+
+  @root.sync("{turn.forecast_time}")
+}
+
+fn Public.newest_sound(self, forecast_time: Hour, notices: [Notice]) -> Address? {
+  for edition in layout.editions_in(@root, forecast_time) {
+    found = @last_sound_number(edition, notices) catch _ { continue }
+    if found is some(number) { return Address { run: edition.run, number } }
+  }
+
+  none
 }
 
 pub fn Public.latest(self, forecast_time: Hour) -> Address? {
@@ -374,7 +447,7 @@ fn Public.point_latest(self, forecast_time: Hour, address: Address) {
       and target == "run-{address.run}/r{address.number}"
   }
 
-  // The link never goes back, so a folder's name isn't enough to move it.
+  // The link wouldn't come back from a stray, so a folder's name isn't enough to move it.
   claim before io.Folder.rename {
     folder = "{forecast_time}/run-{address.run}/r{address.number}"
     last Public.read_manifest(_, "{folder}/manifest.json") returned found
@@ -384,11 +457,7 @@ fn Public.point_latest(self, forecast_time: Hour, address: Address) {
   }
 
   edition = Edition { forecast_time, run: address.run }
-  path = manifest_path(revision_folder(edition, address.number))
-  listed = @read_manifest(path)
-  if listed.edition() != edition or listed.revision != address.number {
-    fail bad_file(@root, path, "it's for another revision")
-  }
+  _ = @own_manifest(edition, address.number)
 
   // The link mustn't outlast its revision in a power cut.
   @make_durable(edition)
@@ -438,7 +507,7 @@ spec fn is_own_if_required(deposit: Deposit, terms: Terms) -> Bool {
 }
 
 spec fn was_found(forecast_time: Hour, address: Address) -> Bool {
-  any Public.last_number(_, edition) returned highest {
+  any Public.last_sound_number(_, edition) returned highest {
     edition.forecast_time == forecast_time
       and edition.run == address.run
       and highest == address.number
@@ -446,7 +515,7 @@ spec fn was_found(forecast_time: Hour, address: Address) -> Bool {
 }
 
 spec fn has_all_found(addresses: [Address]) -> Bool {
-  every Public.last_number(_, edition) returned highest {
+  every Public.last_sound_number(_, edition) returned highest {
     if highest is some(number) { addresses.has(Address { run: edition.run, number }) }
   }
 }
