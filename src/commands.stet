@@ -229,6 +229,7 @@ fn settle_all(
   report.attempt((edit _notes) => desk.settle_link(turn, notices))
 
   // These come last, so that a reader who acts on one doesn't fetch the bad version again.
+  // `Desk.has_just_gone_bad` relies on that order too.
   desk.public.post_notices(turn, notices)
 }
 

@@ -193,11 +193,41 @@ pub fn Desk.settle_link(self, turn: Turn, notices: [Notice]) {
 }
 
 fn Desk.is_link_bad(self, forecast_time: Hour, notices: [Notice]) -> Bool {
+  // A revision that's there is only cleared by its own manifest, and never condemned against it.
+  claim if succeeds and not notices.is_empty() {
+    last Public.latest(_, forecast_time) returned current
+      and if current is some(target) {
+        linked = Edition { forecast_time, run: target.run }
+        (last Public.own_manifest(_, linked, target.number) returned found
+            and result == found.lists_bad(notices))
+          or (Public.own_manifest(_, linked, target.number) failed _
+            and (result or Public.has_revision(_, linked, target.number) returned false))
+      } else {
+        not result
+      }
+  }
+
+  claim if succeeds and notices.is_empty() { not result }
+
   if notices.is_empty() { return false }
   address = @public.latest(forecast_time) else return false
   edition = Edition { forecast_time, run: address.run }
-  if not @public.has_revision(edition, address.number) { return false }
-  @public.own_manifest(edition, address.number).holds_bad(notices)
+  listed = @public.own_manifest(edition, address.number) catch e {
+    if @has_just_gone_bad(edition, notices) { return true }
+    if @public.has_revision(edition, address.number) { fail e }
+    return false
+  }
+
+  listed.holds_bad(notices)
+}
+
+// Judges a revision that has no manifest to read, by the pieces that it would have been made of.
+// Notices are posted after the link is settled, so only those that aren't posted yet can concern
+// it.
+fn Desk.has_just_gone_bad(self, edition: Edition, notices: [Notice]) -> Bool {
+  terms = @shelf.terms(edition) else return false
+  earlier = @shelf.deposits_for(terms, @public.notices(edition.forecast_time))
+  sealing.would_hold_bad(terms, earlier, notices)
 }
 
 // Whether this revision is the one to publish in this state, and its draft has been made or

@@ -1,8 +1,10 @@
-// What the shared and the public folder have in common: a folder for each forecast time, with a
-// folder in it for each run.
+// What the shared and the public folder have in common: a folder for each forecast time, with its
+// notices and a folder for each run.
 import io
+import json
 import ./hours { Hour }
 import ./policy { Edition }
+import ./versioning { Notice }
 
 // A file that was read, but doesn't hold what it should.
 pub data BadFile { path: Text, problem: Text }
@@ -18,6 +20,12 @@ pub fn bad_file(root: io.Folder, path: Str, problem: Str) -> BadFile {
 pub fn edition_folder(edition: Edition) -> Text { "{edition.forecast_time}/run-{edition.run}" }
 
 pub fn notices_path(forecast_time: Hour) -> Text { "{forecast_time}/notices.json" }
+
+pub fn notices_in(root: io.Folder, forecast_time: Hour) -> List<Notice> {
+  path = notices_path(forecast_time)
+  text = root.read(path) catch io.Error { reason: :missing, .. } { return [] }
+  json.decode_saved<List<Notice>>(text) catch e { fail bad_file(root, path, "{e}") }
+}
 
 // A folder that hasn't been made yet has no names.
 pub fn names_in(root: io.Folder, folder: Str) -> List<Text> {

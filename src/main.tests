@@ -891,7 +891,12 @@ test "the latest link leaves a bad version whose next revision fails, until that
     with scenarios {
   with_agency(() => {
     publish_both()
-    path = each("{public_06}/r1/pieces/rain", "{public_06}/r2", "{shared_06}/terms.json")
+    path = each(
+      "{public_06}/r1/pieces/rain",
+      "{public_06}/r1/manifest.json",
+      "{public_06}/r2",
+      "{shared_06}/terms.json",
+    )
     kept = agency.read_public(path)
     write_file(path, "damage")
     expect agency.run(correct_command("wind", "06")).exit_code == 3
@@ -926,6 +931,37 @@ test "a draft that was sealed before a withdrawal keeps its number, but never ge
     expect agency.link() is none
     _ = agency.correct("wind", "06")
     expect agency.latest() == "06 r3"
+  })
+}
+
+test "a closed edition stays closed, and loses the link just if it held the bad version"
+    with scenarios {
+  with_agency(() => {
+    publish_both()
+    _ = agency.deposit("temperature", "06")
+    agency.remove_tree(each(public_06, "{public_06}/r2"))
+    (command, target): (Text, Text?) = each(
+      (correct_command("wind", "06"), "run-2027-01-07T00Z/r1"),
+      (withdraw_command("wind", "06"), "run-2027-01-07T00Z/r1"),
+      (correct_command("rain", "00"), "run-2027-01-07T00Z/r2"),
+      (withdraw_command("rain", "00"), none),
+      (correct_command("wind", "00"), "run-2027-01-07T06Z/r2"),
+    )
+
+    closed = says("06", ["closed, since revision 2 was removed from the public folder"])
+    expect agency.output_of(command).contains(closed) == command.contains("T06Z")
+    expect agency.run("seal") == CommandResult {} and agency.link() == target
+    expect agency.revision("06", 2) is none and agency.revision("06", 3) is none
+  })
+}
+
+test "an old correction doesn't make the link fall back from a removed revision" with scenarios {
+  with_agency(() => {
+    publish_both()
+    _ = agency.correct("wind", "06")
+    agency.remove_tree("{public_06}/r2")
+    _ = agency.correct("wind", "06")
+    expect agency.link() == "run-2027-01-07T06Z/r2"
   })
 }
 

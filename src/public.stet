@@ -283,6 +283,13 @@ fn Public.copy_in(self, draft: Str, deposit: Deposit, shelf: Shelf) -> File {
 // A revision can be there without being durable, if its publisher was killed just after the rename.
 pub fn Public.make_durable(self, edition: Edition) { @root.sync(edition_folder(edition)) }
 
+// Returns the notices that readers have been given.
+pub fn Public.notices(self, forecast_time: Hour) -> List<Notice> {
+  layout.notices_in(@root, forecast_time) catch io.Error { reason: :is_folder | :not_folder, .. } {
+    []
+  }
+}
+
 // Brings the readers' copy of the notices up to date.
 pub fn Public.post_notices(self, turn: Turn, notices: [Notice]) {
   claim before io.Folder.save(_, to, saved) {

@@ -223,6 +223,13 @@ pub fn awaited(terms: Terms, deposits: [Deposit], now: Moment) -> List<Text> {
   names.map(piece => piece.name)
 }
 
+// Whether a revision that was made of these deposits would hold a bad version.
+pub fn would_hold_bad(terms: Terms, deposits: [Deposit], notices: [Notice]) -> Bool {
+  terms.pieces.any(
+    piece => best_source(terms, piece, deposits) is some(held) and held.is_bad(notices)
+  )
+}
+
 fn is_awaited(terms: Terms, piece: Piece, deposits: [Deposit], now: Moment) -> Bool {
   match best_status(terms, piece, deposits) {
     :fresh => false

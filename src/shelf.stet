@@ -278,9 +278,7 @@ fn check_same(stored: io.File, source: io.File) {
 
 // Returns the corrections and withdrawals that have taken effect, oldest first.
 pub fn Shelf.notices(self, forecast_time: Hour) -> List<Notice> {
-  path = notices_path(forecast_time)
-  text = @root.read(path) catch io.Error { reason: :missing, .. } { return [] }
-  json.decode_saved<List<Notice>>(text) catch e { fail bad_file(@root, path, "{e}") }
+  layout.notices_in(@root, forecast_time)
 }
 
 // A notice can be there without being durable, if its writer was killed.
