@@ -111,7 +111,7 @@ pub fn withdraw(desk: Desk, piece: Deposit, reason: Reason, wait: Duration, edit
 }
 
 fn check_deposited(desk: Desk, piece: Deposit) {
-  if not desk.shelf.has(piece) { fail Refusal.never_deposited }
+  if not desk.was_deposited(piece) { fail Refusal.never_deposited }
 }
 
 fn open_source(file: Path) -> (io.File, io.Stat) {

@@ -22,9 +22,30 @@ pub type State =
   | suspended(Revision, List<Text>)
   | closed(RevisionNumber)  // This revision was published, and someone has removed it.
 
+// The readers' copy stands in for a lost one, so clearing out the shared folder revives nothing
+// bad.
+fn Desk.notices(self, forecast_time: Hour) -> List<Notice> {
+  claim if succeeds {
+    last Shelf.notices(_, forecast_time) returned own
+      and if own.is_empty() {
+        last Public.notices(_, forecast_time) returned posted and result == posted
+      } else {
+        result == own
+      }
+  }
+
+  kept = @shelf.notices(forecast_time)
+  if kept.is_empty() { @public.notices(forecast_time) } else { kept }
+}
+
+// A piece may still be published after its file has been cleared out of the shared folder.
+pub fn Desk.was_deposited(self, piece: Deposit) -> Bool {
+  @shelf.has(piece) or piece.is_bad(@notices(piece.edition.forecast_time)) or @public.holds(piece)
+}
+
 // Returns the notices, having made sure that nothing that's built on them can outlast them.
 pub fn Desk.durable_notices(self, turn: Turn) -> List<Notice> {
-  notices = @shelf.notices(turn.forecast_time)
+  notices = @notices(turn.forecast_time)
   if not notices.is_empty() { @shelf.make_notices_durable(turn) }
   notices
 }
@@ -41,7 +62,7 @@ pub fn Desk.state(self, terms: Terms) -> State {
           some(_) => result == :closed(number - 1)
         }
       } else {
-        last Shelf.notices(_, terms.edition.forecast_time) returned known
+        last Desk.notices(_, terms.edition.forecast_time) returned known
           and last Shelf.deposits_for(_, terms, known) returned arrived
           and is_decided(result, terms, standing, arrived, known)
       }
@@ -58,7 +79,7 @@ pub fn Desk.state(self, terms: Terms) -> State {
 
   // Nothing that's due holds a bad version.
   claim if succeeds and result is :due(revision) {
-    last Shelf.notices(_, terms.edition.forecast_time) returned known and is_sound(revision, known)
+    last Desk.notices(_, terms.edition.forecast_time) returned known and is_sound(revision, known)
   }
 
   // A draft only counts if it has the receipt, and follows the last revision.
@@ -83,7 +104,7 @@ pub fn Desk.state(self, terms: Terms) -> State {
     return if number - 1 == highest { :sealed(sealed) } else { :closed(number - 1) }
   }
 
-  notices = @shelf.notices(terms.edition.forecast_time)
+  notices = @notices(terms.edition.forecast_time)
   deposits = @shelf.deposits_for(terms, notices)
   now = Clock.now()
   if found is some(last) {

@@ -965,6 +965,60 @@ test "an old correction doesn't make the link fall back from a removed revision"
   })
 }
 
+test "a borrowed piece can be corrected or withdrawn after its lender is cleared out"
+    with scenarios {
+  with_agency(() => {
+    agency.publish_partial()
+    agency.remove_tree("shared/2027-01-07T18Z/run-2027-01-07T00Z")
+    if each(false, true) {
+      _ = agency.withdraw("rain", "00")
+      expect agency.link() is none
+    }
+
+    _ = agency.correct("rain", "00")
+    expect agency.revision("06", 2) == "wind:06 rain:00v2 temperature:-"
+  })
+}
+
+test "a deposit can't put the bad bytes in the place of a lost correction" with scenarios {
+  with_agency(() => {
+    _ = agency.deposit("wind", "06")
+    _ = agency.correct("wind", "06")
+    agency.remove_tree("{shared_06}/v2/wind")
+    expect agency.run(deposit_command("wind", "06"))
+      == failure(3, "{shared_06}/v2/wind: no such file or folder")
+    expect agency.deposit("rain", "06")
+      == says("06", ["deposited rain", "waiting for wind, temperature"])
+    expect agency.correct("wind", "06")
+      == says("06", ["corrected wind to version 3", "waiting for temperature"])
+  })
+}
+
+test "a withdrawal outlasts the clearing out of the shared folder" with scenarios {
+  with_agency(() => {
+    publish_both()
+    _ = agency.withdraw("wind", "06")
+    agency.remove_tree("shared/2027-01-07T18Z")
+    _ = agency.deposit("temperature", "00")
+    _ = agency.correct("temperature", "00")
+    expect agency.latest() == "00 r3"
+    expect agency.notices() == ["06 wind 1 withdrawn: faulty", "00 temperature 1 corrected: rerun"]
+  })
+}
+
+test "notices that can't be posted don't hold up a withdrawal" with scenarios {
+  with_agency(() => {
+    publish_both()
+    path = "public/2027-01-07T18Z/notices.json"
+    write_file("{path}/in-the-way", "")
+    expect agency.run(withdraw_command("wind", "06")).exit_code == 3 and agency.latest() == "00 r1"
+
+    agency.remove_tree(path)
+    expect agency.run("seal") == CommandResult {}
+    expect agency.notices() == ["06 wind 1 withdrawn: faulty"]
+  })
+}
+
 // Races and failures.
 
 fn full_command(piece: Str, run_hour: Str) -> Text {

@@ -326,6 +326,17 @@ fn Public.last_sound_number(self, edition: Edition, notices: [Notice]) -> Revisi
   if @own_manifest(edition, number).holds_bad(notices) { none } else { number }
 }
 
+// Whether any edition's last revision has this deposit.
+pub fn Public.holds(self, deposit: Deposit) -> Bool {
+  for edition in layout.editions_in(@root, deposit.edition.forecast_time) {
+    if edition.run < deposit.edition.run { continue }
+    number = @last_number(edition) else continue
+    if @own_manifest(edition, number).file_of(deposit) is not none { return true }
+  }
+
+  false
+}
+
 pub fn Public.has_revision(self, edition: Edition, number: RevisionNumber) -> Bool {
   @root.exists(revision_folder(edition, number))
 }
