@@ -1317,7 +1317,7 @@ fn draw_policy(edit rng: Rng) -> Policy {
 
 // Plays a history that runs from an evening to the next morning. Steps that are generated one by
 // one seldom meet in so large a world, so these are weighted toward deposits.
-fn play_night(seed: Int) -> Model {
+fn play_night(seed: Int, has_bad_pieces: Bool = false) -> Model {
   forecast_times = [30, 36]  // They're a run apart, so a lead time could be mistaken for one.
   var rng = random.new(seed), minute = 22 * 60
   var office = Model.new(draw_policy(edit rng), minute)
@@ -1339,6 +1339,16 @@ fn play_night(seed: Int) -> Model {
     }
 
     office.check_links()
+    if has_bad_pieces {
+      (run, piece) = (pick(edit rng, [6, 12, 18, 18, 24, 24, 30]), pick(edit rng, Product.all).name)
+      if rng.chance(0.4) {
+        office.withdraw(hour, run, piece)
+      } else {
+        office.correct(hour, run, piece, rng.chance(0.25))
+      }
+
+      office.check_links()
+    }
   }
 
   office.check_public_folder()
@@ -1366,5 +1376,26 @@ test "drawn nights often borrow for both times, across midnight and across polic
       nights.count(loans => loans.any(loan => loan.lender.run < 24 <= loan.borrower.run))
     at_change = nights.count(loans => loans.any(loan => loan.lender.policy != loan.borrower.policy))
     expect for_both >= 6 and at_midnight >= 6 and at_change >= 6
+  })
+}
+
+test "through a night of corrections and withdrawals, the program matches the model" (seed: Int)
+    with scenarios {
+  set_time_limit(120s)
+  with_agency(() => { _ = play_night(seed, has_bad_pieces: true) })
+}
+
+test "nights with bad pieces often lend a correction, and end with an edition suspended"
+    with scenarios {
+  set_time_limit(120s)
+  with_agency(() => {
+    nights = List.filled_by(6, seed => {
+      for folder in ["shared", "public"] { agency.remove_tree(folder) }
+      agency.set_up()
+      play_night(seed, has_bad_pieces: true)
+    })
+
+    expect nights.count(night => night.has_suspended()) >= 3
+    expect nights.count(night => night.loans().any(loan => loan.is_corrected())) >= 3
   })
 }
