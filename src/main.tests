@@ -9,6 +9,7 @@ import tasks
 import unix { FileControl }
 import server/scenarios { CommandResult, check_concurrent, read_file, write_file }
 import ./agency { contents, correct_command, deposit_command, failure, says, withdraw_command }
+import ./manifest { Entry, File, Manifest }
 import ./model { Model, Product }
 import ./policy { Piece, Policy, Rule, RunHours }
 import ./samples
@@ -1016,6 +1017,92 @@ test "notices that can't be posted don't hold up a withdrawal" with scenarios {
     agency.remove_tree(path)
     expect agency.run("seal") == CommandResult {}
     expect agency.notices() == ["06 wind 1 withdrawn: faulty"]
+  })
+}
+
+// Writes a published edition's files as they were before there were versions. Each piece is given
+// by its name, the hour of the run that made it, and its contents.
+fn write_unversioned(run: Str, pieces: [(Str, Str, Str)]) {
+  edition = samples.edition("2026-12-01T18Z", "2026-12-01T{run}Z")
+  folder = layout.edition_folder(edition)
+  terms = json.decode<Policy>(samples.policy_json).terms_for(edition, edition.run.start())
+  write_file("shared/{folder}/terms.json", json.encode(terms))
+  write_file("shared/{folder}/receipt", "1\n")
+
+  var entries = List<Entry>()
+  for (name, maker, text) in pieces {
+    if maker == run { write_file("shared/{folder}/pieces/{name}", text) }
+    write_file("public/{folder}/r1/pieces/{name}", text)
+    entries.push(Entry {
+      name,
+      status: if maker == run { :fresh } else { :borrowed },
+      from_run: samples.hour("2026-12-01T{maker}Z"),
+      version: none,
+      file: File {
+        path: "pieces/{name}",
+        bytes: text.size,
+        sha256: codec.hex(sha256.sha256(text)),
+      },
+    })
+  }
+
+  write_file("public/{folder}/r1/manifest.json", json.encode(Manifest {
+    forecast_time: edition.forecast_time,
+    run: edition.run,
+    revision: 1,
+    published_at: terms.deadline,
+    partial: entries.any(entry => entry.status != :fresh),
+    pieces: entries,
+  }))
+}
+
+// Runs a command for a run of 1 December, and returns what it printed, with short names for
+// editions.
+fn in_december(verb: Str, run: Str, rest: Str) -> List<Text> {
+  output = agency.output_of("{verb} --run 2026-12-01T{run}Z --for 2026-12-01T18Z {rest}")
+  output.lines().map(line => line.replace("2026-12-01T18Z from run 2026-12-01T", ""))
+}
+
+test "editions from before there were versions are corrected, suspended and resumed"
+    with scenarios {
+  with_agency(() => {
+    rain: (Str, Str, Str) = ("rain", "00", "300 mm\n")
+    write_unversioned("00", [("wind", "00", "breeze\n"), rain, ("temperature", "00", "mild\n")])
+    write_unversioned("06", [
+      ("wind", "06", "hurricane\n"),
+      rain,
+      ("temperature", "06", "boiling\n"),
+    ])
+    write_file("rain.grib", "3 mm\n")
+    write_file("bad-wind.grib", "hurricane\n")
+    write_file("wind.grib", "gale\n")
+
+    expect in_december("correct", "00", "--reason 'wrong units' rain rain.grib") == [
+      "00Z: corrected rain to version 2",
+      "06Z: published revision 2 (borrowed rain)",
+      "00Z: published revision 2 (complete)",
+    ]
+    expect in_december("correct", "00", "--reason 'wrong units' rain rain.grib")
+      == ["00Z: already has rain"]
+    expect in_december("withdraw", "06", "--reason 'bad observations' temperature")
+      == ["06Z: withdrew temperature", "06Z: published revision 3 (borrowed rain, temperature)"]
+    expect in_december("withdraw", "06", "--reason 'the model blew up' wind")
+      == ["06Z: withdrew wind", "06Z: suspended, waiting for wind"]
+    expect agency.run("deposit --run 2026-12-01T06Z --for 2026-12-01T18Z wind bad-wind.grib")
+      == failure(1, "that piece is withdrawn, until `correct` gives it a new version")
+    expect agency.output_of("status")
+      == "2026-12-01T18Z from run 2026-12-01T06Z: suspended, waiting for wind"
+        + " (deadline 2026-12-01T07:30:00Z)\n"
+        + "2026-12-01T18Z from run 2026-12-01T00Z: revision 2 (complete), latest\n"
+    expect in_december("withdraw", "00", "--reason 'bad observations' temperature") == [
+      "00Z: withdrew temperature",
+      "06Z: suspended, waiting for wind",
+      "00Z: published revision 3 (omitted temperature)",
+    ]
+    expect in_december("correct", "06", "--reason rerun wind wind.grib") == [
+      "06Z: corrected wind to version 2",
+      "06Z: published revision 4 (borrowed rain; omitted temperature)",
+    ]
   })
 }
 
