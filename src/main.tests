@@ -1353,6 +1353,114 @@ test "a revision that a reader has seen comes back unchanged after a power cut" 
   })
 }
 
+// Starting from `publish_both`, a command, where it leaves the link, how many revisions there then
+// are, and its notice.
+data Remedy { command: Text, latest: Text?, revisions: Int, notice: Text }
+
+fn each_remedy() -> Remedy {
+  (command, latest, revisions, notice): (Text, Text?, Int, Text) = each(
+    (correct_command("rain", "00"), "06 r2", 4, "00 rain 1 corrected: rerun"),
+    (withdraw_command("wind", "06"), "00 r1", 2, "06 wind 1 withdrawn: faulty"),
+    (withdraw_command("rain", "00"), none, 2, "00 rain 1 withdrawn: faulty"),
+  )
+
+  Remedy { command, latest, revisions, notice }
+}
+
+fn Remedy.is_done(self) -> Bool {
+  agency.latest() == @latest
+    and agency.revision_count() == @revisions
+    and agency.notices() == [@notice]
+}
+
+test "at every step of a remedy, readers find the old link or the new, and then the notice"
+    with scenarios {
+  set_time_limit(120s)
+  with_agency(() => {
+    publish_both()
+    remedy = each_remedy()
+    operation = each(1..=500)
+    (result, seen) = sim.pause_at_file_operation(
+      operation,
+      1m,
+      () => agency.run(remedy.command),
+      _ => (agency.latest(), agency.notices()),
+    )
+
+    expect result.exit_code == 0 and remedy.is_done()
+    if seen is some((link, notices)) {
+      expect link == remedy.latest or (link == "06 r1" and notices is none)
+      expect notices is none or notices == [remedy.notice]
+    }
+
+    if operation == 500 { expect seen is none }  // So no operation was left out.
+  })
+}
+
+test "however a remedy ends, seal leaves it done or not begun, and a repeat does it once"
+    with scenarios {
+  set_time_limit(120s)
+  with_agency(() => {
+    publish_both()
+    remedy = each_remedy()
+    result = simulate(except: [:clock_jump], () => agency.run(remedy.command))
+    if result.exit_code != 0 {
+      if each(false, true) {
+        _ = agency.output_of("seal")
+        scenarios.power_loss()
+        expect remedy.is_done()
+          or (agency.latest() == "06 r1"
+            and agency.revision_count() == 2
+            and agency.notices() is none)
+      }
+
+      _ = agency.output_of(remedy.command)
+    }
+
+    scenarios.power_loss()
+    expect remedy.is_done()
+    expect agency.output_of(remedy.command).contains("already") and remedy.is_done()
+    expect agency.revision("06", 1) == "wind:06 rain:00 temperature:-"
+    if remedy.latest == "06 r2" {
+      expect agency.revision("06", 2) == "wind:06 rain:00v2 temperature:-"
+    }
+  })
+}
+
+test "whatever a crashed publisher left, a withdrawn version isn't published afterward"
+    with scenarios {
+  set_time_limit(120s)
+  with_agency(() => {
+    publish_both()
+    command = deposit_command("temperature", "06")
+    _ = simulate(except: [:clock_jump], () => agency.run(command))
+    _ = agency.withdraw("wind", "06")
+    view = public_view()
+
+    scenarios.power_loss()
+    expect not agency.output_of(command).contains("published")
+    expect public_view() == view and agency.latest() == "00 r1"
+  })
+}
+
+test "a remedy that races with another command acts as if one ran after the other" with scenarios {
+  set_time_limit(120s)
+  with_agency(() => {
+    for (piece, run) in [("rain", "00"), ("wind", "06")] { _ = agency.deposit(piece, run) }
+    agency.set_clock("07:30")
+    (first, second): (Text, Text) = each(
+      ("seal", withdraw_command("rain", "00")),
+      (deposit_command("rain", "00"), correct_command("rain", "00")),
+      (correct_command("rain", "00"), correct_command("rain", "00", 3)),
+      (withdraw_command("rain", "00"), correct_command("wind", "06")),
+    )
+
+    check_concurrent("{agency.folders} {first}", "{agency.folders} {second}", reads: [
+      "{agency.folders} status",
+    ])
+  })
+}
+
 // Comparisons with the model in model.tests.
 
 table Run | hour: Int {

@@ -86,3 +86,30 @@ flock 9
 if lastpiece --wait 100ms seal 2> err; then fail "seal ignored the lock"; fi
 grep -q "$hour/.lock" err || fail "seal gave up with: $(cat err)"
 lastpiece status --for $hour | grep -q "revision 2 (omitted temperature), latest"
+exec 9<&-
+
+# A large correction takes effect once, despite kills.
+echo more >> large
+amend="--run 2020-02-01T06Z --for $hour --reason rerun"
+for delay in 0.02 0.05 0.1 0.2 0.4 0.8; do
+  code=0
+  timeout -s KILL $delay "$PROGRAM" --shared shared --public public \
+    correct $amend wind large > /dev/null || code=$?
+  [ $code = 0 ] || [ $code = 137 ] || fail "a correction exited with $code"
+done
+
+lastpiece correct $amend wind large > /dev/null
+check_latest $hour run-2020-02-01T06Z/r3
+cmp large $edition/r3/pieces/wind
+
+# Withdrawals race with each other and with the older run, which ends up as the latest.
+jobs=
+for _ in 1 2 3; do
+  lastpiece withdraw $amend wind > /dev/null &
+  jobs="$jobs $!"
+done
+
+lastpiece deposit --run 2020-02-01T00Z --for $hour wind wind > /dev/null
+for job in $jobs; do wait "$job"; done
+check_latest $hour run-2020-02-01T00Z/r1
+[ "$(grep -c '"action"' public/$hour/notices.json)" = 2 ] || fail "a notice wasn't given just once"
