@@ -91,6 +91,19 @@ pub fn first_revision(terms: Terms, deposits: [Deposit], now: Moment) -> Revisio
 }
 
 fn seal(terms: Terms, number: RevisionNumber, deposits: [Deposit], now: Moment) -> Revision? {
+  claim (result is not none) == can_be_sealed(terms, deposits, now < terms.deadline)
+  claim if result is some(made) {
+    made.terms == terms and made.number == number and every at in 0..terms.pieces.size {
+      is_best(made.statuses[at], terms, terms.pieces[at], deposits)
+    }
+  }
+
+  claim if result is some(made) {
+    every at in 0..terms.pieces.size {
+      if made.source(at) is some(held) { deposits.has(held) }
+    }
+  }
+
   if terms.pieces.any(piece => is_awaited(terms, piece, deposits, now)) { return none }
   statuses = terms.pieces.map(piece => best_status(terms, piece, deposits))
   if not statuses.has(:fresh) { return none }
@@ -102,6 +115,8 @@ fn seal(terms: Terms, number: RevisionNumber, deposits: [Deposit], now: Moment) 
 // holds a bad version and the edition can't be sealed without it. `deposits` are the versions in
 // force.
 pub fn Revision.next(self, deposits: [Deposit], notices: [Notice], now: Moment) -> Revision? {
+  proved require every deposit in deposits { not is_condemned(deposit, notices) }
+
   claim if is_sound(self, notices) {
     (result is not none) == any at in 0..@statuses.size {
       (@statuses[at] != :fresh and has_arrived(@terms, @terms.pieces[at], deposits))
@@ -144,13 +159,10 @@ pub fn Revision.next(self, deposits: [Deposit], notices: [Notice], now: Moment) 
   }
 
   // A bad version is never carried on.
-  claim if result is some(next)
-      and (every deposit in deposits { not is_condemned(deposit, notices) }) {
-    is_sound(next, notices)
-  }
+  claim if result is some(next) { is_sound(next, notices) }
 
   next = try seal(@terms, @number + 1, @choices(deposits, notices), @judged_at(now))
-  if next.statuses == @statuses and next.versions == @versions { none } else { next }
+  if next.statuses == @statuses and not @holds_bad(notices) { none } else { next }
 }
 
 // Returns the names of the pieces that a suspended edition is waiting for.
@@ -161,11 +173,17 @@ pub fn Revision.awaited(self, deposits: [Deposit], notices: [Notice], now: Momen
 // Returns what the next revision can be made of. This one's pieces come first, in the versions now
 // in force, so that none is dropped because the shared folder has lost it.
 fn Revision.choices(self, deposits: [Deposit], notices: [Notice]) -> List<Deposit> {
-  claim every choice: Deposit {
-    result.has(choice)
-      == (deposits.has(choice) or any at in 0..@statuses.size {
-        @source(at) is some(held) and held.in_force(notices) == choice
-      })
+  claim every choice in result { deposits.has(choice) or not is_condemned(choice, notices) }
+  claim every at, piece in @terms.pieces {
+    has_arrived(@terms, piece, result)
+      == (has_arrived(@terms, piece, deposits)
+        or (@statuses[at] == :fresh and is_kept(self, at, notices)))
+  }
+
+  claim every at, piece in @terms.pieces {
+    can_be_borrowed(@terms, piece, result)
+      == (can_be_borrowed(@terms, piece, deposits)
+        or (@statuses[at] == :borrowed and is_kept(self, at, notices)))
   }
 
   @sources().filter_map(held => held?.in_force(notices)) + deposits
@@ -271,6 +289,13 @@ spec fn can_be_sealed(terms: Terms, deposits: [Deposit], is_early: Bool) -> Bool
     (any piece in terms.pieces { has_arrived(terms, piece, deposits) })
       and every piece in terms.pieces { is_covered(terms, piece, deposits) }
   }
+}
+
+// Whether the piece at this position still has a version in force.
+spec fn is_kept(revision: Revision, at: Int, notices: [Notice]) -> Bool {
+  0 <= at < revision.statuses.size
+    and revision.source(at) is some(held)
+    and held.in_force(notices) is not none
 }
 
 spec fn has_arrived(terms: Terms, piece: Piece, deposits: [Deposit]) -> Bool {

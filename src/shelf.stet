@@ -53,9 +53,9 @@ pub fn Shelf.terms(self, edition: Edition) -> Terms? {
 // Returns the edition's own pieces, and the previous run's for the same forecast time.
 pub fn Shelf.deposits_for(self, terms: Terms, notices: [Notice]) -> List<Deposit> {
   claim if succeeds {
-    was_gathered(terms.edition, result)
+    was_gathered(terms.edition, notices, result)
       and if terms.previous_run is some(run) {
-        was_gathered(Edition { ..terms.edition, run }, result)
+        was_gathered(Edition { ..terms.edition, run }, notices, result)
       }
   }
 
@@ -323,9 +323,9 @@ pub spec fn stored_in(deposit: Deposit) -> Text {
   }
 }
 
-// Whether the edition's pieces were looked for, and all that were found are among `deposits`.
-spec fn was_gathered(edition: Edition, deposits: [Deposit]) -> Bool {
-  any Shelf.deposits_of(_, asked) returned found {
-    asked == edition and every deposit in found { deposits.has(deposit) }
+// Whether the edition's pieces were looked for, and all that are in force are among `deposits`.
+spec fn was_gathered(edition: Edition, notices: [Notice], deposits: [Deposit]) -> Bool {
+  any Shelf.in_force(_, asked, heeded) returned found {
+    asked == edition and heeded == notices and every deposit in found { deposits.has(deposit) }
   }
 }

@@ -31,6 +31,12 @@ pub fn Deposit.is_bad(self, notices: [Notice]) -> Bool {
 
 // Returns the version of this piece that's in force, or none if it's withdrawn.
 pub fn Deposit.in_force(self, notices: [Notice]) -> Deposit? {
+  claim if is_condemned(@newest(notices), notices) {
+    result is none
+  } else {
+    result == @newest(notices)
+  }
+
   claim if not is_condemned(self, notices) { result == self }
   claim if result is none { was_withdrawn(self, notices) }
   claim if result is some(current) {
