@@ -1,15 +1,8 @@
 # Notes
 
 ## Open questions about the spec
-- **Is a revision that was sealed before a correction "new"?** We take it not. A reader may have seen it
-  before a power cut, so its draft is published as it is, even with a bad version, and the edition is then
-  decided again. The latest link never leads to it. Unless its edition is closed, the correction or
-  withdrawal doesn't exit with 0 while such a draft is left.
-- **Did a removed revision hold the bad version?** If the latest link's manifest is gone or damaged,
-  nothing records that. We take it so if the piece that has just gone bad is its own run's, or one that
-  it would borrow. So a piece that only arrived after the edition closed can mislead it.
-- **What if the link is on a good revision, and a later one of that edition is bad?** A crash can leave it
-  so. It stays, since it may go back only to get off a bad version.
+- **May a required piece be waived?** We take it not. The ticket for `waive` makes no exception for one,
+  but nor does it lift rule 5, which readers rely on. So that waiver is refused, even if the piece is there.
 
 ## Rules that must always hold
 1. Each revision is published once, even when the final pieces arrive together. It never changes, and
@@ -24,14 +17,17 @@
    off a bad version, which is one that's been replaced or withdrawn.
 8. Once a correction or withdrawal has exited with 0, the bad version is never in a new revision, nor in
    the one that the latest link leads to, whatever races with it or follows.
+9. Once a waiver has exited with 0, that edition never waits for that piece after its deadline.
+10. A waiver never keeps out of an edition a piece that it has, or would have borrowed.
+11. A waiver changes no other edition's rules, and nor does it change the policy.
 
 ## Other rules
 - "The same forecast hour" is the time that the forecast is for, and not the lead time. Each such hour
   has its own latest edition.
 - "The previous run" is the one just before on the borrower's own schedule, even if that has just changed.
   If that run has no such piece of its own, nothing is borrowed from further back.
-- A deposit, a correction or a withdrawal seals what's due for its own forecast hour, in any run. Other
-  hours wait for their own commands, or for `seal`.
+- A deposit, a correction, a withdrawal or a waiver seals what's due for its own forecast hour, in any
+  run. Other hours wait for their own commands, or for `seal`.
 - "Published once" outlasts a revision's removal, by a receipt that's saved in the shared folder first.
   So nothing is published while that folder is full or unwritable.
 - Nothing remembers a forecast time once both its folders are removed. Late pieces open it again, from
@@ -40,6 +36,14 @@
   next run may still borrow them.
 - The shared folder is trusted. A file that's copied straight in or damaged there is published as it's
   found, even if it's empty or half written.
+- A revision that was sealed before a correction isn't "new". A reader may have seen it before a power
+  cut, so its draft is published as it is, even with a bad version, and the edition is then decided again.
+  The latest link never leads to it. Unless its edition is closed, the correction or withdrawal doesn't
+  exit with 0 while such a draft is left.
+- If the latest link's manifest is gone or damaged, that revision is taken to hold a bad version if the
+  piece that has just gone bad is its own run's, or one that it would borrow. That's so even if the piece
+  only arrived after the edition closed.
+- If a crash leaves the link on a good revision, and a later one of that edition is bad, the link stays.
 - Correcting a withdrawn piece gets a notice too, which names the withdrawn version again.
 - An edition whose last revision is partial counts as past its deadline, even if the clock is behind.
 - A piece that's been cleared out of the shared folder can still be corrected or withdrawn, if a notice or
@@ -47,7 +51,10 @@
 - A deposit never stands in for a corrected file that's been lost. It exits with 3, as does publishing an
   edition that's waiting to swap its bad version for that file, until the piece is corrected again.
 - If the shared folder has lost a forecast time's notices, the public ones are used.
-- An edition needs at least one piece of its own run, even if every piece may be borrowed or omitted.
+- An edition needs at least one piece of its own run, even if every piece may be borrowed or omitted,
+  or has been waived.
+- A waiver is granted even if the piece is there, for the day that it's withdrawn. A closed edition's is
+  granted too, and publishes nothing.
 - A piece for a run that hasn't started is refused, since a mistyped run would stay the latest.
 - An empty file is refused, since it's usually a failed job's, and would keep the real piece out.
 - A late piece of the previous run also makes a revision, if it can be borrowed for one that was omitted.
