@@ -119,3 +119,26 @@ fn Policy.run_before(self, run: Hour) -> Hour? {
 }
 
 pub fn Terms.has_piece(self, name: Str) -> Bool { @pieces.any(piece => piece.name == name) }
+
+// Returns the terms as they are once these pieces have been waived.
+pub fn Terms.waiving(self, waived: [PieceName]) -> Terms {
+  claim result.edition == @edition
+    and result.previous_run == @previous_run
+    and result.deadline == @deadline
+    and result.pieces.size == @pieces.size
+
+  // A waived piece may be left out, unless it's required. Nothing else changes.
+  claim every at, piece in @pieces {
+    result.pieces[at].name == piece.name
+      and result.pieces[at].rule.may_borrow == piece.rule.may_borrow
+      and result.pieces[at].rule.may_omit
+        == (piece.rule.may_omit or (waived.has(piece.name) and piece.rule != :required))
+  }
+
+  pieces = @pieces.map(piece => {
+    is_waived = piece.rule == :borrow and waived.has(piece.name)
+    Piece { name: piece.name, rule: if is_waived { :borrow_or_omit } else { piece.rule } }
+  })
+
+  Terms { ..self, pieces }
+}

@@ -107,3 +107,18 @@ test "a withdrawn piece is waited for until the deadline, and then follows its r
   expect whole.awaited(previous(lent), notices, terms.deadline - 1us) == [name]
   expect whole.next(previous(lent), notices, terms.deadline)?.statuses == statuses
 }
+
+test "a waived piece is waited for until the deadline, and then omitted unless it can be borrowed" {
+  terms = samples.terms().waiving(["rain"])
+  deposits = own(["wind", "temperature"])
+  expect awaited(terms, deposits, terms.deadline - 1us) == ["rain"]
+  expect first_revision(terms, deposits, terms.deadline)?.statuses == [:fresh, :omitted, :fresh]
+  expect first_revision(terms, deposits + previous(["rain"]), terms.deadline)?.statuses
+    == [:fresh, :borrowed, :fresh]
+}
+
+test "a waiver does nothing for a required piece, or for any piece but its own" {
+  terms = samples.terms()
+  expect terms.waiving([]) == terms
+  expect terms.waiving(["wind", "temperature", "snow"]) == terms
+}
