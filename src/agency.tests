@@ -69,6 +69,10 @@ pub fn withdraw_command(piece: Str, run_hour: Str, hour: Str = "18") -> Text {
   "withdraw --run {in_full(run_hour)} --for {in_full(hour)} --reason faulty {piece}"
 }
 
+pub fn waive_command(piece: Str, run_hour: Str, hour: Str = "18") -> Text {
+  "waive --run {in_full(run_hour)} --for {in_full(hour)} {piece}"
+}
+
 pub fn deposit(piece: Str, run_hour: Str, hour: Str = "18") -> Text {
   output_of(deposit_command(piece, run_hour, hour))
 }
@@ -78,6 +82,8 @@ pub fn correct(piece: Str, run_hour: Str, version: Int = 2) -> Text {
 }
 
 pub fn withdraw(piece: Str, run_hour: Str) -> Text { output_of(withdraw_command(piece, run_hour)) }
+
+pub fn waive(piece: Str, run_hour: Str) -> Text { output_of(waive_command(piece, run_hour)) }
 
 // Runs a command, which has to succeed, and returns what was printed.
 pub fn output_of(command: Str) -> Text {

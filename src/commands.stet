@@ -6,7 +6,7 @@ import time
 import ./desk { Desk, State }
 import ./hours { Hour }
 import ./layout { BadFile }
-import ./policy { Edition, Refusal, Terms }
+import ./policy { Edition, PieceName, Refusal, Rule, Terms }
 import ./public { Public }
 import ./shelf { Shelf, Turn }
 import ./versioning { Deposit, Reason }
@@ -108,6 +108,38 @@ pub fn withdraw(desk: Desk, piece: Deposit, reason: Reason, wait: Duration, edit
   }
 
   settle_all(desk, turn, piece.edition, edit report, lists_suspended: true)
+}
+
+pub fn waive(desk: Desk, edition: Edition, name: PieceName, wait: Duration, edit report: Report) {
+  // Only a waiver that can be granted is saved.
+  claim before Shelf.add_waiver(_, _, waived_for, waived) {
+    waived_for == edition
+      and waived == name
+      and last Shelf.binding_terms(_, edition) returned found
+      and found is some(terms)
+      and any piece in terms.pieces { piece.name == name and piece.rule != :required }
+  }
+
+  claim before settle_all(_, held) {
+    held.forecast_time == edition.forecast_time and Shelf.add_waiver returned _
+  }
+
+  claim if succeeds { settle_all returned _ }
+
+  _ = rule_to_waive(desk.shelf, edition, name)  // So that a refusal leaves nothing behind.
+
+  turn = desk.shelf.take_turn(edition.forecast_time, wait)
+  rule = rule_to_waive(desk.shelf, edition, name)
+
+  // Even a repeat is saved, since the first try may have been killed before it was durable.
+  desk.shelf.add_waiver(turn, edition, name)
+  report.say(edition, "{if rule.may_omit { "already waived" } else { "waived" }} {name}")
+  settle_all(desk, turn, edition, edit report)
+}
+
+fn rule_to_waive(shelf: Shelf, edition: Edition, name: PieceName) -> Rule {
+  terms = shelf.binding_terms(edition) else fail Refusal.unopened_edition
+  terms.rule_to_waive(name)
 }
 
 fn check_deposited(desk: Desk, piece: Deposit) {

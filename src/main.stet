@@ -35,6 +35,7 @@ type Command =
   | deposit(piece: PieceName, file: cli.File, Target)     // hand in a piece, and publish what's due
   | correct(piece: PieceName, file: cli.File, Amendment)  // replace a piece with a new version
   | withdraw(piece: PieceName, Amendment)                 // take a bad piece out of use
+  | waive(piece: PieceName, Target)                       // let one edition go without a piece
   | seal(Scope)                                           // publish what's due, as after a deadline
   | status(Scope)                                         // show where each edition stands
 
@@ -65,6 +66,8 @@ Amendment is cli.Cli {
 
 Scope is cli.Cli { forecast_time as "--for HOUR" }
 
+fn Target.edition(self) -> Edition { Edition { forecast_time: @forecast_time, run: @run } }
+
 fn Amendment.piece(self, name: PieceName) -> Deposit {
   Deposit { edition: Edition { forecast_time: @forecast_time, run: @run }, name }
 }
@@ -85,7 +88,7 @@ fn run(options: Options, edit report: Report) {
   wait = options.wait else forever
   match options.command {
     :deposit(name, file, target) => {
-      edition = Edition { forecast_time: target.forecast_time, run: target.run }
+      edition = target.edition()
       commands.deposit(desk, Deposit { edition, name }, file.path(), wait, edit report)
     }
     :correct(name, file, amendment) => {
@@ -101,6 +104,7 @@ fn run(options: Options, edit report: Report) {
     :withdraw(name, amendment) => {
       commands.withdraw(desk, amendment.piece(name), amendment.reason, wait, edit report)
     }
+    :waive(name, target) => commands.waive(desk, target.edition(), name, wait, edit report)
     :seal(scope) => commands.seal(desk, scope.forecast_time, wait, edit report)
     :status(scope) => commands.status(desk, scope.forecast_time, edit report)
   }

@@ -8,7 +8,9 @@ import sim
 import tasks
 import unix { FileControl }
 import server/scenarios { CommandResult, check_concurrent, read_file, write_file }
-import ./agency { contents, correct_command, deposit_command, failure, says, withdraw_command }
+import ./agency {
+  contents, correct_command, deposit_command, failure, says, waive_command, withdraw_command,
+}
 import ./manifest { Entry, File, Manifest }
 import ./model { Model, Product }
 import ./policy { Piece, Policy, Rule, RunHours }
@@ -1103,6 +1105,114 @@ test "editions from before there were versions are corrected, suspended and resu
       "06Z: corrected wind to version 2",
       "06Z: published revision 4 (borrowed rain; omitted temperature)",
     ]
+  })
+}
+
+// Waivers.
+
+// Leaves the 06Z run past its deadline, with only its wind, and no rain to borrow.
+fn wait_for_rain() {
+  agency.set_clock("07:30")
+  expect agency.deposit("wind", "06") == says("06", ["deposited wind", "waiting for rain"])
+}
+
+const without_rain = "published revision 1 (omitted rain, temperature)"
+
+test "a waiver sends out its own edition, once, and no other" with scenarios {
+  with_agency(() => {
+    wait_for_rain()
+    for (run, hour) in [("00", "18"), ("06", "15")] { _ = agency.deposit("wind", run, hour) }
+    expect agency.waive("rain", "06") == says("06", ["waived rain", without_rain])
+    expect agency.waive("rain", "06") == says("06", ["already waived rain"])
+    expect agency.revision("06", 1) == "wind:06 rain:- temperature:-" and agency.latest() == "06 r1"
+
+    agency.set_clock("13:30")
+    expect agency.deposit("wind", "12") == says("12", ["deposited wind", "waiting for rain"])
+    expect agency.run("seal") == CommandResult {} and agency.revision_count() == 1
+    expect read_file("shared/policy.json") == samples.policy_json and agency.notices() is none
+  })
+}
+
+test "an early waiver waits for the deadline, and the piece is still borrowed if it can be"
+    with scenarios {
+  with_agency(() => {
+    _ = agency.deposit("wind", "06")
+    waiting = "waiting for rain, temperature"
+    expect agency.waive("rain", "06") == says("06", ["waived rain", waiting])
+    expect agency.waive("temperature", "06") == says("06", ["already waived temperature", waiting])
+    (lent, labels) = each(
+      ("rain", "wind:06 rain:00 temperature:-"),
+      ("temperature", "wind:06 rain:- temperature:00"),
+    )
+
+    _ = agency.deposit(lent, "00")
+    agency.set_clock("07:29")
+    expect agency.run("seal") == CommandResult {}
+    agency.set_clock("07:30")
+    _ = agency.output_of("seal")
+    expect agency.revision("06", 1) == labels
+  })
+}
+
+test "a waiver of a piece that's there changes nothing, until that's withdrawn" with scenarios {
+  with_agency(() => {
+    agency.publish_partial()
+    expect agency.waive("rain", "06") == says("06", ["waived rain"])
+    _ = agency.deposit("rain", "06")
+    for run in ["06", "00"] { _ = agency.withdraw("rain", run) }
+    expect agency.revision("06", 2) == "wind:06 rain:06 temperature:-"
+    expect agency.revision("06", 3) == "wind:06 rain:00 temperature:-"
+    expect agency.revision("06", 4) == "wind:06 rain:- temperature:-"
+  })
+}
+
+test "a waiver that can't be granted changes nothing" with scenarios {
+  with_agency(() => {
+    _ = agency.deposit("rain", "06")
+    _ = agency.deposit("wind", "00")
+    agency.remove_tree("shared/2027-01-07T18Z/run-2027-01-07T00Z/pieces")  // It was cut short.
+    agency.remove_tree("shared/2027-01-07T18Z/.lock")
+
+    // The edition's own terms decide, and not the policy of the moment.
+    changed = samples.policy_json.replace("required", "borrow").replace("temperature", "snow")
+    write_file("shared/policy.json", changed)
+    agency.set_clock("07:30")
+    unopened = "that edition has no deposit in the shared folder"
+    (command, reason): (Text, Str) = each(
+      (waive_command("wind", "06"), "that piece is required, so it can't be waived"),
+      (waive_command("snow", "06"), "the edition has no piece of that name"),
+      (waive_command("rain", "00"), unopened),
+      (waive_command("rain", "12"), unopened),
+      (waive_command("rain", "06", "12"), unopened),
+    )
+
+    files = agency.all_files()
+    expect agency.run(command) == failure(1, reason) and agency.all_files() == files
+    expect not scenarios.main_host().edit_disk(disk => disk.is_folder("shared/2027-01-07T12Z"))
+  })
+}
+
+test "a waiver ends a suspension, but doesn't open a closed edition" with scenarios {
+  with_agency(() => {
+    publish_both()
+    _ = agency.withdraw("rain", "00")
+    agency.remove_tree("{public_06}/r1")
+    closed = "closed, since revision 1 was removed from the public folder"
+    expect agency.waive("rain", "06") == says("06", ["waived rain", closed])
+    expect agency.waive("rain", "00")
+      == says("00", ["waived rain", "published revision 2 (omitted rain, temperature)"])
+    expect agency.latest() == "00 r2" and agency.notices() == ["00 rain 1 withdrawn: faulty"]
+  })
+}
+
+test "an edition whose pieces are all waived still needs one of its own" with scenarios {
+  with_agency(() => {
+    write_file("shared/policy.json", samples.policy_json.replace("required", "borrow"))
+    wait_for_rain()
+    _ = agency.withdraw("wind", "06")
+    expect agency.waive("wind", "06") == says("06", ["waived wind", "waiting for rain"])
+    expect agency.waive("rain", "06")
+      == says("06", ["waived rain", "waiting for a piece of its own"])
   })
 }
 

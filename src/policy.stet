@@ -69,6 +69,8 @@ pub table Refusal   | message: Str {
   empty_piece       | "the file is empty"
   never_deposited   | "that run never deposited that piece"
   withdrawn_piece   | "that piece is withdrawn, until `correct` gives it a new version"
+  unopened_edition  | "that edition has no deposit in the shared folder"
+  required_piece    | "that piece is required, so it can't be waived"
 }
 
 // Returns the terms for an edition whose first piece arrives now.
@@ -119,6 +121,21 @@ fn Policy.run_before(self, run: Hour) -> Hour? {
 }
 
 pub fn Terms.has_piece(self, name: Str) -> Bool { @pieces.any(piece => piece.name == name) }
+
+// Returns the rule of a piece that may be waived. Readers count on a required one being there.
+pub fn Terms.rule_to_waive(self, name: Str) -> Rule {
+  claim if succeeds {
+    result != :required and any piece in @pieces { piece.name == name and piece.rule == result }
+  }
+
+  claim if fails {
+    not @has_piece(name) or any piece in @pieces { piece.name == name and piece.rule == :required }
+  }
+
+  piece = @pieces.first_where(listed => listed.name == name) else fail Refusal.unknown_piece
+  if piece.rule == :required { fail Refusal.required_piece }
+  piece.rule
+}
 
 // Returns the terms as they are once these pieces have been waived.
 pub fn Terms.waiving(self, waived: [PieceName]) -> Terms {

@@ -6,9 +6,11 @@
 //     FORECAST_TIME/run-RUN/terms.json
 //     FORECAST_TIME/run-RUN/pieces/NAME
 //     FORECAST_TIME/run-RUN/vVERSION/NAME
+//     FORECAST_TIME/run-RUN/waived/NAME
 //     FORECAST_TIME/run-RUN/receipt
 //
-// Version 1 of a piece is in pieces/. A later one only counts once a notice says so.
+// Version 1 of a piece is in pieces/. A later one only counts once a notice says so. A waiver is an
+// empty file.
 import io
 import json
 import ./hours { Hour }
@@ -39,15 +41,46 @@ pub fn Shelf.editions(self, forecast_time: Hour) -> List<Edition> {
   layout.editions_in(@root, forecast_time)
 }
 
-// Returns none if the edition hasn't been opened.
+// Returns the edition's terms, with its waivers applied, or none if it hasn't been opened.
 pub fn Shelf.terms(self, edition: Edition) -> Terms? {
   claim if succeeds and result is some(found) { found.edition == edition }
+
+  // Only its own waivers count.
+  claim if succeeds and result is some(found) {
+    last Shelf.waivers(_, edition) returned waived
+      and last Terms.waiving(_, waived) returned eased
+      and found == eased
+  }
 
   path = terms_path(edition)
   text = @root.read(path) catch io.Error { reason: :missing, .. } { return none }
   terms = json.decode_saved<Terms>(text) catch e { fail bad_file(@root, path, "{e}") }
   if terms.edition != edition { fail bad_file(@root, path, "it's for another edition") }
-  terms
+  terms.waiving(@waivers(edition))
+}
+
+fn Shelf.waivers(self, edition: Edition) -> List<PieceName> {
+  claim if succeeds {
+    last layout.names_in(_, "{edition.forecast_time}/run-{edition.run}/waived") returned listed
+      and every name: PieceName { result.has(name) == listed.has(name) }
+  }
+
+  layout.names_in(@root, waivers_folder(edition)).filter_map(name => PieceName.of(name))
+}
+
+pub fn Shelf.add_waiver(self, turn: Turn, edition: Edition, name: PieceName) {
+  require turn.forecast_time == edition.forecast_time
+
+  // It saves just this edition's waiver, so the policy and the other editions are left alone.
+  claim if succeeds { io.Folder.save returned _ }
+  claim before io.Folder.save(_, to) {
+    to == "{edition.forecast_time}/run-{edition.run}/waived/{name}"
+  }
+
+  claim never uses files except [io.Folder.make_folders, io.Folder.save]
+
+  @root.make_folders(waivers_folder(edition))
+  @root.save("{waivers_folder(edition)}/{name}", "")
 }
 
 // Returns the edition's own pieces, and the previous run's for the same forecast time.
@@ -307,6 +340,7 @@ pub fn Shelf.save_receipt(self, turn: Turn, edition: Edition, number: RevisionNu
 fn receipt_path(edition: Edition) -> Text { "{edition_folder(edition)}/receipt" }
 fn terms_path(edition: Edition) -> Text { "{edition_folder(edition)}/terms.json" }
 fn pieces_folder(edition: Edition) -> Text { "{edition_folder(edition)}/pieces" }
+fn waivers_folder(edition: Edition) -> Text { "{edition_folder(edition)}/waived" }
 fn piece_path(deposit: Deposit) -> Text { "{version_folder(deposit)}/{deposit.name}" }
 
 fn version_folder(deposit: Deposit) -> Text {
