@@ -191,7 +191,7 @@ fn status_of(desk: Desk, forecast_time: Hour, edit report: Report) {
   for edition in desk.shelf.editions(forecast_time) {
     report.attempt((edit notes) => {
       terms = desk.shelf.terms(edition) else return
-      state = desk.state(terms)
+      state = desk.state_without_turn(terms)
       var news = describe(state)
       if state is :waiting(_) | :suspended(_, _) {
         news += " (deadline {time.Timestamp.of(terms.deadline)})"

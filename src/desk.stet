@@ -4,6 +4,7 @@
 // published by renaming the draft. So after a crash, a sealed revision's draft is either there to
 // be renamed, or has been published. It's never made again.
 import ./hours { Hour }
+import ./layout { BadFile }
 import ./policy { Edition, Terms }
 import ./public { Public }
 import ./sealing { Revision, RevisionNumber, is_sound }
@@ -117,6 +118,18 @@ pub fn Desk.state(self, terms: Terms) -> State {
   :waiting(sealing.awaited(terms, deposits, now))
 }
 
+// This is for a caller that has no turn. A waiver may come after it has read the terms, and publish
+// a revision that doesn't fit them.
+pub fn Desk.state_without_turn(self, terms: Terms) -> State {
+  @state(terms) catch BadFile(damage) {
+    if @shelf.terms(terms.edition) is some(newer) and newer != terms {
+      return @state_without_turn(newer)
+    }
+
+    fail damage
+  }
+}
+
 // Publishes the edition's next revision if it's due, and returns the state that it was found in.
 pub fn Desk.settle(self, turn: Turn, terms: Terms) -> State {
   // Only what was just found to be due is drafted, so a sealed draft is left as it is.
@@ -165,6 +178,7 @@ pub fn Desk.settle(self, turn: Turn, terms: Terms) -> State {
   match state {
     :due(revision) | :sealed(revision) => {
       if state is :due(_) {
+        @shelf.make_waivers_durable(terms.edition)  // The manifest may not fit without them.
         @public.prepare(turn, revision, @shelf)
       } else {
         @public.check_draft(revision)

@@ -1216,6 +1216,17 @@ test "an edition whose pieces are all waived still needs one of its own" with sc
   })
 }
 
+test "a manifest that omits a piece is still damage, unless that piece is waived" with scenarios {
+  with_agency(() => {
+    wait_for_rain()
+    _ = agency.waive("rain", "06")
+    scenarios.remove_file("{shared_06}/waived/rain")
+    expect agency.run(each("seal", "status"))
+      == failure(3, "{public_06}/r1/manifest.json: it doesn't fit the edition's terms")
+    expect agency.waive("rain", "06") == says("06", ["waived rain"])
+  })
+}
+
 // Races and failures.
 
 fn full_command(piece: Str, run_hour: Str) -> Text {
@@ -1568,6 +1579,99 @@ test "a remedy that races with another command acts as if one ran after the othe
     check_concurrent("{agency.folders} {first}", "{agency.folders} {second}", reads: [
       "{agency.folders} status",
     ])
+  })
+}
+
+test "however a waiver ends, nothing outlasts it, and a repeat makes it last" with scenarios {
+  set_time_limit(120s)
+  with_agency(() => {
+    wait_for_rain()
+    if each(false, true) { agency.set_clock("07:00") }  // Then nothing is published at first.
+    command = waive_command("rain", "06")
+    result = simulate(except: [:clock_jump], () => agency.run(command))
+    if result.exit_code != 0 {
+      if each(false, true) {
+        _ = agency.output_of("seal")
+        scenarios.power_loss()
+        expect agency.run("seal") == CommandResult {}
+      }
+
+      _ = agency.output_of(command)
+    }
+
+    scenarios.power_loss()
+    agency.set_clock("07:30")
+    _ = agency.output_of("seal")
+    expect public_view() == ["wind:06 rain:- temperature:-", none, none, "06 r1"]
+  })
+}
+
+test "a revision doesn't outlast a waiver whose writer was killed at any step" with scenarios {
+  set_time_limit(120s)
+  with_agency(() => {
+    wait_for_rain()
+    operation = each(1..=300)
+    (_, killed) = sim.pause_at_file_operation(
+      operation,
+      1m,
+      () => agency.run(waive_command("rain", "06")),
+      caller => sim.kill(caller),
+    )
+
+    _ = agency.output_of("seal")
+    view = public_view()
+    scenarios.power_loss()
+    expect agency.run("seal") == CommandResult {} and public_view() == view
+    if operation == 300 { expect killed is none }  // So no operation was left out.
+  })
+}
+
+test "a waiver holds even if its edition's only piece is lost, and deposited again" with scenarios {
+  with_agency(() => {
+    _ = agency.deposit("wind", "06")
+    _ = agency.waive("rain", "06")
+    _ = agency.waive("temperature", "06")
+    agency.remove_tree("{shared_06}/pieces")  // So may a power cut, if its deposit was killed.
+    write_file("shared/policy.json", samples.policy_json.replace("borrow_or_omit", "required"))
+    agency.set_clock("07:30")
+    expect agency.deposit("wind", "06") == says("06", ["deposited wind", without_rain])
+  })
+}
+
+test "a waiver that races with another command acts as if one ran after the other" with scenarios {
+  set_time_limit(120s)
+  with_agency(() => {
+    wait_for_rain()
+    rival: Text = each(
+      waive_command("rain", "06"),
+      deposit_command("rain", "06"),
+      deposit_command("rain", "00"),
+      withdraw_command("wind", "06"),
+    )
+
+    check_concurrent(
+      "{agency.folders} {waive_command("rain", "06")}",
+      "{agency.folders} {rival}",
+      reads: ["{agency.folders} status"],
+    )
+  })
+}
+
+test "status doesn't take a waiver that overtakes it for damage" with scenarios {
+  set_time_limit(120s)
+  with_agency(() => {
+    wait_for_rain()
+    operation = each(1..=60)
+    (result, waived) = sim.pause_at_file_operation(
+      operation,
+      1m,
+      () => agency.run("status"),
+      _ => agency.waive("rain", "06"),
+    )
+
+    expect result == CommandResult { stdout: result.stdout }
+    if waived is some(news) { expect news == says("06", ["waived rain", without_rain]) }
+    if operation == 60 { expect waived is none }  // So no operation was left out.
   })
 }
 

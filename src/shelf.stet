@@ -83,6 +83,9 @@ pub fn Shelf.add_waiver(self, turn: Turn, edition: Edition, name: PieceName) {
   @root.save("{waivers_folder(edition)}/{name}", "")
 }
 
+// A waiver can be there without being durable, if its writer was killed.
+pub fn Shelf.make_waivers_durable(self, edition: Edition) { @root.sync(waivers_folder(edition)) }
+
 // Returns the edition's own pieces, and the previous run's for the same forecast time.
 pub fn Shelf.deposits_for(self, terms: Terms, notices: [Notice]) -> List<Deposit> {
   claim if succeeds {
@@ -188,12 +191,15 @@ pub fn Shelf.binding_terms(self, edition: Edition) -> Terms? {
     (last Shelf.terms(_, edition) returned saved and saved == result)
       or (result is none
         and Shelf.receipt(_, edition) returned none
+        and last Shelf.waivers(_, edition) returned waived
+        and waived.is_empty()
         and last Shelf.deposits_of(_, edition) returned found
         and found.is_empty())
   }
 
-  if @deposits_of(edition).is_empty() and @receipt(edition) is none { return none }
-  @terms(edition)
+  is_unused =
+    @deposits_of(edition).is_empty() and @receipt(edition) is none and @waivers(edition).is_empty()
+  if is_unused { none } else { @terms(edition) }
 }
 
 // Saves the edition's terms, unless it's bound by some, and makes room for its pieces.
