@@ -50,11 +50,14 @@
   an edition's last revision names it. With no bytes to compare, `correct` always makes a version.
 - A deposit never stands in for a corrected file that's been lost. It exits with 3, as does publishing an
   edition that's waiting to swap its bad version for that file, until the piece is corrected again.
+  A waiver doesn't change that, since only a withdrawal may cost a revision a piece.
 - If the shared folder has lost a forecast time's notices, the public ones are used.
 - An edition needs at least one piece of its own run, even if every piece may be borrowed or omitted,
   or has been waived.
 - A waiver is granted even if the piece is there, for the day that it's withdrawn. A closed edition's is
   granted too, and publishes nothing.
+- An edition that's been cleared out of the shared folder can't be given a waiver until a deposit opens it
+  again. A `borrow` piece that its last revision omits then counts as waived. Its other waivers are lost.
 - A piece for a run that hasn't started is refused, since a mistyped run would stay the latest.
 - An empty file is refused, since it's usually a failed job's, and would keep the real piece out.
 - A late piece of the previous run also makes a revision, if it can be borrowed for one that was omitted.

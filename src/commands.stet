@@ -38,12 +38,12 @@ pub fn deposit(desk: Desk, piece: Deposit, file: Path, wait: Duration, edit repo
   claim before settle_all(_, held, _, _) { held.forecast_time == piece.edition.forecast_time }
 
   // These are checked before anything is made, so that a refusal leaves nothing behind.
-  _ = terms_for(desk.shelf, piece)
+  _ = terms_for(desk, piece)
   (source, seen) = open_source(file)
 
   turn = desk.shelf.take_turn(piece.edition.forecast_time, wait)
   current = piece.in_force(desk.durable_notices(turn)) else fail Refusal.withdrawn_piece
-  desk.shelf.open_edition(turn, terms_for(desk.shelf, piece))
+  desk.shelf.open_edition(turn, terms_for(desk, piece))
   is_new = desk.shelf.put(turn, current, source, seen)
   report.say(piece.edition, "{if is_new { "deposited" } else { "already has" }} {piece.name}")
   settle_all(desk, turn, piece.edition, edit report)
@@ -153,9 +153,8 @@ fn open_source(file: Path) -> (io.File, io.Stat) {
   (source, seen)
 }
 
-fn terms_for(shelf: Shelf, piece: Deposit) -> Terms {
-  terms =
-    shelf.binding_terms(piece.edition) else shelf.policy().terms_for(piece.edition, Clock.now())
+fn terms_for(desk: Desk, piece: Deposit) -> Terms {
+  terms = desk.shelf.binding_terms(piece.edition) else desk.opening_terms(piece.edition)
   if not terms.has_piece(piece.name) { fail Refusal.unknown_piece }
   terms
 }

@@ -3,6 +3,7 @@
 // A revision is drafted, then sealed by saving its number as the edition's receipt, and then
 // published by renaming the draft. So after a crash, a sealed revision's draft is either there to
 // be renamed, or has been published. It's never made again.
+import io
 import ./hours { Hour }
 import ./layout { BadFile }
 import ./policy { Edition, Terms }
@@ -42,6 +43,20 @@ fn Desk.notices(self, forecast_time: Hour) -> List<Notice> {
 // A piece may still be published after its file has been cleared out of the shared folder.
 pub fn Desk.was_deposited(self, piece: Deposit) -> Bool {
   @shelf.has(piece) or piece.is_bad(@notices(piece.edition.forecast_time)) or @public.holds(piece)
+}
+
+// Returns the terms that an edition would be opened on now. If it has been cleared out of the
+// shared folder, it keeps the waivers that its last revision shows.
+pub fn Desk.opening_terms(self, edition: Edition) -> Terms {
+  terms = @shelf.policy().terms_for(edition, Clock.now())
+
+  // A stray or a damaged manifest doesn't keep a piece out. It's reported once that's stored.
+  omitted = @public.omissions(edition) catch e {
+    if e is BadFile(_) | io.Error { reason: :missing | :not_folder, .. } { return terms }
+    fail e
+  }
+
+  terms.waiving(omitted)
 }
 
 // Returns the notices, having made sure that nothing that's built on them can outlast them.

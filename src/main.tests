@@ -1227,6 +1227,25 @@ test "a manifest that omits a piece is still damage, unless that piece is waived
   })
 }
 
+test "a waiver that was used outlasts the clearing out of the shared folder" with scenarios {
+  with_agency(() => {
+    wait_for_rain()
+    _ = agency.waive("rain", "06")
+    agency.remove_tree(each(shared_06, "shared/2027-01-07T18Z"))
+    expect agency.deposit("temperature", "06")
+      == says("06", ["deposited temperature", "published revision 2 (omitted rain)"])
+    expect agency.waive("rain", "06") == says("06", ["already waived rain"])
+  })
+}
+
+test "damage in its edition's public folder doesn't keep a first piece out" with scenarios {
+  with_agency(() => {
+    write_file("{public_06}{each("", "/r1", "/r1/pieces/wind", "/r1/manifest.json")}", "damage")
+    result = agency.run(deposit_command("wind", "06"))
+    expect result.exit_code == 3 and result.stdout == says("06", ["deposited wind"])
+  })
+}
+
 // Races and failures.
 
 fn full_command(piece: Str, run_hour: Str) -> Text {

@@ -15,7 +15,7 @@ import ./hours { Hour }
 import ./latest { Address }
 import ./layout { bad_file, edition_folder, notices_path }
 import ./manifest { File, Manifest, piece_path }
-import ./policy { Edition, Terms }
+import ./policy { Edition, PieceName, Terms }
 import ./sealing { Revision, RevisionNumber }
 import ./shelf { Shelf, Turn, stored_in }
 import ./versioning { Deposit, Notice }
@@ -335,6 +335,13 @@ pub fn Public.holds(self, deposit: Deposit) -> Bool {
   }
 
   false
+}
+
+// Returns the pieces that the edition's last revision goes without.
+pub fn Public.omissions(self, edition: Edition) -> List<PieceName> {
+  number = @last_number(edition) else return []
+  omitted = @own_manifest(edition, number).pieces.filter(entry => entry.status == :omitted)
+  omitted.map(entry => entry.name)
 }
 
 pub fn Public.has_revision(self, edition: Edition, number: RevisionNumber) -> Bool {
