@@ -1702,7 +1702,7 @@ table Run | hour: Int {
   noon    | 12
 }
 
-type Step = deposit(Run, Product) | seal | pass_deadline
+type Step = deposit(Run, Product) | waive(Run, Product) | seal | pass_deadline
 type Steps = List<Step> where it.size <= 20
 
 fn pieces_with(rules: [Rule; 3]) -> List<Piece> {
@@ -1718,6 +1718,7 @@ test "under any policy, the public folder matches the model" (rules: [Rule; 3], 
     for step in steps {
       match step {
         :deposit(run, product) => office.deposit(18, run.hour, product)
+        :waive(run, product) => office.waive(18, run.hour, product.name)
         :seal => office.seal(none)
         :pass_deadline => office.set_clock(13 * 60 + 30)
       }
@@ -1745,7 +1746,7 @@ fn draw_policy(edit rng: Rng) -> Policy {
 
 // Plays a history that runs from an evening to the next morning. Steps that are generated one by
 // one seldom meet in so large a world, so these are weighted toward deposits.
-fn play_night(seed: Int, has_bad_pieces: Bool = false) -> Model {
+fn play_night(seed: Int, has_bad_pieces: Bool = false, has_waivers: Bool = false) -> Model {
   forecast_times = [30, 36]  // They're a run apart, so a lead time could be mistaken for one.
   var rng = random.new(seed), minute = 22 * 60
   var office = Model.new(draw_policy(edit rng), minute)
@@ -1775,6 +1776,11 @@ fn play_night(seed: Int, has_bad_pieces: Bool = false) -> Model {
         office.correct(hour, run, piece, rng.chance(0.25))
       }
 
+      office.check_links()
+    }
+
+    if has_waivers {
+      office.waive(hour, pick(edit rng, [6, 12, 18, 24, 30]), pick(edit rng, Product.all).name)
       office.check_links()
     }
   }
@@ -1825,5 +1831,27 @@ test "nights with bad pieces often lend a correction, and end with an edition su
 
     expect nights.count(night => night.has_suspended()) >= 3
     expect nights.count(night => night.loans().any(loan => loan.is_corrected())) >= 3
+  })
+}
+
+test "through a night of waivers and bad pieces, the program matches the model" (seed: Int)
+    with scenarios {
+  set_time_limit(120s)
+  with_agency(() => {
+    _ = play_night(seed, has_bad_pieces: true, has_waivers: true)
+  })
+}
+
+test "nights with waivers often have a waived piece in one revision, and not in another"
+    with scenarios {
+  set_time_limit(120s)
+  with_agency(() => {
+    nights = List.filled_by(6, seed => {
+      for folder in ["shared", "public"] { agency.remove_tree(folder) }
+      agency.set_up()
+      play_night(seed, has_bad_pieces: true, has_waivers: true)
+    })
+
+    expect nights.count(night => night.has_revised_waiver()) >= 3
   })
 }

@@ -17,6 +17,7 @@ pub data Forecast {
   revisions: List<Text> = [],
   corrected: List<Text> = [],  // A piece is here once for each correction.
   withdrawn: List<Text> = [],
+  waived: List<Text> = [],
 }
 
 pub type Model {
@@ -118,6 +119,25 @@ pub fn Model.withdraw(edit self, hour: Int, run: Int, piece: Str) {
   }
 }
 
+pub fn Model.waive(edit self, hour: Int, run: Int, piece: Str) {
+  result = agency.run(agency.waive_command(piece, name(run), name(hour)))
+  found = @forecasts.find_where(other => other.hour == hour and other.run == run)
+  at = found else return expect_refusal(result)
+  edit forecast = @forecasts[at]
+  listed = forecast.policy.pieces.first_where(other => other.name == piece)
+  rule = listed?.rule else return expect_refusal(result)
+  if rule == :required { return expect_refusal(result) }
+
+  is_new = not rule.name.contains("omit") and not forecast.waived.has(piece)
+  if is_new { forecast.waived.push(piece) }
+  news = if is_new { "waived {piece}" } else { "already waived {piece}" }
+  expect result.stdout.starts_with(agency.says(name(run), [news], name(hour)))
+  @publish(hour, result)
+  expect result.stdout.count("suspended") == if @holds_bad(@forecasts[at]) { 1 } else { 0 }
+}
+
+fn expect_refusal(result: CommandResult) { expect result.exit_code == 1 and result.stdout == "" }
+
 fn Model.find_depositor(self, hour: Int, run: Int, piece: Str) -> Int? {
   @forecasts.find_where(
     other => other.hour == hour and other.run == run and other.arrived.has(piece)
@@ -171,7 +191,7 @@ fn Model.labels(self, forecast: Forecast) -> Text? {
         and @lender(forecast) is some(lender)
         and lender.has(piece.name) {
       labels.push(lender.label(piece.name))
-    } else if piece.rule.name.contains("omit") {
+    } else if piece.rule.name.contains("omit") or forecast.waived.has(piece.name) {
       labels.push("{piece.name}:-")
     } else {
       return none
@@ -232,6 +252,13 @@ pub fn Model.check_links(self) {
 }
 
 pub fn Model.has_suspended(self) -> Bool { @forecasts.any(forecast => @holds_bad(forecast)) }
+
+// Whether a forecast has gone without a waived piece, and has had that piece in another revision.
+pub fn Model.has_revised_waiver(self) -> Bool {
+  @forecasts.any(forecast => forecast.waived.any(piece => {
+    0 < forecast.revisions.count(labels => labels.contains("{piece}:-")) < forecast.revisions.size
+  }))
+}
 
 // A forecast that has been published with a piece of its lender's.
 pub data Loan { borrower: Forecast, lender: Forecast }
