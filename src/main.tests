@@ -13,7 +13,7 @@ import ./agency {
 }
 import ./manifest { Entry, File, Manifest }
 import ./model { Model, Product }
-import ./policy { Piece, Policy, Rule, RunHours }
+import ./policy { Piece, Policy, Rule, RunHours, Terms }
 import ./samples
 
 fn with_agency(scene: fn()) {
@@ -1022,13 +1022,20 @@ test "notices that can't be posted don't hold up a withdrawal" with scenarios {
   })
 }
 
+// Opens an edition of 1 December, under this policy.
+fn write_terms(run: Str, policy_json: Str = samples.policy_json) -> Terms {
+  edition = samples.edition("2026-12-01T18Z", "2026-12-01T{run}Z")
+  terms = json.decode<Policy>(policy_json).terms_for(edition, edition.run.start())
+  write_file("shared/{layout.edition_folder(edition)}/terms.json", json.encode(terms))
+  terms
+}
+
 // Writes a published edition's files as they were before there were versions. Each piece is given
 // by its name, the hour of the run that made it, and its contents.
 fn write_unversioned(run: Str, pieces: [(Str, Str, Str)]) {
-  edition = samples.edition("2026-12-01T18Z", "2026-12-01T{run}Z")
+  terms = write_terms(run)
+  edition = terms.edition
   folder = layout.edition_folder(edition)
-  terms = json.decode<Policy>(samples.policy_json).terms_for(edition, edition.run.start())
-  write_file("shared/{folder}/terms.json", json.encode(terms))
   write_file("shared/{folder}/receipt", "1\n")
 
   var entries = List<Entry>()
@@ -1243,6 +1250,51 @@ test "damage in its edition's public folder doesn't keep a first piece out" with
     write_file("{public_06}{each("", "/r1", "/r1/pieces/wind", "/r1/manifest.json")}", "damage")
     result = agency.run(deposit_command("wind", "06"))
     expect result.exit_code == 3 and result.stdout == says("06", ["deposited wind"])
+  })
+}
+
+fn write_waiting(run: Str, pieces: [(Str, Str)], policy_json: Str = samples.policy_json) {
+  folder = layout.edition_folder(write_terms(run, policy_json).edition)
+  for (name, text) in pieces { write_file("shared/{folder}/pieces/{name}", text) }
+}
+
+test "editions from before there were waivers go out while the rain job is down" with scenarios {
+  with_agency(() => {
+    write_waiting("06", [("wind", "breeze\n"), ("temperature", "mild\n")])
+    write_waiting("12", [("wind", "gale\n")])
+    write_file("rain.grib", "showers\n")
+
+    expect in_december("waive", "12", "rain")
+      == ["12Z: waived rain", "12Z: published revision 1 (borrowed temperature; omitted rain)"]
+    expect in_december("waive", "12", "rain") == ["12Z: already waived rain"]
+    expect agency.output_of("status")
+      == "2026-12-01T18Z from run 2026-12-01T12Z: revision 1"
+        + " (borrowed temperature; omitted rain), latest\n"
+        + "2026-12-01T18Z from run 2026-12-01T06Z: waiting for rain"
+        + " (deadline 2026-12-01T07:30:00Z)\n"
+    expect in_december("deposit", "06", "rain rain.grib") == [
+      "06Z: deposited rain",
+      "12Z: published revision 2 (borrowed rain, temperature)",
+      "06Z: published revision 1 (complete)",
+    ]
+    expect in_december("withdraw", "06", "--reason 'wrong units' rain") == [
+      "06Z: withdrew rain",
+      "12Z: published revision 3 (borrowed temperature; omitted rain)",
+      "06Z: suspended, waiting for rain",
+    ]
+    expect in_december("waive", "06", "rain")
+      == ["06Z: waived rain", "06Z: published revision 2 (omitted rain)"]
+    expect agency.run("waive --run 2026-12-01T18Z --for 2026-12-01T18Z rain")
+      == failure(1, "that edition has no deposit in the shared folder")
+  })
+}
+
+test "a waiver doesn't bring a distant deadline forward" with scenarios {
+  with_agency(() => {
+    patient = samples.policy_json.replace("90", "100000000")
+    write_file("shared/policy.json", patient)
+    write_waiting("06", [("wind", "breeze\n"), ("temperature", "mild\n")], patient)
+    expect in_december("waive", "06", "rain") == ["06Z: waived rain", "06Z: waiting for rain"]
   })
 }
 

@@ -113,3 +113,18 @@ lastpiece deposit --run 2020-02-01T00Z --for $hour wind wind > /dev/null
 for job in $jobs; do wait "$job"; done
 check_latest $hour run-2020-02-01T00Z/r1
 [ "$(grep -c '"action"' public/$hour/notices.json)" = 2 ] || fail "a notice wasn't given just once"
+
+# Waivers race with each other. One is the first, and the edition goes out once.
+hour=2020-02-02T18Z
+lastpiece deposit --run 2020-02-02T06Z --for $hour wind wind > /dev/null
+jobs=
+for _ in 1 2 3; do
+  lastpiece waive --run 2020-02-02T06Z --for $hour rain >> waivers &
+  jobs="$jobs $!"
+done
+
+lastpiece status --for $hour > /dev/null
+for job in $jobs; do wait "$job"; done
+check_latest $hour run-2020-02-02T06Z/r1
+[ "$(grep -c ': waived rain' waivers)" = 1 ] || fail "rain wasn't waived just once"
+[ "$(grep -c published waivers)" = 1 ] || fail "$hour wasn't published just once"
