@@ -1,5 +1,5 @@
 // Decides when an edition is sealed, and what each of its revisions holds.
-import ./policy { Edition, Piece, Terms }
+import ./policy { Edition, Piece, PieceName, Terms }
 import ./versioning { Deposit, Notice, Version, is_condemned, was_withdrawn }
 
 pub type Status = fresh | borrowed | omitted
@@ -270,6 +270,60 @@ fn best_source(terms: Terms, piece: Piece, deposits: [Deposit]) -> Deposit? {
 
 fn find(edition: Edition, piece: Piece, deposits: [Deposit]) -> Deposit? {
   deposits.first_where(deposit => deposit.edition == edition and deposit.name == piece.name)
+}
+
+// From the deadline on, a waived piece holds nothing up. Every other piece is waited for as it was.
+pub proof fn waiver_ends_the_wait(
+  terms: Terms,
+  waived: [PieceName],
+  deposits: [Deposit],
+  now: Moment,
+) {
+  claim (first_revision(terms.waiving(waived), deposits, now) is not none)
+    == if now < terms.deadline {
+      every piece in terms.pieces { has_arrived(terms, piece, deposits) }
+    } else {
+      (any piece in terms.pieces { has_arrived(terms, piece, deposits) })
+        and every piece in terms.pieces {
+          is_covered(terms, piece, deposits) or (waived.has(piece.name) and piece.rule != :required)
+        }
+    }
+}
+
+// A waiver costs readers no piece that they could have had without it, and no required one.
+pub proof fn waiver_keeps_nothing_out(
+  terms: Terms,
+  waived: [PieceName],
+  deposits: [Deposit],
+  now: Moment,
+) {
+  claim if first_revision(terms.waiving(waived), deposits, now) is some(first) {
+    every at, piece in terms.pieces {
+      is_best(first.statuses[at], terms, piece, deposits)
+        and if piece.rule == :required { first.statuses[at] == :fresh }
+    }
+  }
+}
+
+// The same holds of every later revision.
+pub proof fn waiver_keeps_nothing_out_later(
+  terms: Terms,
+  waived: [PieceName],
+  earlier: Revision,
+  deposits: [Deposit],
+  notices: [Notice],
+  now: Moment,
+) {
+  require earlier.terms == terms.waiving(waived)
+  require every deposit in deposits { not is_condemned(deposit, notices) }
+
+  claim if earlier.next(deposits, notices, now) is some(next) {
+    every at, piece in terms.pieces {
+      (if piece.rule == :required or has_arrived(terms, piece, deposits) {
+        next.statuses[at] == :fresh
+      }) and if can_be_borrowed(terms, piece, deposits) { next.statuses[at] != :omitted }
+    }
+  }
 }
 
 // Whether the revision holds no bad version.
