@@ -55,7 +55,7 @@
 - An edition needs at least one piece of its own run, even if every piece may be borrowed or omitted,
   or has been waived.
 - A waiver is granted even if the piece is there, for the day that it's withdrawn. A closed edition's is
-  granted too, and publishes nothing.
+  granted too, and publishes nothing for it.
 - An edition that's been cleared out of the shared folder can't be given a waiver until a deposit opens it
   again. A `borrow` piece that its last revision omits then counts as waived. Its other waivers are lost.
 - A piece for a run that hasn't started is refused, since a mistyped run would stay the latest.
