@@ -1,8 +1,7 @@
 # Notes
 
 ## Open questions about the spec
-- **May a required piece be waived?** We take it not. The ticket for `waive` makes no exception for one,
-  but nor does it lift rule 5, which readers rely on. So that waiver is refused, even if the piece is there.
+None.
 
 ## Rules that must always hold
 1. Each revision is published once, even when the final pieces arrive together. It never changes, and
@@ -10,7 +9,7 @@
 2. Readers see a revision whole or not at all, with a manifest that accounts for every piece.
 3. The last necessary arrival publishes the edition. Before the deadline, every piece is necessary.
 4. A borrowed piece is the previous run's for the same forecast time, and is labeled as borrowed.
-5. A required piece is never borrowed, and never left out.
+5. A required piece is never borrowed, and never left out. It can't be waived, even if it's there.
 6. A late piece makes the next numbered revision, unless its edition is suspended or closed. A revision
    loses a piece, or gets a staler one, only through a withdrawal.
 7. A late older run never displaces a newer edition as the latest. The latest link goes back only to get
