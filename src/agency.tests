@@ -8,6 +8,7 @@ import json
 import sha256
 import system
 import time
+import unix { Metadata }
 import server/scenarios {
   CommandResult, checkpoint, move_clock, main_host, run_command, write_file,
 }
@@ -189,6 +190,23 @@ fn read_notices(hour: Str) -> List<Text>? {
 }
 
 pub fn all_files() -> Map<Text, List<u8>> { main_host().edit_disk(disk => disk.files) }
+
+// Returns the mode of everything that's in the working folder, and the files' contents.
+pub fn snapshot() -> (Map<Text, Int>, Map<Text, List<u8>>) {
+  (Map.of(details_below(".").entry_list(), entry => (entry.key, entry.value.mode)), all_files())
+}
+
+pub fn details_below(folder: Str) -> Map<Text, Metadata> {
+  main_host().run_function(() => {
+    root = io.Folder.open_to_read(system.any_path(folder))
+    var found = Map<Text, Metadata>()
+    for entry in root.walk("", _ => true) {
+      found[entry.name] = file_details.metadata_in(root, entry.name) else panic("it was listed")
+    }
+
+    found
+  })
+}
 
 pub fn revision_count() -> Int {
   main_host().edit_disk(disk => disk.files.count((path, _) => {

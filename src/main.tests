@@ -1746,6 +1746,49 @@ test "status doesn't take a waiver that overtakes it for damage" with scenarios 
   })
 }
 
+// The two copies of the notices.
+
+const shared_notices = "shared/2027-01-07T18Z/notices.json"
+
+// Each of these succeeds after `publish_both`.
+fn each_command() -> Text {
+  each(
+    deposit_command("temperature", "06"),
+    deposit_command("wind", "06", "12"),
+    correct_command("rain", "00"),
+    withdraw_command("wind", "06"),
+    waive_command("rain", "06"),
+    "seal",
+    "status",
+  )
+}
+
+test "no command takes an empty folder for the shared one" with scenarios {
+  with_agency(() => {
+    publish_both()
+    write_file("empty/lost+found/.keep", "")
+    command = each_command()
+    before = agency.snapshot()
+    expect scenarios.run_command("--shared empty --public public {command}")
+      == failure(3, "empty: it isn't a shared folder, since it has no policy and no forecast time")
+    expect agency.snapshot() == before
+  })
+}
+
+test "a withdrawal outlasts the restoring of the shared notices" with scenarios {
+  with_agency(() => {
+    publish_both()
+    _ = agency.correct("rain", "00")
+    backup = read_file(shared_notices) else panic("there's a notice")
+    _ = agency.withdraw("wind", "06")
+    write_file(shared_notices, backup)
+
+    expect agency.output_of("status").contains("T06Z: suspended, waiting for wind")
+    expect agency.run("seal") == CommandResult {} and agency.latest() == "00 r2"
+    expect agency.notices() == ["00 rain 1 corrected: rerun", "06 wind 1 withdrawn: faulty"]
+  })
+}
+
 // Comparisons with the model in model.tests.
 
 table Run | hour: Int {
