@@ -27,12 +27,15 @@ pub type State =
 // The readers' copy stands in for a lost one, so clearing out the shared folder revives nothing
 // bad.
 fn Desk.notices(self, forecast_time: Hour) -> List<Notice> {
+  // Every notice in either copy counts, and no other. Those that readers have keep their places.
   claim if succeeds {
     last Shelf.notices(_, forecast_time) returned own
-      and if own.is_empty() {
-        last Public.notices(_, forecast_time) returned posted and result == posted
+      and if Public.notices(_, forecast_time) failed _ {
+        result == own and not own.is_empty()
       } else {
-        result == own
+        last Public.notices(_, forecast_time) returned given
+          and result.first_items(given.size) == given
+          and every notice: Notice { result.has(notice) == (own.has(notice) or given.has(notice)) }
       }
   }
 

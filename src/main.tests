@@ -1950,3 +1950,35 @@ test "nights with waivers often have a waived piece in one revision, and not in 
     expect nights.count(night => night.has_revised_waiver()) >= 3
   })
 }
+
+// Each step may put back any earlier state of either copy, including none. The model knows nothing
+// of that, since it should change nothing.
+test "whichever copy of the notices is restored, the program matches the model" (seed: Int)
+    with scenarios {
+  set_time_limit(120s)
+  with_agency(() => {
+    var rng = random.new(seed), backups: List<Text?> = [none]
+    var office = Model.new(json.decode<Policy>(samples.policy_json), 12 * 60)
+    for run in [0, 6] {
+      for product in Product.all { office.deposit(18, run, product) }
+    }
+
+    for _ in 0..12 {
+      path = "{pick(edit rng, ["shared", "public"])}/2027-01-07T18Z/notices.json"
+      agency.remove_tree(path)
+      if pick(edit rng, backups) is some(backup) { write_file(path, backup) }
+
+      (run, piece) = (pick(edit rng, [0, 6]), pick(edit rng, Product.all).name)
+      match rng.below(3) {
+        0 => office.correct(18, run, piece, rng.chance(0.25))
+        1 => office.withdraw(18, run, piece)
+        else => office.seal(none)
+      }
+
+      office.check_links()
+      backups.push(read_file(path))
+    }
+
+    office.check_public_folder()
+  })
+}
