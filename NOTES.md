@@ -19,6 +19,7 @@ None.
 9. Once a waiver has exited with 0, that edition never waits for that piece after its deadline.
 10. A waiver never keeps out of an edition a piece that it has, or would have borrowed.
 11. A waiver changes no other edition's rules, and nor does it change the policy.
+12. While either folder has a notice, it's never lost, and its bad version never becomes the latest again.
 
 ## Other rules
 - "The same forecast hour" is the time that the forecast is for, and not the lead time. Each such hour
@@ -50,7 +51,8 @@ None.
 - A deposit never stands in for a corrected file that's been lost. It exits with 3, as does publishing an
   edition that's waiting to swap its bad version for that file, until the piece is corrected again.
   A waiver doesn't change that, since only a withdrawal may cost a revision a piece.
-- If the shared folder has lost a forecast time's notices, the public ones are used.
+- A public notices.json that can't be parsed has no notices, and is replaced if the shared copy has any.
+  One that can't be read at all stops its forecast time, with exit code 3, even for a withdrawal.
 - An edition needs at least one piece of its own run, even if every piece may be borrowed or omitted,
   or has been waived.
 - A waiver is granted even if the piece is there, for the day that it's withdrawn. A closed edition's is

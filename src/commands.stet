@@ -258,6 +258,7 @@ fn settle_all(
   }
 
   report.attempt((edit _notes) => desk.settle_link(turn, notices))
+  report.attempt((edit _notes) => desk.shelf.keep_notices(turn, notices))
 
   // These come last, so that a reader who acts on one doesn't fetch the bad version again.
   // `Desk.has_just_gone_bad` relies on that order too.

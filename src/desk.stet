@@ -24,7 +24,7 @@ pub type State =
   | suspended(Revision, List<Text>)
   | closed(RevisionNumber)  // This revision was published, and someone has removed it.
 
-// The readers' copy stands in for a lost one, so clearing out the shared folder revives nothing
+// Either copy may have been cleared out or restored from a backup, which mustn't revive anything
 // bad.
 fn Desk.notices(self, forecast_time: Hour) -> List<Notice> {
   // Every notice in either copy counts, and no other. Those that readers have keep their places.
@@ -40,7 +40,12 @@ fn Desk.notices(self, forecast_time: Hour) -> List<Notice> {
   }
 
   kept = @shelf.notices(forecast_time)
-  if kept.is_empty() { @public.notices(forecast_time) } else { kept }
+  posted = @public.notices(forecast_time) catch BadFile(damage) {
+    if kept.is_empty() { fail damage }
+    return kept  // Posting these mends it.
+  }
+
+  versioning.merge(posted, kept)
 }
 
 // A piece may still be published after its file has been cleared out of the shared folder.

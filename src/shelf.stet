@@ -28,7 +28,20 @@ pub type Turn { pub readonly forecast_time: Hour, lock: io.File }
 // The piece is there already, with other contents.
 pub data Conflict {}
 
-pub fn Shelf.open(path: Path) -> Shelf { Shelf { root: io.Folder.open_to_edit(path) } }
+// Fails for an empty folder, as when a disk isn't mounted, since no other job would see what's
+// saved there.
+pub fn Shelf.open(path: Path) -> Shelf {
+  shelf = Shelf { root: io.Folder.open_to_edit(path) }
+  if not shelf.root.exists("policy.json") and shelf.forecast_times().is_empty() {
+    fail bad_file(
+      shelf.root,
+      "",
+      "it isn't a shared folder, since it has no policy and no forecast time",
+    )
+  }
+
+  shelf
+}
 
 pub fn Shelf.policy(self) -> Policy {
   text = @root.read("policy.json")
@@ -326,6 +339,12 @@ pub fn Shelf.make_notices_durable(self, turn: Turn) { @root.sync("{turn.forecast
 // This one save is what makes a correction or a withdrawal take effect.
 pub fn Shelf.add_notice(self, turn: Turn, earlier: [Notice], notice: Notice) {
   @root.save(notices_path(turn.forecast_time), versioning.encode(earlier + [notice]))
+}
+
+// Puts back any notices that this copy has lost, in case the readers' copy is lost next.
+pub fn Shelf.keep_notices(self, turn: Turn, notices: [Notice]) {
+  if notices.is_empty() or @notices(turn.forecast_time) == notices { return }
+  @root.save(notices_path(turn.forecast_time), versioning.encode(notices))
 }
 
 // Returns the last revision that was sealed. It's kept here so that clearing out the public folder

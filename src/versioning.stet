@@ -19,6 +19,17 @@ pub Notice is Json { is_saved = true }
 
 pub fn encode(notices: [Notice]) -> Text { "{json.pretty(json.encode(notices))}\n" }
 
+// Returns the notices that readers have been given, and then any that they haven't.
+pub fn merge(posted: [Notice], kept: [Notice]) -> List<Notice> {
+  claim result.first_items(posted.size) == posted
+  claim every notice: Notice {
+    result.has(notice) == (posted.has(notice) or kept.has(notice))
+  }
+
+  given = Set.of(posted)
+  posted + kept.filter(notice => not given.has(notice))
+}
+
 pub fn Deposit.notice(self, action: Action, reason: Reason) -> Notice {
   Notice { run: @edition.run, piece: @name, version: @version, action, reason }
 }
