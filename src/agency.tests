@@ -86,6 +86,26 @@ pub fn withdraw(piece: Str, run_hour: Str) -> Text { output_of(withdraw_command(
 
 pub fn waive(piece: Str, run_hour: Str) -> Text { output_of(waive_command(piece, run_hour)) }
 
+// Retires 18Z in the way that README.md shows, and returns whether that succeeded.
+pub fn retire() -> Bool {
+  main_host().run_function(() => {
+    {
+      _lock = io.lock("shared/2027-01-07T18Z/.lock")
+      io.remove_tree("public/2027-01-07T18Z")
+
+      // `rm` goes in the order that the disk lists names, which may be this one.
+      io.remove("shared/2027-01-07T18Z/notices.json")
+      io.remove("shared/2027-01-07T18Z/.lock")
+      io.remove("shared/2027-01-07T18Z/run-2027-01-07T06Z/receipt")
+      io.remove_tree("shared/2027-01-07T18Z")
+    } catch _ {
+      return false
+    }
+
+    true
+  })
+}
+
 // Runs a command, which has to succeed, and returns what was printed.
 pub fn output_of(command: Str) -> Text {
   result = run(command)

@@ -1789,6 +1789,22 @@ test "a withdrawal outlasts the restoring of the shared notices" with scenarios 
   })
 }
 
+// Retiring a forecast time.
+
+test "seal doesn't publish a withdrawn piece from what an interrupted retirement left"
+    with scenarios {
+  with_agency(() => {
+    for piece in ["temperature", "rain", "wind"] { _ = agency.deposit(piece, "06") }
+    _ = agency.withdraw("wind", "06")
+    agency.set_clock("07:30")
+    change = each(0..30)
+    scenarios.main_host().edit_disk(disk => { disk.failing_changes = [change] })
+    _ = agency.retire()
+    scenarios.main_host().edit_disk(disk => { disk.failing_changes = [] })
+    expect agency.run("seal") == CommandResult {} and agency.latest() is none
+  })
+}
+
 // Comparisons with the model in model.tests.
 
 table Run | hour: Int {
