@@ -1805,6 +1805,70 @@ test "seal doesn't publish a withdrawn piece from what an interrupted retirement
   })
 }
 
+// Returns all that either folder has of 18Z, even under a hidden name.
+fn remains() -> List<Text> {
+  agency.details_below(".").keys().filter(path => path.contains("2027-01-07T18Z"))
+}
+
+// Leaves a suspended edition, a published one and a closed one, and nothing that's due.
+fn finish_forecast_time() {
+  agency.set_clock("13:30")
+  for run in ["00", "06", "12"] {
+    for piece in ["rain", "wind"] { _ = agency.deposit(piece, run) }
+  }
+
+  _ = agency.withdraw("wind", "12")
+  agency.remove_tree("public/2027-01-07T18Z/run-2027-01-07T00Z")
+}
+
+// Readers have to find the forecast time as it was, or not at all.
+fn check_whole_or_retired() {
+  if agency.link() is none {
+    expect agency.revision("12", 1) is none and agency.notices() is none
+  } else {
+    expect agency.latest() == "06 r1" and agency.revision("06", 1) is not none
+    expect agency.notices() == ["12 wind 1 withdrawn: faulty"]
+  }
+}
+
+test "however a retirement ends, nothing is published, and a repeat finishes it" with scenarios {
+  set_time_limit(120s)
+  with_agency(() => {
+    finish_forecast_time()
+    if each(false, true) { scenarios.remove_file("shared/policy.json") }
+    is_done = simulate(except: [:clock_jump], () => agency.retire())
+    expect agency.run("seal").stdout == ""
+    check_whole_or_retired()
+
+    if not is_done { expect agency.retire() }
+    scenarios.power_loss()
+    expect remains() == []
+  })
+}
+
+test "at any step of a retirement or a seal, the other can run, and nothing is published"
+    with scenarios {
+  set_time_limit(120s)
+  with_agency(() => {
+    finish_forecast_time()
+    (is_seal_first, operation) = (each(false, true), each(1..=300))
+    (_, met) = sim.pause_at_file_operation(
+      operation,
+      1s,
+      () => seal_or_retire(is_seal_first),
+      _ => seal_or_retire(not is_seal_first),
+    )
+
+    if met is none { expect agency.retire() }
+    expect remains() == []
+    if operation == 300 { expect met is none }  // So no operation was left out.
+  })
+}
+
+fn seal_or_retire(is_seal: Bool) {
+  if is_seal { expect agency.run("seal") == CommandResult {} } else { expect agency.retire() }
+}
+
 // Comparisons with the model in model.tests.
 
 table Run | hour: Int {
