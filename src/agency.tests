@@ -87,24 +87,7 @@ pub fn withdraw(piece: Str, run_hour: Str) -> Text { output_of(withdraw_command(
 pub fn waive(piece: Str, run_hour: Str) -> Text { output_of(waive_command(piece, run_hour)) }
 
 // Retires 18Z in the way that README.md shows, and returns whether that succeeded.
-pub fn retire() -> Bool {
-  main_host().run_function(() => {
-    {
-      _lock = io.lock("shared/2027-01-07T18Z/.lock")
-      io.remove_tree("public/2027-01-07T18Z")
-
-      // `rm` goes in the order that the disk lists names, which may be this one.
-      io.remove("shared/2027-01-07T18Z/notices.json")
-      io.remove("shared/2027-01-07T18Z/.lock")
-      io.remove("shared/2027-01-07T18Z/run-2027-01-07T06Z/receipt")
-      io.remove_tree("shared/2027-01-07T18Z")
-    } catch _ {
-      return false
-    }
-
-    true
-  })
-}
+pub fn retire() -> Bool { run("retire --for 2027-01-07T18Z").exit_code == 0 }
 
 // Runs a command, which has to succeed, and returns what was printed.
 pub fn output_of(command: Str) -> Text {
@@ -209,7 +192,13 @@ fn read_notices(hour: Str) -> List<Text>? {
   lines
 }
 
-pub fn all_files() -> Map<Text, List<u8>> { main_host().edit_disk(disk => disk.files) }
+pub fn all_files() -> Map<Text, List<u8>> {
+  var files = main_host().edit_disk(disk => disk.files)
+
+  // The fake disk also lists a file that's been removed while it's open, under a name like this.
+  files.retain((path, _) => path.get(0) != 0)
+  files
+}
 
 // Returns the mode of everything that's in the working folder, and the files' contents.
 pub fn snapshot() -> (Map<Text, Int>, Map<Text, List<u8>>) {

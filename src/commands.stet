@@ -160,20 +160,36 @@ fn terms_for(desk: Desk, piece: Deposit) -> Terms {
 }
 
 pub fn seal(desk: Desk, only: Hour?, wait: Duration, edit report: Report) {
-  // Unless a problem is reported, every forecast time that was asked for has been settled.
+  // Unless a problem is reported, every forecast time that was asked for has been settled or
+  // retired.
   claim if succeeds and report.problems.size == old report.problems.size {
     last Shelf.forecast_times returned listed and every hour in listed {
       if only is none or only == hour {
-        any settle_all(_, turn, _, _) returned _ { turn.forecast_time == hour }
+        Shelf.take_turn_unless_retired(_, hour) returned none
+          or any settle_all(_, turn, _, _) returned _ { turn.forecast_time == hour }
       }
     }
   }
 
   for forecast_time in forecast_times(desk.shelf, only) {
     report.attempt((edit notes) => {
-      settle_all(desk, desk.shelf.take_turn(forecast_time, wait), none, edit notes)
+      turn = desk.shelf.take_turn_unless_retired(forecast_time, wait) else return
+      settle_all(desk, turn, none, edit notes)
     })
   }
+}
+
+pub fn retire(desk: Desk, forecast_time: Hour, wait: Duration, edit report: Report) {
+  claim never uses Desk.settle
+  claim never uses Public.point_latest
+
+  // `seal` goes by the shared folder, so that has to go first.
+  claim before Public.retire { Shelf.set_aside(_, forecast_time) returned _ }
+
+  desk.shelf.set_aside(forecast_time, wait)
+  desk.public.retire(forecast_time)
+  desk.shelf.remove_retired(forecast_time)
+  report.lines.push("{forecast_time}: retired")
 }
 
 // This takes no lock and changes nothing, so it answers even while another invocation is stuck.

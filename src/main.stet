@@ -16,12 +16,13 @@ claim never uses Public.prepare except [Desk.settle]
 claim never uses Public.publish except [Desk.settle]
 claim never uses Shelf.save_receipt except [Desk.settle]
 claim never uses io.Folder.rename_new except [Public.publish]
-claim never uses io.Folder.remove_tree except [Public.prepare]
+claim never uses io.Folder.remove_tree except [Public.prepare, layout.remove_retired]
 
 // The latest link is only moved by the functions that check what it leads to.
 claim never uses Public.point_latest except [Public.advance_latest, Public.retreat_latest]
 claim never uses Public.retreat_latest except [Desk.settle_link]
-claim never uses io.Folder.rename except [Public.point_latest]
+claim never uses io.Folder.rename except [Public.point_latest, layout.set_aside]
+claim never uses layout.set_aside except [commands.retire]
 
 // Assembles forecast editions from pieces, and publishes each when its last piece arrives.
 data Options {
@@ -38,6 +39,7 @@ type Command =
   | waive(piece: PieceName, Target)                       // let one edition go without a piece
   | seal(Scope)                                           // publish what's due, as after a deadline
   | status(Scope)                                         // show where each edition stands
+  | retire(Retirement)                                    // remove a forecast time for good
 
 data Target {
   run: Hour,            // when the model run started, as in 2027-01-07T06Z
@@ -54,6 +56,10 @@ data Scope {
   forecast_time: Hour?,  // only the editions for this hour
 }
 
+data Retirement {
+  forecast_time: Hour,  // the hour to remove from both folders
+}
+
 Options is cli.Cli {
   shared as "--shared DIR", public as "--public DIR", command as "COMMAND"
 }
@@ -65,6 +71,7 @@ Amendment is cli.Cli {
 }
 
 Scope is cli.Cli { forecast_time as "--for HOUR" }
+Retirement is cli.Cli { forecast_time as "--for HOUR" }
 
 fn Target.edition(self) -> Edition { Edition { forecast_time: @forecast_time, run: @run } }
 
@@ -107,6 +114,7 @@ fn run(options: Options, edit report: Report) {
     :waive(name, target) => commands.waive(desk, target.edition(), name, wait, edit report)
     :seal(scope) => commands.seal(desk, scope.forecast_time, wait, edit report)
     :status(scope) => commands.status(desk, scope.forecast_time, edit report)
+    :retire(retirement) => commands.retire(desk, retirement.forecast_time, wait, edit report)
   }
 }
 

@@ -1835,12 +1835,18 @@ test "however a retirement ends, nothing is published, and a repeat finishes it"
   set_time_limit(120s)
   with_agency(() => {
     finish_forecast_time()
-    if each(false, true) { scenarios.remove_file("shared/policy.json") }
+    has_policy = each(true, false)
+    if not has_policy { scenarios.remove_file("shared/policy.json") }
     is_done = simulate(except: [:clock_jump], () => agency.retire())
     expect agency.run("seal").stdout == ""
     check_whole_or_retired()
 
-    if not is_done { expect agency.retire() }
+    if not is_done {
+      is_refused = not has_policy and remains() == []  // The shared folder is now an empty one.
+      expect agency.retire() == not is_refused
+      if is_refused { return }
+    }
+
     scenarios.power_loss()
     expect remains() == []
   })

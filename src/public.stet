@@ -493,6 +493,12 @@ fn Public.point_latest(self, forecast_time: Hour, address: Address) {
   @root.rename(draft, "{forecast_time}/latest", durable: false)
 }
 
+pub fn Public.retire(self, forecast_time: Hour) {
+  if @root.exists("{forecast_time}") { layout.set_aside(@root, forecast_time) }
+  @root.sync()  // Or a power cut could bring back part of it.
+  layout.remove_retired(@root, forecast_time)
+}
+
 fn draft_folder(edition: Edition, number: RevisionNumber) -> Text {
   "{edition_folder(edition)}/.r{number}"
 }

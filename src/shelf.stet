@@ -31,16 +31,12 @@ pub data Conflict {}
 // Fails for an empty folder, as when a disk isn't mounted, since no other job would see what's
 // saved there.
 pub fn Shelf.open(path: Path) -> Shelf {
-  shelf = Shelf { root: io.Folder.open_to_edit(path) }
-  if not shelf.root.exists("policy.json") and shelf.forecast_times().is_empty() {
-    fail bad_file(
-      shelf.root,
-      "",
-      "it isn't a shared folder, since it has no policy and no forecast time",
-    )
+  root = io.Folder.open_to_edit(path)
+  if not root.exists("policy.json") and not layout.has_forecast_time(root) {
+    fail bad_file(root, "", "it isn't a shared folder, since it has no policy and no forecast time")
   }
 
-  shelf
+  Shelf { root }
 }
 
 pub fn Shelf.policy(self) -> Policy {
@@ -177,14 +173,26 @@ pub fn Shelf.open_piece(self, deposit: Deposit) -> io.File {
 }
 
 pub fn Shelf.take_turn(self, forecast_time: Hour, wait: Duration) -> Turn {
+  @root.make_folders("{forecast_time}")
+  @lock(forecast_time, wait)
+}
+
+// Returns none if the forecast time isn't here, even if it went during the wait. Making its folder
+// again would undo a retirement.
+pub fn Shelf.take_turn_unless_retired(self, forecast_time: Hour, wait: Duration) -> Turn? {
+  @lock(forecast_time, wait) catch e {
+    if @root.exists("{forecast_time}") { fail e }
+    return none
+  }
+}
+
+fn Shelf.lock(self, forecast_time: Hour, wait: Duration) -> Turn {
   claim if succeeds {
     result.forecast_time == forecast_time
       and io.Folder.open_to_write(_, "{forecast_time}/.lock") returned _
       and last io.File.lock(locked, _, false) returned _
       and locked.name == result.lock.name
   }
-
-  @root.make_folders("{forecast_time}")
 
   // On NFS, a lock on the folder itself might not keep out other machines.
   path = "{forecast_time}/.lock"
@@ -360,6 +368,16 @@ pub fn Shelf.save_receipt(self, turn: Turn, edition: Edition, number: RevisionNu
   require turn.forecast_time == edition.forecast_time
 
   @root.save(receipt_path(edition), "{number}\n")
+}
+
+pub fn Shelf.set_aside(self, forecast_time: Hour, wait: Duration) {
+  turn = @take_turn_unless_retired(forecast_time, wait)
+  if turn is not none { layout.set_aside(@root, forecast_time) }
+  @root.sync()  // Even if it was gone, whoever renamed it may have been killed before this.
+}
+
+pub fn Shelf.remove_retired(self, forecast_time: Hour) {
+  layout.remove_retired(@root, forecast_time)
 }
 
 fn receipt_path(edition: Edition) -> Text { "{edition_folder(edition)}/receipt" }

@@ -128,3 +128,20 @@ for job in $jobs; do wait "$job"; done
 check_latest $hour run-2020-02-02T06Z/r1
 [ "$(grep -c ': waived rain' waivers)" = 1 ] || fail "rain wasn't waived just once"
 [ "$(grep -c published waivers)" = 1 ] || fail "$hour wasn't published just once"
+
+# A forecast time with large pieces, one of them withdrawn, is retired beside seal, despite kills.
+hour=2020-02-01T18Z
+for _ in $(seq 30); do lastpiece seal --for $hour; done > sealed &
+sealer=$!
+for delay in 0.002 0.005 0.01 0.02 0.05; do
+  code=0
+  timeout -s KILL $delay "$PROGRAM" --shared shared --public public \
+    retire --for $hour > /dev/null || code=$?
+  [ $code = 0 ] || [ $code = 137 ] || fail "a retirement exited with $code"
+done
+
+[ "$(lastpiece retire --for $hour)" = "$hour: retired" ] || fail "$hour wasn't retired"
+wait $sealer
+[ ! -s sealed ] || fail "seal said, during a retirement: $(cat sealed)"
+leftovers=$(find shared public -name "*$hour")
+[ -z "$leftovers" ] || fail "the retirement left these behind: $leftovers"
