@@ -1875,6 +1875,22 @@ fn seal_or_retire(is_seal: Bool) {
   if is_seal { expect agency.run("seal") == CommandResult {} } else { expect agency.retire() }
 }
 
+// The public folder that a shared one belongs to.
+
+fn run_with_public(folder: Str, command: Str) -> CommandResult {
+  scenarios.run_command("--shared shared --public {folder} {command}")
+}
+
+test "a last piece that's given an empty public folder doesn't close its edition" with scenarios {
+  with_agency(() => {
+    agency.publish_partial()
+    write_file("empty/.keep", "")
+    expect run_with_public("empty", deposit_command("wind", "00")).exit_code == 3
+    expect agency.deposit("wind", "00")
+      == says("00", ["deposited wind", "published revision 1 (omitted temperature)"])
+  })
+}
+
 // Comparisons with the model in model.tests.
 
 table Run | hour: Int {
