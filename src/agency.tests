@@ -227,6 +227,10 @@ pub fn remove_tree(path: Str) {
   main_host().run_function(() => io.remove_tree(system.any_path(path)))
 }
 
+pub fn rename(from: Str, to: Str) {
+  main_host().run_function(() => io.Folder.open_to_edit(".").rename(from, to))
+}
+
 pub fn set_mode(path: Str, mode: Int) {
   main_host().run_function(() => file_details.chmod(system.any_path(path), mode))
 }
