@@ -20,6 +20,7 @@ None.
 10. A waiver never keeps out of an edition a piece that it has, or would have borrowed.
 11. A waiver changes no other edition's rules, and nor does it change the policy.
 12. While either folder has a notice, it's never lost, and its bad version never becomes the latest again.
+13. A command that's given the wrong public folder changes nothing.
 
 ## Other rules
 - "The same forecast hour" is the time that the forecast is for, and not the lead time. Each such hour
@@ -75,4 +76,6 @@ None.
   whose own piece was stored and published. Only the latest link waits, and only while a newer run's
   public folder can't be listed, or what's named as the newest revision doesn't have its own manifest.
   A link that's on a bad version doesn't wait, and passes over such editions.
+- A correction or a withdrawal ties the shared folder to a public one, as a revision does, but only if that
+  has an edition for its forecast time. Until they're tied, commands for all forecast times take turns.
 - The shared folder can't be the public one, or inside it.

@@ -41,7 +41,7 @@ pub fn deposit(desk: Desk, piece: Deposit, file: Path, wait: Duration, edit repo
   _ = terms_for(desk, piece)
   (source, seen) = open_source(file)
 
-  turn = desk.shelf.take_turn(piece.edition.forecast_time, wait)
+  turn = desk.take_turn(piece.edition.forecast_time, wait)
   current = piece.in_force(desk.durable_notices(turn)) else fail Refusal.withdrawn_piece
   desk.shelf.open_edition(turn, terms_for(desk, piece))
   is_new = desk.shelf.put(turn, current, source, seen)
@@ -65,7 +65,7 @@ pub fn correct(
   check_deposited(desk, piece)
   (source, seen) = open_source(file)
 
-  turn = desk.shelf.take_turn(piece.edition.forecast_time, wait)
+  turn = desk.take_turn(piece.edition.forecast_time, wait)
   check_deposited(desk, piece)  // The forecast time may have just been retired.
   notices = desk.durable_notices(turn)
   news = if desk.shelf.correct(turn, piece, source, seen, reason, notices) {
@@ -76,6 +76,7 @@ pub fn correct(
 
   report.say(piece.edition, news)
   settle_all(desk, turn, piece.edition, edit report)
+  desk.pair_if_published(turn)
 }
 
 pub fn withdraw(desk: Desk, piece: Deposit, reason: Reason, wait: Duration, edit report: Report) {
@@ -97,7 +98,7 @@ pub fn withdraw(desk: Desk, piece: Deposit, reason: Reason, wait: Duration, edit
 
   check_deposited(desk, piece)
 
-  turn = desk.shelf.take_turn(piece.edition.forecast_time, wait)
+  turn = desk.take_turn(piece.edition.forecast_time, wait)
   check_deposited(desk, piece)  // The forecast time may have just been retired.
   notices = desk.durable_notices(turn)
   if piece.in_force(notices) is some(current) {
@@ -108,6 +109,7 @@ pub fn withdraw(desk: Desk, piece: Deposit, reason: Reason, wait: Duration, edit
   }
 
   settle_all(desk, turn, piece.edition, edit report, lists_suspended: true)
+  desk.pair_if_published(turn)
 }
 
 pub fn waive(desk: Desk, edition: Edition, name: PieceName, wait: Duration, edit report: Report) {
@@ -128,7 +130,7 @@ pub fn waive(desk: Desk, edition: Edition, name: PieceName, wait: Duration, edit
 
   _ = rule_to_waive(desk.shelf, edition, name)  // So that a refusal leaves nothing behind.
 
-  turn = desk.shelf.take_turn(edition.forecast_time, wait)
+  turn = desk.take_turn(edition.forecast_time, wait)
   rule = rule_to_waive(desk.shelf, edition, name)
 
   // Even a repeat is saved, since the first try may have been killed before it was durable.
@@ -165,7 +167,7 @@ pub fn seal(desk: Desk, only: Hour?, wait: Duration, edit report: Report) {
   claim if succeeds and report.problems.size == old report.problems.size {
     last Shelf.forecast_times returned listed and every hour in listed {
       if only is none or only == hour {
-        Shelf.take_turn_unless_retired(_, hour) returned none
+        Desk.take_turn_unless_retired(_, hour) returned none
           or any settle_all(_, turn, _, _) returned _ { turn.forecast_time == hour }
       }
     }
@@ -173,7 +175,7 @@ pub fn seal(desk: Desk, only: Hour?, wait: Duration, edit report: Report) {
 
   for forecast_time in forecast_times(desk.shelf, only) {
     report.attempt((edit notes) => {
-      turn = desk.shelf.take_turn_unless_retired(forecast_time, wait) else return
+      turn = desk.take_turn_unless_retired(forecast_time, wait) else return
       settle_all(desk, turn, none, edit notes)
     })
   }
@@ -184,9 +186,9 @@ pub fn retire(desk: Desk, forecast_time: Hour, wait: Duration, edit report: Repo
   claim never uses Public.point_latest
 
   // `seal` goes by the shared folder, so that has to go first.
-  claim before Public.retire { Shelf.set_aside(_, forecast_time) returned _ }
+  claim before Public.retire { Shelf.set_aside returned _ }
 
-  desk.shelf.set_aside(forecast_time, wait)
+  desk.shelf.set_aside(desk.take_turn_unless_retired(forecast_time, wait))
   desk.public.retire(forecast_time)
   desk.shelf.remove_retired(forecast_time)
   report.lines.push("{forecast_time}: retired")

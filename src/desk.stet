@@ -12,7 +12,7 @@ import ./sealing { Revision, RevisionNumber, is_sound }
 import ./shelf { Shelf, Turn }
 import ./versioning { Deposit, Notice }
 
-pub data Desk { shelf: Shelf, public: Public }
+pub type Desk { pub readonly shelf: Shelf, pub readonly public: Public }
 
 // Where an edition stands.
 pub type State =
@@ -23,6 +23,62 @@ pub type State =
   // This holds a bad version, and the next waits for these pieces.
   | suspended(Revision, List<Text>)
   | closed(RevisionNumber)  // This revision was published, and someone has removed it.
+
+pub fn Desk.open(shared: Path, public: Path) -> Desk {
+  // There's no desk for the wrong public folder, and finding that out changes nothing.
+  claim if succeeds { Desk.check_pair returned _ }
+  claim never uses files except [files.read, io.Folder.open_to_edit]
+
+  desk = Desk { shelf: Shelf.open(shared), public: Public.open(public) }
+  desk.check_pair()
+  desk
+}
+
+fn Desk.check_pair(self) {
+  claim if succeeds {
+    last Shelf.public_id returned owner
+      and if owner is some(id) { Public.check_id(_, id) returned _ }
+  }
+
+  if @shelf.public_id() is some(id) { @public.check_id(id) }
+}
+
+// Makes the shared folder belong to the public one, or fails if it belongs to another.
+fn Desk.pair(self) {
+  claim if succeeds { Shelf.keep_public_id returned _ }
+  claim if succeeds {
+    after Shelf.keep_public_id returned _ { Desk.check_pair returned _ }
+  }
+
+  @shelf.keep_public_id(@public.durable_id())
+  @check_pair()
+}
+
+// A notice may come with no revision, but it's still a publication if readers had a forecast here.
+pub fn Desk.pair_if_published(self, turn: Turn) {
+  if not @public.editions(turn.forecast_time).is_empty() { @pair() }
+}
+
+// The first publication may come during the wait, so the folders are checked again.
+pub fn Desk.take_turn(self, forecast_time: Hour, wait: Duration) -> Turn {
+  claim if succeeds {
+    after Shelf.lock returned _ { Desk.check_pair returned _ }
+  }
+
+  turn = @shelf.take_turn(forecast_time, wait)
+  @check_pair()
+  turn
+}
+
+pub fn Desk.take_turn_unless_retired(self, forecast_time: Hour, wait: Duration) -> Turn? {
+  claim if succeeds {
+    after Shelf.lock returned _ { Desk.check_pair returned _ }
+  }
+
+  turn = @shelf.take_turn_unless_retired(forecast_time, wait)
+  @check_pair()
+  turn
+}
 
 // Either copy may have been cleared out or restored from a backup, which mustn't revive anything
 // bad.
@@ -170,6 +226,9 @@ pub fn Desk.settle(self, turn: Turn, terms: Terms) -> State {
       and Public.publish never called
   }
 
+  // Nothing is published to a folder that the shared one doesn't belong to.
+  claim before Public.publish { Desk.pair returned _ }
+
   // What's due or sealed is published, or else this fails.
   claim if succeeds { last Desk.state(_, terms) returned found and found == result }
   claim if succeeds and result is :due(next) | :sealed(next) {
@@ -206,6 +265,8 @@ pub fn Desk.settle(self, turn: Turn, terms: Terms) -> State {
       } else {
         @public.check_draft(revision)
       }
+
+      @pair()
 
       // Even if the receipt is there, its writer may have been killed before it was durable.
       @shelf.save_receipt(turn, terms.edition, revision.number)

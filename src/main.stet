@@ -11,6 +11,10 @@ import ./public { Public }
 import ./shelf { Conflict, Shelf }
 import ./versioning { Deposit, Reason }
 
+// The folders are checked against each other when they're opened, and again at each turn.
+claim never uses io.Folder.open_to_edit except [Desk.open]
+claim never uses Shelf.lock except [Desk.take_turn, Desk.take_turn_unless_retired]
+
 // There's one way to publish, so nothing can go round the claims along it.
 claim never uses Public.prepare except [Desk.settle]
 claim never uses Public.publish except [Desk.settle]
@@ -87,11 +91,7 @@ data SharedInPublic {}
 
 fn run(options: Options, edit report: Report) {
   if io.is_within(options.shared.path(), options.public.path()) { fail SharedInPublic {} }
-  desk = Desk {
-    shelf: Shelf.open(options.shared.path()),
-    public: Public.open(options.public.path()),
-  }
-
+  desk = Desk.open(options.shared.path(), options.public.path())
   wait = options.wait else forever
   match options.command {
     :deposit(name, file, target) => {

@@ -2000,6 +2000,26 @@ test "however a first publication ends, just one public folder gets the edition"
   })
 }
 
+test "folders from an older build are paired by their next revision or withdrawal" with scenarios {
+  with_agency(() => {
+    publish_both()
+    for folder in ["shared", "public"] { agency.remove_tree("{folder}/.public-id") }
+    write_file("empty/.keep", "")
+    _ = agency.output_of(each(deposit_command("rain", "06"), withdraw_command("wind", "06")))
+    expect run_with_public("empty", "seal") == wrong_folder("empty")
+  })
+}
+
+test "the public folder can be switched as README.md shows" with scenarios {
+  with_agency(() => {
+    agency.publish_partial()
+    write_file("other/.keep", "")
+    agency.remove_tree("shared/.public-id")
+    expect run_with_public("other", deposit_command("wind", "00")).stdout.contains("published")
+    expect agency.run("seal") == wrong_folder("public")
+  })
+}
+
 // Comparisons with the model in model.tests.
 
 table Run | hour: Int {

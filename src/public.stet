@@ -2,6 +2,7 @@
 // hidden name, .rNUMBER, and appears by one rename, which the kernel refuses if that revision
 // exists.
 //
+//     .public-id
 //     FORECAST_TIME/latest -> run-RUN/rNUMBER
 //     FORECAST_TIME/notices.json
 //     FORECAST_TIME/run-RUN/rNUMBER/manifest.json
@@ -25,6 +26,20 @@ pub type Public { root: io.Folder }
 const read_only = 0o444
 
 pub fn Public.open(path: Path) -> Public { Public { root: io.Folder.open_to_edit(path) } }
+
+pub fn Public.check_id(self, expected: [u8]) {
+  claim if succeeds {
+    last layout.id_in returned found and found is some(id) and id == expected
+  }
+
+  if layout.id_in(@root) is some(id) and id == expected { return }
+  fail bad_file(@root, "", "the shared folder belongs to another public folder")
+}
+
+// Returns this folder's id, and first gives it one if it has none.
+pub fn Public.durable_id(self) -> List<u8> {
+  layout.keep_id(@root, "{codec.hex(Random.bytes(16))}\n")
+}
 
 // Returns the edition's last revision, or none if it has none.
 pub fn Public.last_revision(self, terms: Terms) -> Revision? {
@@ -342,6 +357,10 @@ pub fn Public.omissions(self, edition: Edition) -> List<PieceName> {
   number = @last_number(edition) else return []
   omitted = @own_manifest(edition, number).pieces.filter(entry => entry.status == :omitted)
   omitted.map(entry => entry.name)
+}
+
+pub fn Public.editions(self, forecast_time: Hour) -> List<Edition> {
+  layout.editions_in(@root, forecast_time)
 }
 
 pub fn Public.has_revision(self, edition: Edition, number: RevisionNumber) -> Bool {

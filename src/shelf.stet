@@ -1,6 +1,7 @@
 // The shared folder, where pieces wait to be published.
 //
 //     policy.json
+//     .public-id
 //     FORECAST_TIME/.lock
 //     FORECAST_TIME/notices.json
 //     FORECAST_TIME/run-RUN/terms.json
@@ -23,7 +24,7 @@ pub type Shelf { root: io.Folder }
 
 // The sole right to change one forecast time's editions, here and in the public folder. The lock is
 // an flock, so the kernel releases it if its holder dies.
-pub type Turn { pub readonly forecast_time: Hour, lock: io.File }
+pub type Turn { pub readonly forecast_time: Hour, lock: io.File, folder_lock: io.Lock? }
 
 // The piece is there already, with other contents.
 pub data Conflict {}
@@ -38,6 +39,11 @@ pub fn Shelf.open(path: Path) -> Shelf {
 
   Shelf { root }
 }
+
+// Returns the id of the public folder that this belongs to, or none if it hasn't published yet.
+pub fn Shelf.public_id(self) -> List<u8>? { layout.id_in(@root) }
+
+pub fn Shelf.keep_public_id(self, id: [u8]) { _ = layout.keep_id(@root, id) }
 
 pub fn Shelf.policy(self) -> Policy {
   text = @root.read("policy.json")
@@ -202,7 +208,10 @@ fn Shelf.lock(self, forecast_time: Hour, wait: Duration) -> Turn {
   // A file that was removed during the wait keeps nobody out.
   is_in_place = @root.stat(path) is some(named) and named.is_same_file(lock.stat())
   if not is_in_place { fail lock.error(:changed) }
-  Turn { forecast_time, lock }
+
+  // Until the first publication has chosen a public folder, all the forecast times take turns.
+  folder_lock = if @public_id() is none { some(@root.lock(wait)) } else { none }
+  Turn { forecast_time, lock, folder_lock }
 }
 
 // Returns the terms that the edition has to keep. Any that were left by a deposit that failed bind
@@ -370,9 +379,8 @@ pub fn Shelf.save_receipt(self, turn: Turn, edition: Edition, number: RevisionNu
   @root.save(receipt_path(edition), "{number}\n")
 }
 
-pub fn Shelf.set_aside(self, forecast_time: Hour, wait: Duration) {
-  turn = @take_turn_unless_retired(forecast_time, wait)
-  if turn is not none { layout.set_aside(@root, forecast_time) }
+pub fn Shelf.set_aside(self, turn: Turn?) {
+  if turn is some(held) { layout.set_aside(@root, held.forecast_time) }
   @root.sync()  // Even if it was gone, whoever renamed it may have been killed before this.
 }
 

@@ -69,7 +69,7 @@ cmp large $edition/r1/pieces/rain
 lastpiece deposit --run 2020-02-01T06Z --for $hour rain rain > /dev/null
 check_latest $hour run-2020-02-01T06Z/r2
 [ $edition/r1/pieces/wind -ef $edition/r2/pieces/wind ] || fail "the revisions don't share a file"
-leftovers=$(find shared public -name '.*' ! -name .lock)
+leftovers=$(find shared public -name '.*' ! -name .lock ! -name .public-id)
 [ -z "$leftovers" ] || fail "the kills left these behind: $leftovers"
 
 # A pipe looks finished even if its writer died, so it's refused, and without waiting for a writer.
