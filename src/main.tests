@@ -2020,6 +2020,46 @@ test "the public folder can be switched as README.md shows" with scenarios {
   })
 }
 
+// Editions that have been cleared out of the shared folder.
+
+const other_contents = "that piece was already deposited, with other contents"
+
+fn publish_and_clear_out() {
+  for piece in ["wind", "rain", "temperature"] { _ = agency.deposit(piece, "06") }
+  agency.set_clock("07:30")
+  agency.remove_tree(shared_06)
+}
+
+// Returns a deposit of bytes that no version has had. They have the size of version 1.
+fn wrong_deposit(piece: Str, run_hour: Str) -> Text {
+  command = deposit_command(piece, run_hour)
+  write_file("jobs/{piece}-{run_hour}-18", contents(piece, run_hour).upper_ascii())
+  command
+}
+
+test "other rain is refused for a cleared-out edition" with scenarios {
+  with_agency(() => {
+    publish_and_clear_out()
+    expect agency.run(wrong_deposit("rain", "06")) == failure(1, other_contents)
+  })
+}
+
+test "a cleared-out edition gets its corrected rain" with scenarios {
+  with_agency(() => {
+    publish_and_clear_out()
+
+    // An older build would have taken the new rain as a deposit.
+    if each(false, true) {
+      write_file("{shared_06}/pieces/rain", contents("rain", "06", version: 2))
+    }
+
+    expect agency.correct("rain", "06")
+      == says("06", ["corrected rain to version 2", "published revision 2 (complete)"])
+    expect agency.revision("06", 2) == "wind:06 rain:06v2 temperature:06"
+    expect agency.latest() == "06 r2"
+  })
+}
+
 // Comparisons with the model in model.tests.
 
 table Run | hour: Int {
