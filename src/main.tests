@@ -2060,6 +2060,24 @@ test "a cleared-out edition gets its corrected rain" with scenarios {
   })
 }
 
+test "whatever has been removed, a correction that takes an edition from readers says so"
+    with scenarios {
+  with_agency(() => {
+    publish_both()
+    _ = agency.deposit("temperature", "06")
+    if each(false, true) {
+      for path in ["{public_06}/r2", "public/2027-01-07T18Z/latest"] { agency.remove_tree(path) }
+      _ = agency.output_of("seal")  // The edition is closed, but its first revision is the latest.
+    }
+
+    agency.remove_tree(each("nothing", "{shared_06}/pieces", shared_06, "shared/2027-01-07T18Z"))
+    agency.remove_tree(each("nothing", "shared/policy.json", "{public_06}/r1/pieces/wind"))
+    result = agency.run(correct_command("rain", "00"))
+    is_kept = agency.latest() is some(link) and link.starts_with("06")
+    expect is_kept or result.exit_code == 3 or result.stdout.contains("T06Z: closed")
+  })
+}
+
 // Comparisons with the model in model.tests.
 
 table Run | hour: Int {
@@ -2248,6 +2266,44 @@ test "whichever copy of the notices is restored, the program matches the model" 
 
       office.check_links()
       backups.push(read_file(path))
+    }
+
+    office.check_public_folder()
+  })
+}
+
+// The model knows nothing of the clearing out, since all that's lost is in the last revisions.
+test "whatever is cleared out, editions are put right as the model says" (seed: Int)
+    with scenarios {
+  set_time_limit(120s)
+  with_agency(() => {
+    var rng = random.new(seed)
+    var office = Model.new(json.decode<Policy>(samples.policy_json), 12 * 60)
+    pieces: List<(Int, Product)> = [(0, :wind), (0, :rain), (6, :temperature), (6, :wind)]
+    for (run, product) in pieces {
+      office.deposit(18, run, product)
+      if rng.chance(0.25) { office.correct(18, run, product.name, false) }
+    }
+
+    shared_00 = "shared/2027-01-07T18Z/run-2027-01-07T00Z"
+    for folder in [shared_00, shared_06] {
+      agency.remove_tree("{folder}{pick(edit rng, ["", "", "/pieces", "/terms.json", "/nothing"])}")
+    }
+
+    if rng.chance(0.25) { agency.remove_tree("shared/2027-01-07T18Z") }
+    for _ in 0..5 {
+      (run, product) = pick(edit rng, pieces)
+      command = wrong_deposit(product.name, run.zero_pad(2))
+      before = agency.snapshot()
+      expect agency.run(command).exit_code == 1 and agency.snapshot() == before
+
+      if rng.chance(0.5) {
+        office.withdraw(18, run, product.name)
+      } else {
+        office.correct(18, run, product.name, false)
+      }
+
+      office.check_links()
     }
 
     office.check_public_folder()
