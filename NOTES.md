@@ -49,9 +49,9 @@ None.
 - An edition whose last revision is partial counts as past its deadline, even if the clock is behind.
 - A piece that's been cleared out of the shared folder can still be corrected or withdrawn, if a notice or
   an edition's last revision names it. With no bytes to compare, `correct` always makes a version.
-- A deposit never stands in for a corrected file that's been lost. It exits with 3, as does publishing an
-  edition that's waiting to swap its bad version for that file, until the piece is corrected again.
-  A waiver doesn't change that, since only a withdrawal may cost a revision a piece.
+- A deposit never stands in for a corrected file that's been lost. Unless it's refused, it exits with 3, as
+  does publishing an edition that's waiting to swap its bad version for that file, until the piece is
+  corrected again. A waiver doesn't change that, since only a withdrawal may cost a revision a piece.
 - A public notices.json that can't be parsed has no notices, and is replaced if the shared copy has any.
   One that can't be read at all stops its forecast time, with exit code 3, even for a withdrawal.
 - An edition needs at least one piece of its own run, even if every piece may be borrowed or omitted,

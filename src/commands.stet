@@ -8,8 +8,8 @@ import ./hours { Hour }
 import ./layout { BadFile }
 import ./policy { Edition, PieceName, Refusal, Rule, Terms }
 import ./public { Public }
-import ./shelf { Shelf, Turn }
-import ./versioning { Deposit, Reason }
+import ./shelf { Conflict, Shelf, Turn }
+import ./versioning { Deposit, Notice, Reason }
 
 // What a command has to say on standard output, and on standard error.
 pub data Report { lines: List<Text> = [], problems: List<Text> = [] }
@@ -37,12 +37,19 @@ pub fn deposit(desk: Desk, piece: Deposit, file: Path, wait: Duration, edit repo
   claim after Shelf.put returned _ { settle_all called }
   claim before settle_all(_, held, _, _) { held.forecast_time == piece.edition.forecast_time }
 
+  // Nothing is saved for bytes that aren't those that readers have.
+  claim before Shelf.open_edition { last Public.has_other_bytes returned false }
+  claim before Shelf.put(_, _, stored) { last Public.has_other_bytes(_, stored) returned false }
+
   // These are checked before anything is made, so that a refusal leaves nothing behind.
   _ = terms_for(desk, piece)
   (source, seen) = open_source(file)
+  if not desk.shelf.has(piece) {
+    _ = version_for(desk, piece, source, desk.notices(piece.edition.forecast_time))
+  }
 
   turn = desk.take_turn(piece.edition.forecast_time, wait)
-  current = piece.in_force(desk.durable_notices(turn)) else fail Refusal.withdrawn_piece
+  current = version_for(desk, piece, source, desk.durable_notices(turn))
   desk.shelf.open_edition(turn, terms_for(desk, piece))
   is_new = desk.shelf.put(turn, current, source, seen)
   report.say(piece.edition, "{if is_new { "deposited" } else { "already has" }} {piece.name}")
@@ -58,7 +65,12 @@ pub fn correct(
   edit report: Report,
 ) {
   // Even a repeat goes on to publish, since the first try may have crashed.
-  claim if succeeds { Shelf.correct(_, _, piece) returned _ }
+  claim if succeeds {
+    settle_all returned _
+      and (Shelf.correct(_, _, piece) returned _
+        or (Desk.has_bytes(_, piece) returned true and Shelf.store never called))
+  }
+
   claim after Shelf.correct returned _ { settle_all called }
   claim before settle_all(_, held) { held.forecast_time == piece.edition.forecast_time }
 
@@ -68,10 +80,11 @@ pub fn correct(
   turn = desk.take_turn(piece.edition.forecast_time, wait)
   check_deposited(desk, piece)  // The forecast time may have just been retired.
   notices = desk.durable_notices(turn)
-  news = if desk.shelf.correct(turn, piece, source, seen, reason, notices) {
-    "corrected {piece.name} to version {piece.newest(notices).version + 1}"
-  } else {
+  news = if desk.has_bytes(piece, source, notices) {
     "already has {piece.name}"
+  } else {
+    desk.shelf.correct(turn, piece, source, seen, reason, notices)
+    "corrected {piece.name} to version {piece.newest(notices).version + 1}"
   }
 
   report.say(piece.edition, news)
@@ -153,6 +166,14 @@ fn open_source(file: Path) -> (io.File, io.Stat) {
   seen = source.stat()
   if seen.size == 0 { fail Refusal.empty_piece }
   (source, seen)
+}
+
+// Returns the version that a deposit of `source` counts as. Readers may have that version even if
+// the shared folder doesn't.
+fn version_for(desk: Desk, piece: Deposit, source: io.File, notices: [Notice]) -> Deposit {
+  current = piece.in_force(notices) else fail Refusal.withdrawn_piece
+  if desk.public.has_other_bytes(current, source) { fail Conflict {} }
+  current
 }
 
 fn terms_for(desk: Desk, piece: Deposit) -> Terms {

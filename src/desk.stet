@@ -82,7 +82,7 @@ pub fn Desk.take_turn_unless_retired(self, forecast_time: Hour, wait: Duration) 
 
 // Either copy may have been cleared out or restored from a backup, which mustn't revive anything
 // bad.
-fn Desk.notices(self, forecast_time: Hour) -> List<Notice> {
+pub fn Desk.notices(self, forecast_time: Hour) -> List<Notice> {
   // Every notice in either copy counts, and no other. Those that readers have keep their places.
   claim if succeeds {
     last Shelf.notices(_, forecast_time) returned own
@@ -109,18 +109,22 @@ pub fn Desk.was_deposited(self, piece: Deposit) -> Bool {
   @shelf.has(piece) or piece.is_bad(@notices(piece.edition.forecast_time)) or @public.holds(piece)
 }
 
+// Whether these are the bytes in force, both in the shared folder and for readers.
+pub fn Desk.has_bytes(self, piece: Deposit, source: io.File, notices: [Notice]) -> Bool {
+  claim if succeeds and result {
+    piece.in_force(notices) is some(compared)
+      and Shelf.has_bytes(_, compared) returned true
+      and Public.has_other_bytes(_, compared) returned false
+  }
+
+  current = piece.in_force(notices) else return false
+  @shelf.has_bytes(current, source) and not @public.has_other_bytes(current, source)
+}
+
 // Returns the terms that an edition would be opened on now. If it has been cleared out of the
 // shared folder, it keeps the waivers that its last revision shows.
 pub fn Desk.opening_terms(self, edition: Edition) -> Terms {
-  terms = @shelf.policy().terms_for(edition, Clock.now())
-
-  // A stray or a damaged manifest doesn't keep a piece out. It's reported once that's stored.
-  omitted = @public.omissions(edition) catch e {
-    if e is BadFile(_) | io.Error { reason: :missing | :not_folder, .. } { return terms }
-    fail e
-  }
-
-  terms.waiving(omitted)
+  @shelf.policy().terms_for(edition, Clock.now()).waiving(@public.omissions(edition))
 }
 
 // Returns the notices, having made sure that nothing that's built on them can outlast them.

@@ -14,7 +14,7 @@ import json
 import sha256
 import ./hours { Hour }
 import ./latest { Address }
-import ./layout { bad_file, edition_folder, notices_path }
+import ./layout { BadFile, bad_file, edition_folder, notices_path }
 import ./manifest { File, Manifest, piece_path }
 import ./policy { Edition, PieceName, Terms }
 import ./sealing { Revision, RevisionNumber }
@@ -352,11 +352,39 @@ pub fn Public.holds(self, deposit: Deposit) -> Bool {
   false
 }
 
+// Whether any edition's last revision has this deposit, with bytes that aren't those of `source`.
+pub fn Public.has_other_bytes(self, deposit: Deposit, source: io.File) -> Bool {
+  var files = Set<File>()
+  for edition in @editions(deposit.edition.forecast_time) {
+    if edition.run < deposit.edition.run { continue }
+    listed = @last_manifest(edition) catch e {
+      if edition == deposit.edition { fail e }
+      continue  // Trouble with one edition doesn't hold up the others.
+    }
+
+    if listed?.file_of(deposit) is some(file) { files.add(file) }
+  }
+
+  for file in files {
+    if file.bytes != source.size() or file.sha256 != checksum(source) { return true }
+  }
+
+  false
+}
+
 // Returns the pieces that the edition's last revision goes without.
 pub fn Public.omissions(self, edition: Edition) -> List<PieceName> {
-  number = @last_number(edition) else return []
-  omitted = @own_manifest(edition, number).pieces.filter(entry => entry.status == :omitted)
-  omitted.map(entry => entry.name)
+  listed = @last_manifest(edition) else return []
+  listed.pieces.filter(entry => entry.status == :omitted).map(entry => entry.name)
+}
+
+// It's none for a stray or a damaged manifest too, so that one doesn't keep a piece out. That's
+// reported when its edition is settled.
+pub fn Public.last_manifest(self, edition: Edition) -> Manifest? {
+  @own_manifest(edition, try @last_number(edition)) catch e {
+    if e is BadFile(_) | io.Error { reason: :missing | :not_folder, .. } { return none }
+    fail e
+  }
 }
 
 pub fn Public.editions(self, forecast_time: Hour) -> List<Edition> {

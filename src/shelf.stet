@@ -274,7 +274,7 @@ pub fn Shelf.put(self, turn: Turn, deposit: Deposit, source: io.File, seen: io.S
   true
 }
 
-// Stores a copy of `source` as the piece's next version. Returns false if those bytes are in force.
+// Stores a copy of `source` as the piece's next version.
 pub fn Shelf.correct(
   self,
   turn: Turn,
@@ -283,7 +283,7 @@ pub fn Shelf.correct(
   seen: io.Stat,
   reason: Reason,
   notices: [Notice],
-) -> Bool {
+) {
   require turn.forecast_time == piece.edition.forecast_time
 
   // No version that has counted is overwritten, though one that a crash left without a notice is.
@@ -300,23 +300,14 @@ pub fn Shelf.correct(
       and notice == piece.newest(notices).notice(:corrected, reason)
   }
 
-  claim if succeeds {
-    if result {
-      Shelf.add_notice returned _
-    } else {
-      check_same returned _ and Shelf.store never called
-    }
-  }
+  claim if succeeds { Shelf.add_notice returned _ }
 
   replaced = piece.newest(notices)
-  if not replaced.is_bad(notices) and @has_bytes(replaced, source) { return false }
-
   next = Deposit { ..replaced, version: replaced.version + 1 }
   @root.make_folders(edition_folder(next.edition))
   @root.make_folders(version_folder(next))
   @store(next, source, seen)
   @add_notice(turn, notices, replaced.notice(:corrected, reason))
-  true
 }
 
 fn Shelf.store(self, deposit: Deposit, source: io.File, seen: io.Stat) {
@@ -330,7 +321,9 @@ fn Shelf.store(self, deposit: Deposit, source: io.File, seen: io.Stat) {
 
 pub fn Shelf.has(self, deposit: Deposit) -> Bool { @root.exists(piece_path(deposit)) }
 
-fn Shelf.has_bytes(self, deposit: Deposit, source: io.File) -> Bool {
+pub fn Shelf.has_bytes(self, deposit: Deposit, source: io.File) -> Bool {
+  claim if succeeds and result { check_same returned _ }
+
   if not @has(deposit) { return false }
   check_same(@open_piece(deposit), source) catch Conflict(_) { return false }
   true
