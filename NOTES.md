@@ -21,6 +21,7 @@ None.
 11. A waiver changes no other edition's rules, and nor does it change the policy.
 12. While either folder has a notice, it's never lost, and its bad version never becomes the latest again.
 13. A command that's given the wrong public folder changes nothing.
+14. A correction never takes the forecast from readers without saying so.
 
 ## Other rules
 - "The same forecast hour" is the time that the forecast is for, and not the lead time. Each such hour
@@ -58,8 +59,11 @@ None.
   or has been waived.
 - A waiver is granted even if the piece is there, for the day that it's withdrawn. A closed edition's is
   granted too, and publishes nothing for it.
-- An edition that's been cleared out of the shared folder can't be given a waiver until a deposit opens it
-  again. A `borrow` piece that its last revision omits then counts as waived. Its other waivers are lost.
+- An edition that's been cleared out of the shared folder can't be given a waiver, and isn't shown by
+  `status`, until it's opened again. A `borrow` piece that its last revision omits then counts as waived.
+  Its other waivers are lost.
+- A bad version doesn't open an edition again if the latest link names a later revision of it, which has
+  been removed, since rule 1 comes first. `seal` doesn't visit a forecast time that the shared folder lacks.
 - A piece for a run that hasn't started is refused, since a mistyped run would stay the latest.
 - An empty file is refused, since it's usually a failed job's, and would keep the real piece out.
 - A late piece of the previous run also makes a revision, if it can be borrowed for one that was omitted.

@@ -9,7 +9,7 @@ import ./layout { BadFile }
 import ./policy { Edition, PieceName, Refusal, Rule, Terms }
 import ./public { Public }
 import ./shelf { Conflict, Shelf, Turn }
-import ./versioning { Deposit, Notice, Reason }
+import ./versioning { Action, Deposit, Notice, Reason }
 
 // What a command has to say on standard output, and on standard error.
 pub data Report { lines: List<Text> = [], problems: List<Text> = [] }
@@ -88,7 +88,7 @@ pub fn correct(
   }
 
   report.say(piece.edition, news)
-  settle_all(desk, turn, piece.edition, edit report)
+  settle_all(desk, turn, piece.edition, edit report, action: :corrected)
   desk.pair_if_published(turn)
 }
 
@@ -121,7 +121,7 @@ pub fn withdraw(desk: Desk, piece: Deposit, reason: Reason, wait: Duration, edit
     report.say(piece.edition, "already withdrew {piece.name}")
   }
 
-  settle_all(desk, turn, piece.edition, edit report, lists_suspended: true)
+  settle_all(desk, turn, piece.edition, edit report, action: :withdrawn)
   desk.pair_if_published(turn)
 }
 
@@ -246,18 +246,19 @@ fn forecast_times(shelf: Shelf, only: Hour?) -> List<Hour> {
 }
 
 // Publishes what's due in every run, since a piece may be the one that the next run has to borrow.
-// It reports each publication, and what holds up the `asked` edition, or with `lists_suspended`,
-// any suspended one.
+// It reports each publication, and what holds up the `asked` edition. After an `action` it does
+// that for an edition that readers are losing too, and after a withdrawal, for any suspended one.
 fn settle_all(
   desk: Desk,
   turn: Turn,
   asked: Edition?,
   edit report: Report,
-  lists_suspended: Bool = false,
+  action: Action? = none,
 ) {
-  // Unless a problem is reported, every edition that's open has been settled.
+  // Unless a problem is reported, every edition that's open or holds a bad version has been
+  // settled.
   claim if succeeds and report.problems.size == old report.problems.size {
-    last Shelf.editions(_, turn.forecast_time) returned listed
+    last Desk.editions_to_settle(_, turn.forecast_time) returned listed
       and every edition in listed { was_settled(edition) }
   }
 
@@ -275,10 +276,9 @@ fn settle_all(
   }
 
   notices = desk.durable_notices(turn)
-  for edition in desk.shelf.editions(turn.forecast_time) {
+  for edition in desk.editions_to_settle(turn.forecast_time, notices) {
     report.attempt((edit notes) => {
-      // An edition has no terms if its first deposit was cut short.
-      terms = desk.shelf.terms(edition) else return
+      terms = desk.terms_to_settle(turn, edition, notices) else return
       var state = desk.settle(turn, terms)
       if state is :sealed(revision) {
         notes.say(edition, "published {revision}")
@@ -287,9 +287,12 @@ fn settle_all(
 
       match state {
         :due(revision) | :sealed(revision) => notes.say(edition, "published {revision}")
-        :waiting(_) | :closed(_) => if asked == edition { notes.say(edition, describe(state)) }
-        :suspended(_, _) => if lists_suspended or asked == edition {
-          notes.say(edition, describe(state))
+        :waiting(_) => if asked == edition { notes.say(edition, describe(state)) }
+        :suspended(_, _) | :closed(_) => {
+          is_news = asked == edition
+            or (action == :withdrawn and state is :suspended(_, _))
+            or (action is not none and desk.is_losing_link(edition, notices))
+          if is_news { notes.say(edition, describe(state)) }
         }
         :published(_) => {}
       }
@@ -319,6 +322,6 @@ fn describe_wait(names: [Text]) -> Text {
 }
 
 spec fn was_settled(edition: Edition) -> Bool {
-  Shelf.terms(_, edition) returned none
+  Desk.terms_to_settle(_, _, edition) returned none
     or any Desk.settle(_, _, terms) returned _ { terms.edition == edition }
 }

@@ -6,7 +6,8 @@
 import io
 import ./hours { Hour }
 import ./layout { BadFile }
-import ./policy { Edition, Terms }
+import ./manifest { Manifest }
+import ./policy { Edition, Refusal, Terms }
 import ./public { Public }
 import ./sealing { Revision, RevisionNumber, is_sound }
 import ./shelf { Shelf, Turn }
@@ -125,6 +126,69 @@ pub fn Desk.has_bytes(self, piece: Deposit, source: io.File, notices: [Notice]) 
 // shared folder, it keeps the waivers that its last revision shows.
 pub fn Desk.opening_terms(self, edition: Edition) -> Terms {
   @shelf.policy().terms_for(edition, Clock.now()).waiving(@public.omissions(edition))
+}
+
+// Returns them newest first. One that's been cleared out only matters if a version is bad.
+pub fn Desk.editions_to_settle(self, forecast_time: Hour, notices: [Notice]) -> List<Edition> {
+  claim if succeeds {
+    last Shelf.editions(_, forecast_time) returned kept
+      and every edition in kept { result.has(edition) }
+  }
+
+  claim if succeeds and not notices.is_empty() {
+    last Public.editions(_, forecast_time) returned published
+      and every edition in published { result.has(edition) }
+  }
+
+  open = @shelf.editions(forecast_time)
+  if notices.is_empty() { return open }
+  cleared = @public.editions(forecast_time).filter(edition => not open.has(edition))
+  (open + cleared).sorted_by(edition => -edition.run.number)
+}
+
+// Returns none if the edition's first deposit was cut short, or if it's been cleared out and can
+// stay so.
+pub fn Desk.terms_to_settle(self, turn: Turn, edition: Edition, notices: [Notice]) -> Terms? {
+  claim if succeeds {
+    last Shelf.terms(_, edition) returned saved and saved == result
+  }
+
+  // An edition is opened again just if it's found to need that.
+  claim before Desk.reopen {
+    last Desk.manifest_to_replace(_, edition, notices) returned some(_)
+  }
+
+  claim if succeeds and result is none and not notices.is_empty() {
+    Desk.manifest_to_replace(_, edition, notices) returned none or Desk.reopen returned _
+  }
+
+  if not notices.is_empty() {
+    if @shelf.binding_terms(edition) is some(terms) { return terms }
+    if @manifest_to_replace(edition, notices) is some(listed) { @reopen(turn, listed) }
+  }
+
+  @shelf.terms(edition)
+}
+
+// Returns the manifest of a cleared-out edition's last revision, if that holds a bad version.
+fn Desk.manifest_to_replace(self, edition: Edition, notices: [Notice]) -> Manifest? {
+  listed = try @public.last_manifest(edition)
+  if not listed.holds_bad(notices) { return none }
+
+  // The receipt is gone, but the link may show that the next number was used, by a removed
+  // revision.
+  link = @public.latest(edition.forecast_time) else return listed
+  if link.run == edition.run and link.number > listed.revision { none } else { listed }
+}
+
+fn Desk.reopen(self, turn: Turn, listed: Manifest) {
+  // Terms that don't fit aren't kept, so it's enough to mend the policy.
+  claim before Shelf.open_edition(_, _, saved) { listed.to_revision(saved) is not none }
+
+  edition = listed.edition()
+  terms = @opening_terms(edition) catch Refusal(_) { fail @shelf.unfit_policy(edition) }
+  if listed.to_revision(terms) is none { fail @shelf.unfit_policy(edition) }
+  @shelf.open_edition(turn, terms)
 }
 
 // Returns the notices, having made sure that nothing that's built on them can outlast them.
@@ -313,6 +377,14 @@ pub fn Desk.settle_link(self, turn: Turn, notices: [Notice]) {
     @public.retreat_latest(turn, notices)
     @public.advance_latest(turn, notices)  // A read that failed once may have sent it too far.
   }
+}
+
+// Whether readers have this edition as the latest, in a revision that the link has to leave.
+pub fn Desk.is_losing_link(self, edition: Edition, notices: [Notice]) -> Bool {
+  @public.latest(edition.forecast_time) is some(link)
+    and link.run == edition.run
+    and @public.has_revision(edition, link.number)
+    and @is_link_bad(edition.forecast_time, notices)
 }
 
 fn Desk.is_link_bad(self, forecast_time: Hour, notices: [Notice]) -> Bool {

@@ -2078,6 +2078,54 @@ test "whatever has been removed, a correction that takes an edition from readers
   })
 }
 
+test "a cleared-out edition waits for a policy that fits, but the link doesn't" with scenarios {
+  with_agency(() => {
+    publish_both()
+    agency.remove_tree(shared_06)
+    (was, now) = each(
+      ("temperature", "snow"),
+      (`"borrow"`, `"required"`),
+      ("[0, 6,", "[0,"),
+      ("[0, 6,", "[0, 3, 6,"),
+    )
+
+    write_file("shared/policy.json", samples.policy_json.replace(was, now))
+    edition = "2027-01-07T18Z from run 2027-01-07T06Z"
+    unfit = failure(3, "shared/policy.json: it doesn't fit {edition}, which has to be opened again")
+    expect agency.run(correct_command("wind", "06"))
+      == CommandResult { ..unfit, stdout: says("06", ["corrected wind to version 2"]) }
+    expect agency.latest() == "00 r1" and agency.notices() == ["06 wind 1 corrected: rerun"]
+    expect agency.run("seal") == unfit
+
+    write_file("shared/policy.json", samples.policy_json)
+    expect agency.output_of("seal").contains("published") and agency.latest() == "06 r2"
+  })
+}
+
+test "a cleared-out edition isn't opened again for a number that the link shows to be used"
+    with scenarios {
+  with_agency(() => {
+    publish_both()
+    _ = agency.deposit("temperature", "06")
+    for path in ["{public_06}/r2", shared_06] { agency.remove_tree(path) }
+    _ = agency.correct("rain", "00")
+    expect agency.revision("06", 2) is none
+  })
+}
+
+test "however the correction of a cleared-out edition ends, a repeat does it once" with scenarios {
+  set_time_limit(120s)
+  with_agency(() => {
+    publish_and_clear_out()
+    command = correct_command("rain", "06")
+    result = simulate(except: [:clock_jump], () => agency.run(command))
+    if result.exit_code != 0 { _ = agency.output_of(command) }
+    scenarios.power_loss()
+    expect agency.revision("06", 2) == "wind:06 rain:06v2 temperature:06"
+    expect agency.latest() == "06 r2" and agency.revision_count() == 2
+  })
+}
+
 // Comparisons with the model in model.tests.
 
 table Run | hour: Int {

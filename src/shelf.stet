@@ -15,7 +15,7 @@
 import io
 import json
 import ./hours { Hour }
-import ./layout { bad_file, edition_folder, notices_path }
+import ./layout { BadFile, bad_file, edition_folder, notices_path }
 import ./policy { Edition, PieceName, Policy, Terms }
 import ./sealing { RevisionNumber }
 import ./versioning { Deposit, Notice, Reason, is_condemned }
@@ -48,6 +48,10 @@ pub fn Shelf.keep_public_id(self, id: [u8]) { _ = layout.keep_id(@root, id) }
 pub fn Shelf.policy(self) -> Policy {
   text = @root.read("policy.json")
   json.decode_strict<Policy>(text) catch e { fail bad_file(@root, "policy.json", "{e}") }
+}
+
+pub fn Shelf.unfit_policy(self, edition: Edition) -> BadFile {
+  bad_file(@root, "policy.json", "it doesn't fit {edition}, which has to be opened again")
 }
 
 pub fn Shelf.forecast_times(self) -> List<Hour> { hours.newest_first(@root.list_names()) }
