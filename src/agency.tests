@@ -231,6 +231,24 @@ pub fn rename(from: Str, to: Str) {
   main_host().run_function(() => io.Folder.open_to_edit(".").rename(from, to))
 }
 
+// Sets the umask that commands start with.
+pub fn set_umask(mask: Int) {
+  main_host().edit_disk(disk => { disk.default_umask = mask })
+}
+
+// Returns all that's in the two folders which another user can't read.
+pub fn unreadable() -> List<Text> {
+  var paths = List<Text>()
+  for folder in ["shared", "public"] {
+    for path, found in details_below(folder) {
+      needed = if found.kind == :folder { 0o555 } else { 0o444 }
+      if (found.mode & needed) != needed { paths.push("{folder}/{path}") }
+    }
+  }
+
+  paths
+}
+
 pub fn set_mode(path: Str, mode: Int) {
   main_host().run_function(() => file_details.chmod(system.any_path(path), mode))
 }

@@ -2126,6 +2126,18 @@ test "however the correction of a cleared-out edition ends, a repeat does it onc
   })
 }
 
+// Other users.
+
+test "a job with umask 077 doesn't lock readers out" with scenarios {
+  with_agency(() => {
+    publish_both()
+    command = each(deposit_command("rain", "06"), correct_command("rain", "00"))
+    agency.set_umask(0o077)
+    _ = agency.output_of(command)
+    expect agency.unreadable() == []
+  })
+}
+
 // Comparisons with the model in model.tests.
 
 table Run | hour: Int {
