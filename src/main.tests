@@ -2138,6 +2138,65 @@ test "a job with umask 077 doesn't lock readers out" with scenarios {
   })
 }
 
+test "under any umask, anyone can read all that any command leaves, and no more can write it" (
+  mask: u16,
+) with scenarios {
+  set_time_limit(120s)
+  with_agency(() => {
+    agency.set_umask(Int(mask) & 0o777)
+    _ = agency.deposit("wind", "06")
+    _ = agency.waive("rain", "06")
+    agency.set_clock("07:30")
+    _ = agency.output_of("seal")
+    FileControl.link_in.answer_next(:failed(:denied))
+    _ = agency.deposit("rain", "06")
+    _ = agency.correct("rain", "06")
+    _ = agency.withdraw("rain", "06")
+    expect agency.latest() == "06 r4" and agency.unreadable() == []
+    for folder in ["shared", "public"] {
+      for _, found in agency.details_below("{folder}/2027-01-07T18Z") {
+        if found.kind is :file | :folder { expect (found.mode & Int(mask) & 0o022) == 0 }
+      }
+    }
+  })
+}
+
+// Leaves 18Z as an older build would have, under umask 077.
+fn lock_readers_out() {
+  for folder in ["shared", "public"] {
+    for path, found in agency.details_below(folder) {
+      if path.starts_with("2027") and found.kind is :file | :folder {
+        agency.set_mode("{folder}/{path}", found.mode & 0o700)
+      }
+    }
+  }
+}
+
+test "readers can get all that's new, even if it's built on what an older build kept from them"
+    with scenarios {
+  with_agency(() => {
+    publish_both()
+    _ = agency.correct("wind", "00")
+
+    // It's only sealed.
+    if each(false, true) { agency.rename("{public_06}/r1", "{public_06}/.r1") }
+    lock_readers_out()
+    command = each_command()
+    before = agency.details_below(".")
+    _ = agency.output_of(command)
+
+    locked = agency.unreadable()
+    for path, found in agency.details_below(".") {
+      if before.get(path)?.inode == found.inode { continue }
+      expect not locked.any(above => path.starts_with(above))
+      if path.ends_with("T18Z/latest") and agency.link() is some(target) {
+        linked = "public/2027-01-07T18Z/{target}"
+        expect not locked.any(other => other.starts_with(linked) or linked.starts_with(other))
+      }
+    }
+  })
+}
+
 // Comparisons with the model in model.tests.
 
 table Run | hour: Int {
