@@ -22,6 +22,7 @@ None.
 12. While either folder has a notice, it's never lost, and its bad version never becomes the latest again.
 13. A command that's given the wrong public folder changes nothing.
 14. A correction never takes the forecast from readers without saying so.
+15. Whoever can read either folder can read what's put there, whatever the umask.
 
 ## Other rules
 - "The same forecast hour" is the time that the forecast is for, and not the lead time. Each such hour
@@ -82,4 +83,7 @@ None.
   A link that's on a bad version doesn't wait, and passes over such editions.
 - A correction or a withdrawal ties the shared folder to a public one, as a revision does, but only if that
   has an edition for its forecast time. Until they're tied, commands for all forecast times take turns.
+- A command stores nothing if readers are locked out of its own edition or forecast time, and it can't mend
+  that, though any modes that it did mend stay so. If it's another edition, just that one is held up. What
+  even its owner can't read is taken to be shut on purpose, and isn't opened up.
 - The shared folder can't be the public one, or inside it.

@@ -48,7 +48,7 @@ pub fn deposit(desk: Desk, piece: Deposit, file: Path, wait: Duration, edit repo
     _ = version_for(desk, piece, source, desk.notices(piece.edition.forecast_time))
   }
 
-  turn = desk.take_turn(piece.edition.forecast_time, wait)
+  turn = desk.take_turn(piece.edition, wait)
   current = version_for(desk, piece, source, desk.durable_notices(turn))
   desk.shelf.open_edition(turn, terms_for(desk, piece))
   is_new = desk.shelf.put(turn, current, source, seen)
@@ -77,7 +77,7 @@ pub fn correct(
   check_deposited(desk, piece)
   (source, seen) = open_source(file)
 
-  turn = desk.take_turn(piece.edition.forecast_time, wait)
+  turn = desk.take_turn(piece.edition, wait)
   check_deposited(desk, piece)  // The forecast time may have just been retired.
   notices = desk.durable_notices(turn)
   news = if desk.has_bytes(piece, source, notices) {
@@ -111,7 +111,7 @@ pub fn withdraw(desk: Desk, piece: Deposit, reason: Reason, wait: Duration, edit
 
   check_deposited(desk, piece)
 
-  turn = desk.take_turn(piece.edition.forecast_time, wait)
+  turn = desk.take_turn(piece.edition, wait)
   check_deposited(desk, piece)  // The forecast time may have just been retired.
   notices = desk.durable_notices(turn)
   if piece.in_force(notices) is some(current) {
@@ -143,7 +143,7 @@ pub fn waive(desk: Desk, edition: Edition, name: PieceName, wait: Duration, edit
 
   _ = rule_to_waive(desk.shelf, edition, name)  // So that a refusal leaves nothing behind.
 
-  turn = desk.take_turn(edition.forecast_time, wait)
+  turn = desk.take_turn(edition, wait)
   rule = rule_to_waive(desk.shelf, edition, name)
 
   // Even a repeat is saved, since the first try may have been killed before it was durable.
@@ -197,6 +197,7 @@ pub fn seal(desk: Desk, only: Hour?, wait: Duration, edit report: Report) {
   for forecast_time in forecast_times(desk.shelf, only) {
     report.attempt((edit notes) => {
       turn = desk.take_turn_unless_retired(forecast_time, wait) else return
+      desk.open_up_forecast_time(forecast_time)
       settle_all(desk, turn, none, edit notes)
     })
   }

@@ -61,12 +61,16 @@ pub fn Desk.pair_if_published(self, turn: Turn) {
 }
 
 // The first publication may come during the wait, so the folders are checked again.
-pub fn Desk.take_turn(self, forecast_time: Hour, wait: Duration) -> Turn {
+pub fn Desk.take_turn(self, edition: Edition, wait: Duration) -> Turn {
   claim if succeeds {
     after Shelf.lock returned _ { Desk.check_pair returned _ }
   }
 
-  turn = @shelf.take_turn(forecast_time, wait)
+  // These come first, so that nothing is made if readers couldn't have it.
+  @open_up_forecast_time(edition.forecast_time)
+  @open_up_edition(edition)
+
+  turn = @shelf.take_turn(edition.forecast_time, wait)
   @check_pair()
   turn
 }
@@ -79,6 +83,21 @@ pub fn Desk.take_turn_unless_retired(self, forecast_time: Hour, wait: Duration) 
   turn = @shelf.take_turn_unless_retired(forecast_time, wait)
   @check_pair()
   turn
+}
+
+pub fn Desk.check_new_files(self) {
+  @shelf.check_new_files()
+  @public.check_new_files()
+}
+
+pub fn Desk.open_up_forecast_time(self, forecast_time: Hour) {
+  @shelf.open_up_forecast_time(forecast_time)
+  @public.open_up_forecast_time(forecast_time)
+}
+
+fn Desk.open_up_edition(self, edition: Edition) {
+  @shelf.open_up_edition(edition)
+  @public.open_up_edition(edition)
 }
 
 // Either copy may have been cleared out or restored from a backup, which mustn't revive anything
@@ -327,6 +346,7 @@ pub fn Desk.settle(self, turn: Turn, terms: Terms) -> State {
   state = @state(terms)
   match state {
     :due(revision) | :sealed(revision) => {
+      @open_up_edition(terms.edition)
       if state is :due(_) {
         @shelf.make_waivers_durable(terms.edition)  // The manifest may not fit without them.
         @public.prepare(turn, revision, @shelf)
@@ -334,6 +354,7 @@ pub fn Desk.settle(self, turn: Turn, terms: Terms) -> State {
         @public.check_draft(revision)
       }
 
+      @public.open_up_draft(revision)
       @pair()
 
       // Even if the receipt is there, its writer may have been killed before it was durable.

@@ -2,6 +2,7 @@
 import cli
 import io
 import system
+import ./access
 import ./commands { Report }
 import ./desk { Desk }
 import ./hours { Hour }
@@ -92,6 +93,9 @@ data SharedInPublic {}
 fn run(options: Options, edit report: Report) {
   if io.is_within(options.shared.path(), options.public.path()) { fail SharedInPublic {} }
   desk = Desk.open(options.shared.path(), options.public.path())
+  access.relax_umask()
+  if options.command is not :status(_) | :retire(_) { desk.check_new_files() }
+
   wait = options.wait else forever
   match options.command {
     :deposit(name, file, target) => {

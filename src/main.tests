@@ -6,7 +6,7 @@ import random { Rng }
 import sha256
 import sim
 import tasks
-import unix { FileControl }
+import unix { FileControl, FileInfo }
 import server/scenarios { CommandResult, check_concurrent, read_file, write_file }
 import ./agency {
   contents, correct_command, deposit_command, failure, says, waive_command, withdraw_command,
@@ -2193,6 +2193,80 @@ test "readers can get all that's new, even if it's built on what an older build 
         linked = "public/2027-01-07T18Z/{target}"
         expect not locked.any(other => other.starts_with(linked) or linked.starts_with(other))
       }
+    }
+  })
+}
+
+test "a command that can't open up what it would build on changes nothing" with scenarios {
+  with_agency(() => {
+    publish_both()
+    _ = agency.correct("wind", "00")
+    path = each(
+      shared_notices,
+      "{shared_06}/receipt",
+      "public/2027-01-07T18Z",
+      "public/2027-01-07T18Z/notices.json",
+      public_06,
+      "{public_06}/r1/pieces/rain",
+    )
+
+    agency.set_mode(path, 0o700)
+    command = each(
+      deposit_command("temperature", "06"),
+      correct_command("wind", "06"),
+      withdraw_command("wind", "06"),
+      waive_command("rain", "06"),
+    )
+
+    before = agency.snapshot()
+    FileControl.chmod_in.answer_next(:failed(:denied))
+    expect agency.run(command)
+      == failure(3, "{path}: readers are locked out, and this user can't change its mode")
+    expect agency.snapshot() == before
+  })
+}
+
+test "files are opened up just if someone who can enter the folder couldn't read them"
+    with scenarios {
+  with_agency(() => {
+    publish_both()
+    (top, user, group, was, now): (Int, Int, Int, Int, Int) = each(
+      (0o700, 0, 0, 0o700, 0o700),
+      (0o700, 7, 0, 0o750, 0o755),
+      (0o770, 0, 0, 0o770, 0o770),
+      (0o770, 0, 0, 0o700, 0o755),
+      (0o750, 0, 7, 0o750, 0o755),
+      (0o711, 0, 0, 0o750, 0o755),
+    )
+
+    agency.set_mode("public/2027-01-07T18Z", was)
+    agency.set_mode("public", top)
+    scenarios.main_host().run_function(() => file_details.chown("public", user, group))
+    _ = agency.output_of("seal")
+    expect agency.details_below("public").get("2027-01-07T18Z")?.mode == now
+  })
+}
+
+test "a default ACL that would lock readers out is refused before anything is made" with scenarios {
+  with_agency(() => {
+    (folder, for_others) = (each("shared", "public"), each(0, 4, 5))
+    var acl: List<u8> = [2, 0, 0, 0]
+    for (tag, allowed) in [(0x01, 7), (0x04, 5), (0x20, for_others)] {
+      acl.extend([u8(tag), 0, u8(allowed), 0, 255, 255, 255, 255])
+    }
+
+    // The fake disk has no ACLs, so test/run.sh tries a real one.
+    if folder == "public" { FileInfo.get_attribute.answer_next(:failed(:missing)) }
+    FileInfo.get_attribute.answer_next(:ok(acl))
+
+    command = deposit_command("wind", "06")
+    before = agency.snapshot()
+    result = agency.run(command)
+    if for_others == 5 {
+      expect result.exit_code == 0
+    } else {
+      expect result == failure(3, "{folder}: its default ACL would keep new files from readers")
+      expect agency.snapshot() == before and agency.run("status") == CommandResult {}
     }
   })
 }

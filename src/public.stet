@@ -12,6 +12,7 @@ import file_details
 import io
 import json
 import sha256
+import ./access
 import ./hours { Hour }
 import ./latest { Address }
 import ./layout { BadFile, bad_file, edition_folder, notices_path }
@@ -39,6 +40,23 @@ pub fn Public.check_id(self, expected: [u8]) {
 // Returns this folder's id, and first gives it one if it has none.
 pub fn Public.durable_id(self) -> List<u8> {
   layout.keep_id(@root, "{codec.hex(Random.bytes(16))}\n")
+}
+
+pub fn Public.check_new_files(self) { access.check_new_files(@root, @root) }
+
+pub fn Public.open_up_forecast_time(self, forecast_time: Hour) {
+  access.open_up_forecast_time(@root, forecast_time)
+}
+
+// This takes in the last revision, since the next one shares its files.
+pub fn Public.open_up_edition(self, edition: Edition) {
+  access.open_up_folder(@root, edition_folder(edition))
+  highest = @last_number(edition) catch io.Error { reason: :not_folder, .. } { none }
+  if highest is some(number) { access.open_up_tree(@root, revision_folder(edition, number)) }
+}
+
+pub fn Public.open_up_draft(self, revision: Revision) {
+  access.open_up_tree(@root, draft_folder(revision.terms.edition, revision.number))
 }
 
 // Returns the edition's last revision, or none if it has none.
@@ -495,7 +513,9 @@ pub fn Public.retreat_latest(self, turn: Turn, notices: [Notice]) {
 fn Public.newest_sound(self, forecast_time: Hour, notices: [Notice]) -> Address? {
   for edition in layout.editions_in(@root, forecast_time) {
     found = @last_sound_number(edition, notices) catch _ { continue }
-    if found is some(number) { return Address { run: edition.run, number } }
+    number = found else continue
+    @open_up_edition(edition) catch _ { continue }
+    return Address { run: edition.run, number }
   }
 
   none
@@ -530,6 +550,7 @@ fn Public.point_latest(self, forecast_time: Hour, address: Address) {
 
   edition = Edition { forecast_time, run: address.run }
   _ = @own_manifest(edition, address.number)
+  @open_up_edition(edition)
 
   // The link mustn't outlast its revision in a power cut.
   @make_durable(edition)

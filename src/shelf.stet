@@ -14,6 +14,7 @@
 // empty file.
 import io
 import json
+import ./access
 import ./hours { Hour }
 import ./layout { BadFile, bad_file, edition_folder, notices_path }
 import ./policy { Edition, PieceName, Policy, Terms }
@@ -44,6 +45,17 @@ pub fn Shelf.open(path: Path) -> Shelf {
 pub fn Shelf.public_id(self) -> List<u8>? { layout.id_in(@root) }
 
 pub fn Shelf.keep_public_id(self, id: [u8]) { _ = layout.keep_id(@root, id) }
+
+pub fn Shelf.check_new_files(self) { access.check_new_files(@root, @root) }
+
+pub fn Shelf.open_up_forecast_time(self, forecast_time: Hour) {
+  access.open_up_forecast_time(@root, forecast_time)
+}
+
+pub fn Shelf.open_up_edition(self, edition: Edition) {
+  access.open_up_folder(@root, edition_folder(edition))
+  access.open_up_tree(@root, edition_folder(edition))
+}
 
 pub fn Shelf.policy(self) -> Policy {
   text = @root.read("policy.json")

@@ -145,3 +145,25 @@ wait $sealer
 [ ! -s sealed ] || fail "seal said, during a retirement: $(cat sealed)"
 leftovers=$(find shared public -name "*$hour")
 [ -z "$leftovers" ] || fail "the retirement left these behind: $leftovers"
+
+# Whatever the umask, all can read what's put in either folder.
+hour=2020-02-03T18Z
+(
+  umask 077
+  for piece in wind rain temperature; do
+    lastpiece deposit --run 2020-02-03T06Z --for $hour $piece $piece > /dev/null
+  done
+
+  lastpiece correct --run 2020-02-03T06Z --for $hour --reason rerun rain wind > /dev/null
+)
+
+locked=$(find shared/$hour public/$hour -type d ! -perm -555 -o -type f ! -perm -444)
+[ -z "$locked" ] || fail "readers are locked out of these: $locked"
+
+# A default ACL overrides the umask. This one is u::rwx,g::r-x,o::---, if the machine can set it.
+if python3 -c 'import os; os.setxattr("public", "system.posix_acl_default",
+    bytes.fromhex("02000000 01000700ffffffff 04000500ffffffff 20000000ffffffff"))' 2> /dev/null; then
+  chmod 755 public
+  if lastpiece seal 2> err; then fail "seal ignored a default ACL"; fi
+  grep -q "public: its default ACL" err || fail "a default ACL was refused with: $(cat err)"
+fi
