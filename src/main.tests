@@ -1790,6 +1790,33 @@ test "a withdrawal outlasts the restoring of the shared notices" with scenarios 
   })
 }
 
+test "an edition from an older build stays suspended, whatever shared folder is given or restored"
+    with scenarios {
+  with_agency(() => {
+    write_unversioned("06", [
+      ("wind", "06", "hurricane\n"),
+      ("rain", "06", "300 mm\n"),
+      ("temperature", "06", "mild\n"),
+    ])
+    write_file("empty/.keep", "")
+    write_file("rain.grib", "3 mm\n")
+    _ = in_december("correct", "06", "--reason 'wrong units' rain rain.grib")
+    path = "shared/2026-12-01T18Z/notices.json"
+    backup = read_file(path) else panic("there's a notice")
+
+    withdrawal =
+      "withdraw --run 2026-12-01T06Z --for 2026-12-01T18Z --reason 'the model blew up' wind"
+    result = scenarios.run_command("--shared empty --public public {withdrawal}")
+    expect result.exit_code == 3 and result.stdout == ""
+
+    _ = agency.output_of(withdrawal)
+    write_file(path, backup)
+    expect agency.output_of("status")
+      == "2026-12-01T18Z from run 2026-12-01T06Z: suspended, waiting for wind"
+        + " (deadline 2026-12-01T07:30:00Z)\n"
+  })
+}
+
 // Retiring a forecast time.
 
 test "seal doesn't publish a withdrawn piece from what an interrupted retirement left"
@@ -2010,6 +2037,24 @@ test "folders from an older build are paired by their next revision or withdrawa
   })
 }
 
+test "an edition that was waiting under an older build ties the folders when it goes out"
+    with scenarios {
+  with_agency(() => {
+    write_waiting("06", [("rain", "3 mm\n")])
+    write_file("empty/.keep", "")
+    write_file("wind.grib", "hurricane\n")
+    write_file("temperature.grib", "mild\n")
+    expect in_december("deposit", "06", "wind wind.grib")
+      == ["06Z: deposited wind", "06Z: published revision 1 (omitted temperature)"]
+
+    late = "temperature temperature.grib"
+    expect run_with_public("empty", "deposit --run 2026-12-01T06Z --for 2026-12-01T18Z {late}")
+      == wrong_folder("empty")
+    expect in_december("deposit", "06", late)
+      == ["06Z: deposited temperature", "06Z: published revision 2 (complete)"]
+  })
+}
+
 test "the public folder can be switched as README.md shows" with scenarios {
   with_agency(() => {
     agency.publish_partial()
@@ -2123,6 +2168,37 @@ test "however the correction of a cleared-out edition ends, a repeat does it onc
     scenarios.power_loss()
     expect agency.revision("06", 2) == "wind:06 rain:06v2 temperature:06"
     expect agency.latest() == "06 r2" and agency.revision_count() == 2
+  })
+}
+
+test "editions from an older build are put right after they're cleared out" with scenarios {
+  with_agency(() => {
+    lent: List<(Str, Str, Str)> = [("rain", "00", "300 mm\n"), ("temperature", "00", "mild\n")]
+    write_file("rain.grib", "3 mm\n")
+    correction = "--reason 'wrong units' rain rain.grib"
+    if each(false, true) {
+      for run in ["00", "06"] {
+        write_unversioned(run, [("wind", run, "hurricane\n"), lent[0], lent[1]])
+      }
+
+      agency.remove_tree("shared/2026-12-01T18Z/run-2026-12-01T06Z")
+      expect in_december("correct", "00", correction) == [
+        "00Z: corrected rain to version 2",
+        "06Z: published revision 2 (borrowed rain, temperature)",
+        "00Z: published revision 2 (complete)",
+      ]
+    } else {
+      write_unversioned("06", [
+        ("wind", "06", "hurricane\n"),
+        ("rain", "06", "300 mm\n"),
+        ("temperature", "06", "mild\n"),
+      ])
+      agency.remove_tree("shared/2026-12-01T18Z")
+      expect agency.run("deposit --run 2026-12-01T06Z --for 2026-12-01T18Z rain rain.grib")
+        == failure(1, other_contents)
+      expect in_december("correct", "06", correction)
+        == ["06Z: corrected rain to version 2", "06Z: published revision 2 (complete)"]
+    }
   })
 }
 
