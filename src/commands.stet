@@ -277,27 +277,16 @@ fn settle_all(
   }
 
   notices = desk.durable_notices(turn)
-  for edition in desk.editions_to_settle(turn.forecast_time, notices) {
-    report.attempt((edit notes) => {
-      terms = desk.terms_to_settle(turn, edition, notices) else return
-      var state = desk.settle(turn, terms)
-      if state is :sealed(revision) {
-        notes.say(edition, "published {revision}")
-        state = desk.settle(turn, terms)  // More pieces may have arrived since that was sealed.
-      }
+  editions = desk.editions_to_settle(turn.forecast_time, notices)
+  for at, edition in editions {
+    invariant report.problems.size >= old report.problems.size
+    invariant if report.problems.size == old report.problems.size {
+      every done in editions[..at] { was_settled(done) }
+    }
 
-      match state {
-        :due(revision) | :sealed(revision) => notes.say(edition, "published {revision}")
-        :waiting(_) => if asked == edition { notes.say(edition, describe(state)) }
-        :suspended(_, _) | :closed(_) => {
-          is_news = asked == edition
-            or (action == :withdrawn and state is :suspended(_, _))
-            or (action is not none and desk.is_losing_link(edition, notices))
-          if is_news { notes.say(edition, describe(state)) }
-        }
-        :published(_) => {}
-      }
-    })
+    report.attempt(
+      (edit notes) => settle_one(desk, turn, edition, notices, asked, action, edit notes)
+    )
   }
 
   report.attempt((edit _notes) => desk.settle_link(turn, notices))
@@ -306,6 +295,38 @@ fn settle_all(
   // These come last, so that a reader who acts on one doesn't fetch the bad version again.
   // `Desk.has_just_gone_bad` relies on that order too.
   desk.public.post_notices(turn, notices)
+}
+
+fn settle_one(
+  desk: Desk,
+  turn: Turn,
+  edition: Edition,
+  notices: [Notice],
+  asked: Edition?,
+  action: Action?,
+  edit report: Report,
+) {
+  claim if succeeds { was_settled(edition) }
+  claim report.problems == old report.problems
+
+  terms = desk.terms_to_settle(turn, edition, notices) else return
+  var state = desk.settle(turn, terms)
+  if state is :sealed(revision) {
+    report.say(edition, "published {revision}")
+    state = desk.settle(turn, terms)  // More pieces may have arrived since that was sealed.
+  }
+
+  match state {
+    :due(revision) | :sealed(revision) => report.say(edition, "published {revision}")
+    :waiting(_) => if asked == edition { report.say(edition, describe(state)) }
+    :suspended(_, _) | :closed(_) => {
+      is_news = asked == edition
+        or (action == :withdrawn and state is :suspended(_, _))
+        or (action is not none and desk.is_losing_link(edition, notices))
+      if is_news { report.say(edition, describe(state)) }
+    }
+    :published(_) => {}
+  }
 }
 
 fn describe(state: State) -> Text {

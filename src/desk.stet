@@ -80,6 +80,8 @@ pub fn Desk.take_turn_unless_retired(self, forecast_time: Hour, wait: Duration) 
     after Shelf.lock returned _ { Desk.check_pair returned _ }
   }
 
+  claim if succeeds and result is some(held) { held.forecast_time == forecast_time }
+
   turn = @shelf.take_turn_unless_retired(forecast_time, wait)
   @check_pair()
   turn
