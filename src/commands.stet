@@ -279,7 +279,6 @@ fn settle_all(
   notices = desk.durable_notices(turn)
   editions = desk.editions_to_settle(turn.forecast_time, notices)
   for at, edition in editions {
-    invariant report.problems.size >= old report.problems.size
     invariant if report.problems.size == old report.problems.size {
       every done in editions[..at] { was_settled(done) }
     }

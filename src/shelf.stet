@@ -195,6 +195,10 @@ pub fn Shelf.open_piece(self, deposit: Deposit) -> io.File {
 }
 
 pub fn Shelf.take_turn(self, forecast_time: Hour, wait: Duration) -> Turn {
+  claim if succeeds {
+    result.forecast_time == forecast_time and Shelf.lock returned _
+  }
+
   @root.make_folders("{forecast_time}")
   @lock(forecast_time, wait)
 }
