@@ -1,4 +1,6 @@
 # Reviews
+The four bugs below have since been fixed. So have the first review's gap 11 and the restore in its gap 1,
+and the second's gap 1. The owner has chosen to keep the other gaps.
 
 ## 2027-01-08, after `waive` (4d0e827)
 Two bugs. Both follow the clearing out of the shared folder, which NOTES.md provides for. None was found
