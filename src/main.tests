@@ -2089,6 +2089,19 @@ test "other rain is refused for a cleared-out edition" with scenarios {
   })
 }
 
+test "a deposit that differs from an unpublished correction doesn't remake the pieces folder"
+    with scenarios {
+  with_agency(() => {
+    publish_and_clear_out()
+    _ = agency.withdraw("wind", "06")
+    _ = agency.correct("rain", "06")
+    agency.remove_tree("{shared_06}/pieces")
+    command = wrong_deposit("rain", "06")
+    before = agency.snapshot()
+    expect agency.run(command) == failure(1, other_contents) and agency.snapshot() == before
+  })
+}
+
 test "a cleared-out edition gets its corrected rain" with scenarios {
   with_agency(() => {
     publish_and_clear_out()

@@ -252,7 +252,7 @@ pub fn Shelf.binding_terms(self, edition: Edition) -> Terms? {
   if is_unused { none } else { @terms(edition) }
 }
 
-// Saves the edition's terms, unless it's bound by some, and makes room for its pieces.
+// Saves the edition's terms, unless it's bound by some.
 pub fn Shelf.open_edition(self, turn: Turn, terms: Terms) {
   require turn.forecast_time == terms.edition.forecast_time
 
@@ -265,8 +265,6 @@ pub fn Shelf.open_edition(self, turn: Turn, terms: Terms) {
   if @binding_terms(terms.edition) is none {
     @root.save(terms_path(terms.edition), "{json.pretty(json.encode(terms))}\n")
   }
-
-  @root.make_folders(pieces_folder(terms.edition))
 }
 
 // Stores a copy of `source`, unless it has changed since it was `seen`, as it has if its job is
@@ -290,6 +288,7 @@ pub fn Shelf.put(self, turn: Turn, deposit: Deposit, source: io.File, seen: io.S
     return false
   }
 
+  @root.make_folders(pieces_folder(deposit.edition))
   @store(deposit, source, seen)
   true
 }
