@@ -16,7 +16,10 @@ import ./hours { Hour }
 import ./manifest { Manifest }
 import ./samples
 
-pub const folders = "--shared shared --public public"
+pub const public_06 = "public/2027-01-07T18Z/run-2027-01-07T06Z"
+pub const shared_06 = "shared/2027-01-07T18Z/run-2027-01-07T06Z"
+pub const shared_notices = "shared/2027-01-07T18Z/notices.json"
+pub const other_contents = "that piece was already deposited, with other contents"
 
 // Makes the folders, and sets the clock to 06:30, an hour before the 06Z run's deadline.
 pub fn set_up() {
@@ -41,7 +44,22 @@ pub fn set_clock(time_of_day: Str) {
   move_clock(wanted - Moment.from_ms(checkpoint().at))
 }
 
-pub fn run(command: Str) -> CommandResult { run_command("{folders} {command}") }
+pub fn full_command(command: Str) -> Text { "--shared shared --public public {command}" }
+
+pub fn run(command: Str) -> CommandResult { run_command(full_command(command)) }
+
+// Takes a turn as flock(1) would, or returns none if someone else has it.
+pub fn try_lock() -> io.Lock? {
+  scenarios.main_host().run_function(() => {
+    io.make_folders("shared/2027-01-07T18Z")
+    lock: io.Lock? = io.lock("shared/2027-01-07T18Z/.lock", 0s) catch e {
+      expect e.reason == :busy
+      none
+    }
+
+    lock
+  })
+}
 
 pub fn contents(piece: Str, run_hour: Str, hour: Str = "18", version: Int = 1) -> Text {
   "{piece} for {hour}Z from {run_hour}Z{version_label(version)}"
@@ -56,6 +74,13 @@ pub fn deposit_command(piece: Str, run_hour: Str, hour: Str = "18") -> Text {
   file = "jobs/{piece}-{run_hour}-{hour}"
   write_file(file, contents(piece, run_hour, hour))
   "deposit --run {in_full(run_hour)} --for {in_full(hour)} {piece} {file}"
+}
+
+// Returns a deposit of bytes that no version has had. They have the size of version 1.
+pub fn wrong_deposit(piece: Str, run_hour: Str) -> Text {
+  command = deposit_command(piece, run_hour)
+  write_file("jobs/{piece}-{run_hour}-18", contents(piece, run_hour).upper_ascii())
+  command
 }
 
 // Writes the file that readers should get as this version, and returns the command that hands it
@@ -101,6 +126,34 @@ pub fn publish_partial() {
   _ = deposit("rain", "00")
   set_clock("07:30")
   _ = deposit("wind", "06")
+}
+
+// Publishes revision 1 of the 00Z run, and of the 06Z run, which borrows its rain. Both omit
+// temperature.
+pub fn publish_both() {
+  publish_partial()
+  _ = deposit("wind", "00")
+}
+
+// Each of these succeeds after `publish_both`.
+pub fn each_command() -> Text {
+  each(
+    deposit_command("temperature", "06"),
+    deposit_command("wind", "06", "12"),
+    correct_command("rain", "00"),
+    withdraw_command("wind", "06"),
+    waive_command("rain", "06"),
+    "seal",
+    "status",
+    "retire --for 2027-01-07T18Z",
+  )
+}
+
+// Leaves revision 2 as its publisher would, if it stopped just before the rename.
+pub fn seal_without_publishing() {
+  publish_partial()
+  _ = deposit("temperature", "06")
+  rename("{public_06}/r2", "{public_06}/.r2")
 }
 
 // Returns the output that has these lines about one run's edition.
@@ -160,6 +213,16 @@ pub fn latest(hour: Str = "18") -> Text? {
   text = try read_public("public/{in_full(hour)}/latest/manifest.json")
   listed = json.decode_saved<Manifest>(text) catch e { panic("{e}") }
   "{in_short(listed.run)} r{listed.revision}"
+}
+
+// Says what a reader finds of the 06Z run, having checked that each revision is whole.
+pub fn public_view() -> List<Text?> {
+  for number in 1..=3 {
+    exists = is_folder("{public_06}/r{number}")
+    expect exists == (revision("06", number) is not none)
+  }
+
+  [revision("06", 1), revision("06", 2), revision("06", 3), latest()]
 }
 
 // Returns what the latest link says, even if there's nothing there.
@@ -222,6 +285,8 @@ pub fn revision_count() -> Int {
     path.starts_with("public/") and path.ends_with("/manifest.json")
   }))
 }
+
+pub fn is_folder(path: Str) -> Bool { main_host().edit_disk(disk => disk.is_folder(path)) }
 
 pub fn remove_tree(path: Str) {
   main_host().run_function(() => io.remove_tree(system.any_path(path)))

@@ -9,7 +9,8 @@ import tasks
 import unix { FileControl, FileInfo }
 import server/scenarios { CommandResult, check_concurrent, read_file, write_file }
 import ./agency {
-  contents, correct_command, deposit_command, failure, says, waive_command, withdraw_command,
+  contents, correct_command, deposit_command, failure, full_command, other_contents, public_06,
+  says, shared_06, shared_notices, waive_command, withdraw_command, wrong_deposit,
 }
 import ./manifest { Entry, File, Manifest }
 import ./model { Model, Product }
@@ -23,9 +24,6 @@ fn with_agency(scene: fn()) {
   })
 }
 
-const public_06 = "public/2027-01-07T18Z/run-2027-01-07T06Z"
-const shared_06 = "shared/2027-01-07T18Z/run-2027-01-07T06Z"
-
 test "a piece can be deposited again, but not changed" with scenarios {
   with_agency(() => {
     waiting = "waiting for rain, temperature"
@@ -34,8 +32,7 @@ test "a piece can be deposited again, but not changed" with scenarios {
 
     command = deposit_command("wind", "06")
     write_file("jobs/wind-06-18", each("short", contents("WIND", "06")))
-    expect agency.run(command)
-      == failure(1, "that piece was already deposited, with other contents")
+    expect agency.run(command) == failure(1, other_contents)
     expect read_file("{shared_06}/pieces/wind") == contents("wind", "06")
   })
 }
@@ -53,7 +50,7 @@ test "a refused piece leaves nothing behind" with scenarios {
     expect agency.run(command) == failure(1, "the file is empty")
     expect agency.run("{command}x") == failure(3, "jobs/wind-06-18x: no such file or folder")
     expect agency.run(command.replace("T06Z", "")).exit_code == 2
-    expect not scenarios.main_host().edit_disk(disk => disk.is_folder("shared/2027-01-07T18Z"))
+    expect not agency.is_folder("shared/2027-01-07T18Z")
   })
 }
 
@@ -70,8 +67,8 @@ test "an edition keeps the policy that its first piece arrived under" with scena
 test "a deposit that fails doesn't tie its edition to the policy of the moment" with scenarios {
   with_agency(() => {
     _ = agency.deposit("rain", "00")
-    holder = try_lock()
-    waiting = scenarios.start_command(full_command("wind", "06"))
+    holder = agency.try_lock()
+    waiting = scenarios.start_command(full_command(deposit_command("wind", "06")))
     expect waiting.wait_for_exit(2s) is none
     write_file("jobs/wind-06-18", "half")
     _ = take holder
@@ -137,8 +134,8 @@ test "a mistake in the policy is pointed out" with scenarios {
 test "a file that changes while its deposit waits for the lock isn't taken" with scenarios {
   with_agency(() => {
     _ = agency.deposit("rain", "06")
-    command = "{agency.folders} {deposit_command("wind", "06")}"
-    holder = scenarios.main_host().run_function(() => io.lock("shared/2027-01-07T18Z/.lock"))
+    command = full_command(deposit_command("wind", "06"))
+    holder = agency.try_lock()
     expect scenarios.run_command("--wait 1s {command}").exit_code == 3
 
     waiting = scenarios.start_command(command)
@@ -152,8 +149,8 @@ test "a file that changes while its deposit waits for the lock isn't taken" with
 
 test "a deposit that has waited for its turn follows the policy that it then finds" with scenarios {
   with_agency(() => {
-    holder = try_lock()
-    waiting = scenarios.start_command(full_command("rain", "06"))
+    holder = agency.try_lock()
+    waiting = scenarios.start_command(full_command(deposit_command("rain", "06")))
     expect waiting.wait_for_exit(2s) is none
     write_file("shared/policy.json", samples.policy_json.replace("rain", "snow"))
     _ = take holder
@@ -163,7 +160,7 @@ test "a deposit that has waited for its turn follows the policy that it then fin
 
 test "of two different files for one piece, just one is taken" with scenarios {
   with_agency(() => {
-    command = "{agency.folders} {deposit_command("wind", "06")}"
+    command = full_command(deposit_command("wind", "06"))
     write_file("jobs/wind-06-18x", "other wind")
     check_concurrent(command, "{command}x")
   })
@@ -267,7 +264,7 @@ test "a published file that's been cut short or removed isn't carried over" with
     }
 
     expect agency.revision("06", 2) is none
-    expect not scenarios.main_host().edit_disk(disk => disk.is_folder("{public_06}/.r2"))
+    expect not agency.is_folder("{public_06}/.r2")
 
     write_file(path, contents("wind", "06"))
     expect agency.run("seal").exit_code == 0
@@ -331,9 +328,7 @@ test "a late older run is published, but doesn't become the latest" with scenari
     expect agency.latest() == "06 r1"
 
     // A link that someone has removed is put back as it was.
-    if each(false, true) {
-      scenarios.main_host().run_function(() => io.remove("public/2027-01-07T18Z/latest"))
-    }
+    if each(false, true) { agency.remove_tree("public/2027-01-07T18Z/latest") }
 
     _ = agency.deposit("wind", "00")
     expect agency.revision("00", 1) == "wind:00 rain:00 temperature:-"
@@ -500,7 +495,7 @@ test "the latest link only moves to a folder whose manifest says that it's that 
 test "a closed output doesn't stop a publication" with scenarios {
   with_agency(() => {
     _ = agency.deposit("wind", "00")
-    process = scenarios.start_command("{agency.folders} {deposit_command("rain", "00")}")
+    process = scenarios.start_command(full_command(deposit_command("rain", "00")))
     process.close_output()
     expect process.wait_for_exit(1m) == 141
     expect agency.latest() == "00 r1"
@@ -537,19 +532,10 @@ test "a number isn't used twice, even if its receipt couldn't be saved" with sce
   })
 }
 
-// Leaves revision 2 as its publisher would, if it stopped just before the rename.
-fn seal_without_publishing() {
-  agency.publish_partial()
-  _ = agency.deposit("temperature", "06")
-  scenarios.main_host().run_function(() => {
-    io.Folder.open_to_edit(".").rename("{public_06}/r2", "{public_06}/.r2")
-  })
-}
-
 test "a sealed draft is published as it is, and a piece that came since makes the next revision"
     with scenarios {
   with_agency(() => {
-    seal_without_publishing()
+    agency.seal_without_publishing()
     expect agency.run("status").stdout.contains("revision 2 (borrowed rain) is due")
     expect agency.deposit("rain", "06") == says("06", [
       "deposited rain",
@@ -561,7 +547,7 @@ test "a sealed draft is published as it is, and a piece that came since makes th
 
 test "a sealed draft that's been damaged waits until it's mended" (damage: Damage) with scenarios {
   with_agency(() => {
-    seal_without_publishing()
+    agency.seal_without_publishing()
     path = "{public_06}/.r2/pieces/temperature"
     damage.apply(path)
     expect agency.run("seal") == failure(3, "{path}: it doesn't match its manifest")
@@ -576,7 +562,7 @@ test "a sealed draft that's been damaged waits until it's mended" (damage: Damag
 
 test "a sealed draft whose manifest is damaged isn't taken for a removed revision" with scenarios {
   with_agency(() => {
-    seal_without_publishing()
+    agency.seal_without_publishing()
     path = "{public_06}/.r2/manifest.json"
     write_file(path, "")
     result = agency.run("seal")
@@ -586,7 +572,7 @@ test "a sealed draft whose manifest is damaged isn't taken for a removed revisio
 
 test "removing the last revision closes an edition, even if the next is sealed" with scenarios {
   with_agency(() => {
-    seal_without_publishing()
+    agency.seal_without_publishing()
     agency.remove_tree("{public_06}/r1")
     closed = "closed, since revision 1 was removed from the public folder"
     expect agency.deposit("rain", "06") == says("06", ["deposited rain", closed])
@@ -680,16 +666,12 @@ test "a piece isn't omitted because its lender's folder can't be read" with scen
 test "a latest link that leads somewhere else is left alone" with scenarios {
   with_agency(() => {
     agency.publish_partial()
-    scenarios.main_host().run_function(() => {
-      io.remove("public/2027-01-07T18Z/latest")
-      file_details.make_symlink("pinned", "public/2027-01-07T18Z/latest")
-    })
+    agency.remove_tree("public/2027-01-07T18Z/latest")
+    agency.make_symlink("pinned", "public/2027-01-07T18Z/latest")
 
     expect agency.run("seal")
       == failure(3, "public/2027-01-07T18Z/latest: it doesn't lead to a revision")
-    target = scenarios.main_host()
-      .run_function(() => file_details.link_target("public/2027-01-07T18Z/latest"))
-    expect target.utf8() == "pinned"
+    expect agency.link() == "pinned"
   })
 }
 
@@ -710,16 +692,9 @@ test "an edition whose first deposit was cut short isn't sealed until it's made 
 
 // Corrections and withdrawals.
 
-// Publishes revision 1 of the 00Z run, and of the 06Z run, which borrows its rain. Both omit
-// temperature.
-fn publish_both() {
-  agency.publish_partial()
-  _ = agency.deposit("wind", "00")
-}
-
 test "a correction revises its own edition and its borrower's, once" with scenarios {
   with_agency(() => {
-    publish_both()
+    agency.publish_both()
     expect agency.correct("rain", "00")
       == says("00", ["corrected rain to version 2"])
         + says("06", ["published revision 2 (borrowed rain; omitted temperature)"])
@@ -742,8 +717,7 @@ test "deposits and corrections are compared with the version in force" with scen
     expect agency.correct("wind", "06") == says("06", ["corrected wind to version 2", waiting])
 
     command = deposit_command("wind", "06")
-    expect agency.run(command)
-      == failure(1, "that piece was already deposited, with other contents")
+    expect agency.run(command) == failure(1, other_contents)
     expect agency.output_of("{command}v2") == same
     expect agency.correct("wind", "06", 1) == says("06", ["corrected wind to version 3", waiting])
   })
@@ -784,8 +758,8 @@ test "a mistaken correction or withdrawal changes nothing" with scenarios {
 test "a file that changes while its correction waits for the lock isn't taken" with scenarios {
   with_agency(() => {
     agency.publish_partial()
-    holder = try_lock()
-    waiting = scenarios.start_command("{agency.folders} {correct_command("wind", "06")}")
+    holder = agency.try_lock()
+    waiting = scenarios.start_command(full_command(correct_command("wind", "06")))
     expect waiting.wait_for_exit(2s) is none
     write_file("jobs/wind-06-18v2", "half")
     _ = take holder
@@ -809,7 +783,7 @@ test "damaged notices are reported, and never taken for none" with scenarios {
 
 test "a withdrawn piece is missing, for borrowers too, until it's corrected" with scenarios {
   with_agency(() => {
-    publish_both()
+    agency.publish_both()
     news = ["suspended, waiting for rain"]
     both = says("06", news) + says("00", news)
     expect agency.withdraw("rain", "00") == says("00", ["withdrew rain"]) + both
@@ -843,7 +817,7 @@ test "an edition that loses a piece early is suspended until its own deadline" w
 test "an edition whose only piece is withdrawn isn't made up of loans" with scenarios {
   with_agency(() => {
     write_file("shared/policy.json", samples.policy_json.replace("required", "borrow"))
-    publish_both()
+    agency.publish_both()
     expect agency.withdraw("wind", "06")
       == says("06", ["withdrew wind", "suspended, waiting for a piece of its own"])
     expect agency.deposit("rain", "06")
@@ -876,7 +850,7 @@ test "readers get each notice once, oldest first, even if nothing is published" 
 
 test "the latest link goes back past suspended editions, and then forward again" with scenarios {
   with_agency(() => {
-    publish_both()
+    agency.publish_both()
     _ = agency.withdraw("wind", "06")
     expect agency.run("seal") == CommandResult {} and agency.latest() == "00 r1"
     _ = agency.deposit("temperature", "00")
@@ -893,7 +867,7 @@ test "the latest link goes back past suspended editions, and then forward again"
 test "the latest link leaves a bad version whose next revision fails, until that's mended"
     with scenarios {
   with_agency(() => {
-    publish_both()
+    agency.publish_both()
     path = each(
       "{public_06}/r1/pieces/rain",
       "{public_06}/r1/manifest.json",
@@ -913,7 +887,7 @@ test "the latest link leaves a bad version whose next revision fails, until that
 
 test "a stray in a newer run doesn't keep the latest link on a bad version" with scenarios {
   with_agency(() => {
-    publish_both()
+    agency.publish_both()
     write_file("public/2027-01-07T18Z/run-2027-01-07T12Z/r1", "")
     expect agency.run(correct_command("wind", "06")).exit_code == 3
     expect agency.latest() == "06 r2"
@@ -923,7 +897,7 @@ test "a stray in a newer run doesn't keep the latest link on a bad version" with
 test "a draft that was sealed before a withdrawal keeps its number, but never gets the link"
     with scenarios {
   with_agency(() => {
-    seal_without_publishing()
+    agency.seal_without_publishing()
     agency.remove_tree("public/2027-01-07T18Z/latest")
     agency.make_symlink("run-2027-01-07T06Z/r1", "public/2027-01-07T18Z/latest")
     expect agency.withdraw("wind", "06") == says("06", [
@@ -940,7 +914,7 @@ test "a draft that was sealed before a withdrawal keeps its number, but never ge
 test "a closed edition stays closed, and loses the link just if it held the bad version"
     with scenarios {
   with_agency(() => {
-    publish_both()
+    agency.publish_both()
     _ = agency.deposit("temperature", "06")
     agency.remove_tree(each(public_06, "{public_06}/r2"))
     (command, target): (Text, Text?) = each(
@@ -960,7 +934,7 @@ test "a closed edition stays closed, and loses the link just if it held the bad 
 
 test "an old correction doesn't make the link fall back from a removed revision" with scenarios {
   with_agency(() => {
-    publish_both()
+    agency.publish_both()
     _ = agency.correct("wind", "06")
     agency.remove_tree("{public_06}/r2")
     _ = agency.correct("wind", "06")
@@ -999,7 +973,7 @@ test "a deposit can't put the bad bytes in the place of a lost correction" with 
 
 test "a withdrawal outlasts the clearing out of the shared folder" with scenarios {
   with_agency(() => {
-    publish_both()
+    agency.publish_both()
     _ = agency.withdraw("wind", "06")
     agency.remove_tree("shared/2027-01-07T18Z")
     _ = agency.deposit("temperature", "00")
@@ -1011,7 +985,7 @@ test "a withdrawal outlasts the clearing out of the shared folder" with scenario
 
 test "notices that can't be posted don't hold up a withdrawal" with scenarios {
   with_agency(() => {
-    publish_both()
+    agency.publish_both()
     path = "public/2027-01-07T18Z/notices.json"
     write_file("{path}/in-the-way", "")
     expect agency.run(withdraw_command("wind", "06")).exit_code == 3 and agency.latest() == "00 r1"
@@ -1195,13 +1169,13 @@ test "a waiver that can't be granted changes nothing" with scenarios {
 
     files = agency.all_files()
     expect agency.run(command) == failure(1, reason) and agency.all_files() == files
-    expect not scenarios.main_host().edit_disk(disk => disk.is_folder("shared/2027-01-07T12Z"))
+    expect not agency.is_folder("shared/2027-01-07T12Z")
   })
 }
 
 test "a waiver ends a suspension, but doesn't open a closed edition" with scenarios {
   with_agency(() => {
-    publish_both()
+    agency.publish_both()
     _ = agency.withdraw("rain", "00")
     agency.remove_tree("{public_06}/r1")
     closed = "closed, since revision 1 was removed from the public folder"
@@ -1300,15 +1274,11 @@ test "a waiver doesn't bring a distant deadline forward" with scenarios {
 
 // Races and failures.
 
-fn full_command(piece: Str, run_hour: Str) -> Text {
-  "{agency.folders} {deposit_command(piece, run_hour)}"
-}
-
 test "pieces that arrive together publish their edition once" with scenarios {
   with_agency(() => {
-    lines = ["wind", "rain", "temperature", "wind"].map(piece => full_command(piece, "06"))
+    lines = ["wind", "rain", "temperature", "wind"].map(piece => deposit_command(piece, "06"))
     sim.set_max_delay(1s)
-    results = simulate(only: [], () => tasks.map(lines, line => scenarios.run_command(line)))
+    results = simulate(only: [], () => tasks.map(lines, line => agency.run(line)))
 
     expect results.all(result => result.exit_code == 0)
     expect results.sum(result => result.stdout.count("published")) == 1
@@ -1317,28 +1287,15 @@ test "pieces that arrive together publish their edition once" with scenarios {
   })
 }
 
-// Takes a turn as flock(1) would, or returns none if someone else has it.
-fn try_lock() -> io.Lock? {
-  scenarios.main_host().run_function(() => {
-    io.make_folders("shared/2027-01-07T18Z")
-    lock: io.Lock? = io.lock("shared/2027-01-07T18Z/.lock", 0s) catch e {
-      expect e.reason == :busy
-      none
-    }
-
-    lock
-  })
-}
-
 test "a deposit that waited for a lock that's been removed doesn't take it for its turn"
     with scenarios {
   with_agency(() => {
-    remover = try_lock()
-    waiting = scenarios.start_command(full_command("wind", "06"))
+    remover = agency.try_lock()
+    waiting = scenarios.start_command(full_command(deposit_command("wind", "06")))
     expect waiting.wait_for_exit(2s) is none
 
     agency.remove_tree("shared/2027-01-07T18Z")
-    newcomer = try_lock()
+    newcomer = agency.try_lock()
     _ = take remover
     expect waiting.wait_for_exit(2s) == 3
     expect newcomer is not none and read_file("{shared_06}/pieces/wind") is none
@@ -1358,10 +1315,10 @@ test "whenever its holder replaces the lock, no file changes until the new one i
       1m,
       () => agency.run("--wait 0s {command}"),
       _ => {
-        removed = try try_lock()
+        removed = try agency.try_lock()
         agency.remove_tree("shared/2027-01-07T18Z/.lock")
         _ = take removed
-        some((try try_lock(), agency.all_files()))
+        some((try agency.try_lock(), agency.all_files()))
       },
     )
 
@@ -1392,10 +1349,10 @@ type Rival = new_wind | new_rain | old_wind | seal
 
 fn Rival.command(self) -> Text {
   match self {
-    :new_wind => full_command("wind", "06")
-    :new_rain => full_command("rain", "06")
-    :old_wind => full_command("wind", "00")
-    :seal => "{agency.folders} seal"
+    :new_wind => full_command(deposit_command("wind", "06"))
+    :new_rain => full_command(deposit_command("rain", "06"))
+    :old_wind => full_command(deposit_command("wind", "00"))
+    :seal => full_command("seal")
   }
 }
 
@@ -1413,18 +1370,8 @@ test "two commands at once act as if one ran after the other" with scenarios {
       (:new_rain, :old_wind),
     )
 
-    check_concurrent(first.command(), second.command(), reads: ["{agency.folders} status"])
+    check_concurrent(first.command(), second.command(), reads: [full_command("status")])
   })
-}
-
-// Says what a reader finds of the 06Z run, having checked that each revision is whole.
-fn public_view() -> List<Text?> {
-  for number in 1..=3 {
-    exists = scenarios.main_host().edit_disk(disk => disk.is_folder("{public_06}/r{number}"))
-    expect exists == (agency.revision("06", number) is not none)
-  }
-
-  [agency.revision("06", 1), agency.revision("06", 2), agency.revision("06", 3), agency.latest()]
 }
 
 // The views on the way through a first publication, or through a revision, and the deposit that
@@ -1436,14 +1383,14 @@ fn stages(is_revision: Bool) -> (Text, List<List<Text?>>) {
   agency.set_clock("07:30")
   if not is_revision {
     return (
-      full_command("wind", "06"),
+      deposit_command("wind", "06"),
       [[none, none, none, "00 r1"], [first, none, none, "00 r1"], [first, none, none, "06 r1"]],
     )
   }
 
   _ = agency.deposit("wind", "06")
   (
-    full_command("rain", "06"),
+    deposit_command("rain", "06"),
     [[first, none, none, "06 r1"], [first, second, none, "06 r1"], [first, second, none, "06 r2"]],
   )
 }
@@ -1456,8 +1403,8 @@ test "at every step of a publication, a reader finds only whole revisions" with 
     (result, seen) = sim.pause_at_file_operation(
       operation,
       1m,
-      () => scenarios.run_command(command),
-      _ => public_view(),
+      () => agency.run(command),
+      _ => agency.public_view(),
     )
 
     expect result.exit_code == 0
@@ -1470,15 +1417,15 @@ test "after a kill, a power cut or a failing disk, a retry finishes the job once
   set_time_limit(120s)
   with_agency(() => {
     (command, views) = stages(each(false, true))
-    result = simulate(except: [:clock_jump], () => scenarios.run_command(command))
-    interrupted = public_view()
+    result = simulate(except: [:clock_jump], () => agency.run(command))
+    interrupted = agency.public_view()
     expect views.has(interrupted)
     if result.exit_code == 0 { expect interrupted == views[2] }
     manifests = [1, 2].map(number => read_file("{public_06}/r{number}/manifest.json"))
 
-    expect scenarios.run_command(command).exit_code == 0
+    expect agency.run(command).exit_code == 0
     scenarios.power_loss()
-    expect public_view() == views[2]
+    expect agency.public_view() == views[2]
     expect agency.run("seal") == CommandResult {}
     for at in 0..2 {
       if manifests[at] is some(text) {
@@ -1508,12 +1455,12 @@ test "however its publisher ends, a revision appears once, even if it's then rem
   with_agency(() => {
     number = each(1, 2)
     (command, _) = stages(number == 2)
-    _ = simulate(except: [:clock_jump], () => scenarios.run_command(command))
+    _ = simulate(except: [:clock_jump], () => agency.run(command))
     was_published = agency.revision("06", number) is not none
 
     agency.remove_tree("{public_06}/r{number}")
     _ = agency.deposit("temperature", "06")
-    expect scenarios.run_command(command).exit_code == 0
+    expect agency.run(command).exit_code == 0
     expect (agency.revision("06", number) is none) == was_published
   })
 }
@@ -1528,7 +1475,7 @@ test "a revision that a reader has seen comes back unchanged after a power cut" 
     (_, seen) = sim.pause_at_file_operation(
       operation,
       1m,
-      () => scenarios.run_command(command),
+      () => agency.run(command),
       _ => {
         text = read_file(path)
         scenarios.power_loss()
@@ -1569,7 +1516,7 @@ test "at every step of a remedy, readers find the old link or the new, and then 
     with scenarios {
   set_time_limit(120s)
   with_agency(() => {
-    publish_both()
+    agency.publish_both()
     remedy = each_remedy()
     operation = each(1..=500)
     (result, seen) = sim.pause_at_file_operation(
@@ -1593,7 +1540,7 @@ test "however a remedy ends, seal leaves it done or not begun, and a repeat does
     with scenarios {
   set_time_limit(120s)
   with_agency(() => {
-    publish_both()
+    agency.publish_both()
     remedy = each_remedy()
     result = simulate(except: [:clock_jump], () => agency.run(remedy.command))
     if result.exit_code != 0 {
@@ -1623,15 +1570,15 @@ test "whatever a crashed publisher left, a withdrawn version isn't published aft
     with scenarios {
   set_time_limit(120s)
   with_agency(() => {
-    publish_both()
+    agency.publish_both()
     command = deposit_command("temperature", "06")
     _ = simulate(except: [:clock_jump], () => agency.run(command))
     _ = agency.withdraw("wind", "06")
-    view = public_view()
+    view = agency.public_view()
 
     scenarios.power_loss()
     expect not agency.output_of(command).contains("published")
-    expect public_view() == view and agency.latest() == "00 r1"
+    expect agency.public_view() == view and agency.latest() == "00 r1"
   })
 }
 
@@ -1647,9 +1594,7 @@ test "a remedy that races with another command acts as if one ran after the othe
       (withdraw_command("rain", "00"), correct_command("wind", "06")),
     )
 
-    check_concurrent("{agency.folders} {first}", "{agency.folders} {second}", reads: [
-      "{agency.folders} status",
-    ])
+    check_concurrent(full_command(first), full_command(second), reads: [full_command("status")])
   })
 }
 
@@ -1673,7 +1618,7 @@ test "however a waiver ends, nothing outlasts it, and a repeat makes it last" wi
     scenarios.power_loss()
     agency.set_clock("07:30")
     _ = agency.output_of("seal")
-    expect public_view() == ["wind:06 rain:- temperature:-", none, none, "06 r1"]
+    expect agency.public_view() == ["wind:06 rain:- temperature:-", none, none, "06 r1"]
   })
 }
 
@@ -1690,9 +1635,9 @@ test "a revision doesn't outlast a waiver whose writer was killed at any step" w
     )
 
     _ = agency.output_of("seal")
-    view = public_view()
+    view = agency.public_view()
     scenarios.power_loss()
-    expect agency.run("seal") == CommandResult {} and public_view() == view
+    expect agency.run("seal") == CommandResult {} and agency.public_view() == view
     if operation == 300 { expect killed is none }  // So no operation was left out.
   })
 }
@@ -1720,11 +1665,9 @@ test "a waiver that races with another command acts as if one ran after the othe
       withdraw_command("wind", "06"),
     )
 
-    check_concurrent(
-      "{agency.folders} {waive_command("rain", "06")}",
-      "{agency.folders} {rival}",
-      reads: ["{agency.folders} status"],
-    )
+    check_concurrent(full_command(waive_command("rain", "06")), full_command(rival), reads: [
+      full_command("status"),
+    ])
   })
 }
 
@@ -1748,27 +1691,11 @@ test "status doesn't take a waiver that overtakes it for damage" with scenarios 
 
 // The two copies of the notices.
 
-const shared_notices = "shared/2027-01-07T18Z/notices.json"
-
-// Each of these succeeds after `publish_both`.
-fn each_command() -> Text {
-  each(
-    deposit_command("temperature", "06"),
-    deposit_command("wind", "06", "12"),
-    correct_command("rain", "00"),
-    withdraw_command("wind", "06"),
-    waive_command("rain", "06"),
-    "seal",
-    "status",
-    "retire --for 2027-01-07T18Z",
-  )
-}
-
 test "no command takes an empty folder for the shared one" with scenarios {
   with_agency(() => {
-    publish_both()
+    agency.publish_both()
     write_file("empty/lost+found/.keep", "")
-    command = each_command()
+    command = agency.each_command()
     before = agency.snapshot()
     expect scenarios.run_command("--shared empty --public public {command}")
       == failure(3, "empty: it isn't a shared folder, since it has no policy and no forecast time")
@@ -1778,7 +1705,7 @@ test "no command takes an empty folder for the shared one" with scenarios {
 
 test "a withdrawal outlasts the restoring of the shared notices" with scenarios {
   with_agency(() => {
-    publish_both()
+    agency.publish_both()
     _ = agency.correct("rain", "00")
     backup = read_file(shared_notices) else panic("there's a notice")
     _ = agency.withdraw("wind", "06")
@@ -1927,7 +1854,7 @@ type Impostor = empty | of_another_agency | inside | in_its_place
 
 test "whatever other public folder a command is given, it changes nothing" with scenarios {
   with_agency(() => {
-    publish_both()
+    agency.publish_both()
     folder: Str = match each(Impostor.all) {
       :empty => "empty"
       :of_another_agency => {
@@ -1948,7 +1875,7 @@ test "whatever other public folder a command is given, it changes nothing" with 
     }
 
     write_file("{folder}/.keep", "")
-    command = each_command()
+    command = agency.each_command()
     before = agency.snapshot()
     expect run_with_public(folder, command) == wrong_folder(folder)
     expect agency.snapshot() == before
@@ -1958,11 +1885,11 @@ test "whatever other public folder a command is given, it changes nothing" with 
 test "the public folder can be moved, reached by a link, or emptied of its forecast times"
     with scenarios {
   with_agency(() => {
-    publish_both()
+    agency.publish_both()
     agency.rename("public", "moved")
     agency.make_symlink("moved", "linked")
     if each(false, true) { agency.remove_tree("moved/2027-01-07T18Z") }
-    expect run_with_public(each("moved", "linked"), each_command()).exit_code == 0
+    expect run_with_public(each("moved", "linked"), agency.each_command()).exit_code == 0
   })
 }
 
@@ -2029,7 +1956,7 @@ test "however a first publication ends, just one public folder gets the edition"
 
 test "folders from an older build are paired by their next revision or withdrawal" with scenarios {
   with_agency(() => {
-    publish_both()
+    agency.publish_both()
     for folder in ["shared", "public"] { agency.remove_tree("{folder}/.public-id") }
     write_file("empty/.keep", "")
     _ = agency.output_of(each(deposit_command("rain", "06"), withdraw_command("wind", "06")))
@@ -2067,19 +1994,10 @@ test "the public folder can be switched as README.md shows" with scenarios {
 
 // Editions that have been cleared out of the shared folder.
 
-const other_contents = "that piece was already deposited, with other contents"
-
 fn publish_and_clear_out() {
   for piece in ["wind", "rain", "temperature"] { _ = agency.deposit(piece, "06") }
   agency.set_clock("07:30")
   agency.remove_tree(shared_06)
-}
-
-// Returns a deposit of bytes that no version has had. They have the size of version 1.
-fn wrong_deposit(piece: Str, run_hour: Str) -> Text {
-  command = deposit_command(piece, run_hour)
-  write_file("jobs/{piece}-{run_hour}-18", contents(piece, run_hour).upper_ascii())
-  command
 }
 
 test "other rain is refused for a cleared-out edition" with scenarios {
@@ -2121,7 +2039,7 @@ test "a cleared-out edition gets its corrected rain" with scenarios {
 test "whatever has been removed, a correction that takes an edition from readers says so"
     with scenarios {
   with_agency(() => {
-    publish_both()
+    agency.publish_both()
     _ = agency.deposit("temperature", "06")
     if each(false, true) {
       for path in ["{public_06}/r2", "public/2027-01-07T18Z/latest"] { agency.remove_tree(path) }
@@ -2138,7 +2056,7 @@ test "whatever has been removed, a correction that takes an edition from readers
 
 test "a cleared-out edition waits for a policy that fits, but the link doesn't" with scenarios {
   with_agency(() => {
-    publish_both()
+    agency.publish_both()
     agency.remove_tree(shared_06)
     (was, now) = each(
       ("temperature", "snow"),
@@ -2163,7 +2081,7 @@ test "a cleared-out edition waits for a policy that fits, but the link doesn't" 
 test "a cleared-out edition isn't opened again for a number that the link shows to be used"
     with scenarios {
   with_agency(() => {
-    publish_both()
+    agency.publish_both()
     _ = agency.deposit("temperature", "06")
     for path in ["{public_06}/r2", shared_06] { agency.remove_tree(path) }
     _ = agency.correct("rain", "00")
@@ -2219,7 +2137,7 @@ test "editions from an older build are put right after they're cleared out" with
 
 test "a job with umask 077 doesn't lock readers out" with scenarios {
   with_agency(() => {
-    publish_both()
+    agency.publish_both()
     command = each(deposit_command("rain", "06"), correct_command("rain", "00"))
     agency.set_umask(0o077)
     _ = agency.output_of(command)
@@ -2264,13 +2182,13 @@ fn lock_readers_out() {
 test "readers can get all that's new, even if it's built on what an older build kept from them"
     with scenarios {
   with_agency(() => {
-    publish_both()
+    agency.publish_both()
     _ = agency.correct("wind", "00")
 
     // It's only sealed.
     if each(false, true) { agency.rename("{public_06}/r1", "{public_06}/.r1") }
     lock_readers_out()
-    command = each_command()
+    command = agency.each_command()
     before = agency.details_below(".")
     _ = agency.output_of(command)
 
@@ -2288,7 +2206,7 @@ test "readers can get all that's new, even if it's built on what an older build 
 
 test "a command that can't open up what it would build on changes nothing" with scenarios {
   with_agency(() => {
-    publish_both()
+    agency.publish_both()
     _ = agency.correct("wind", "00")
     path = each(
       shared_notices,
@@ -2318,7 +2236,7 @@ test "a command that can't open up what it would build on changes nothing" with 
 test "files are opened up just if someone who can enter the folder couldn't read them"
     with scenarios {
   with_agency(() => {
-    publish_both()
+    agency.publish_both()
     (top, user, group, was, now): (Int, Int, Int, Int, Int) = each(
       (0o700, 0, 0, 0o700, 0o700),
       (0o700, 7, 0, 0o750, 0o755),
