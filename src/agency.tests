@@ -6,6 +6,7 @@ import file_details
 import io
 import json
 import sha256
+import sim
 import system
 import time
 import unix { Metadata }
@@ -59,6 +60,21 @@ pub fn try_lock() -> io.Lock? {
 
     lock
   })
+}
+
+// Runs the test once for each of `work`'s file operations, of which there have to be fewer than
+// `limit`. `work` is paused just before that operation, for up to `pause`, while `meanwhile` is
+// called with its process. Returns both results. The second is none if `work` was never paused.
+pub fn pause_at_each_step<A, B>(
+  work: concurrent fn() -> A,
+  meanwhile: concurrent fn(Int) -> B,
+  limit: Int = 300,
+  pause: Duration = 1m,
+) -> (A, B?) {
+  operation = each(1..=limit)
+  results = sim.pause_at_file_operation(operation, pause, work, meanwhile)
+  if operation == limit { expect results.1 is none }  // So no operation was left out.
+  results
 }
 
 pub fn contents(piece: Str, run_hour: Str, hour: Str = "18", version: Int = 1) -> Text {

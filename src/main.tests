@@ -1309,10 +1309,7 @@ test "whenever its holder replaces the lock, no file changes until the new one i
     for piece in ["wind", "rain"] { _ = agency.deposit(piece, "06") }
     agency.set_clock("07:30")
     command = if each(false, true) { "seal" } else { deposit_command("temperature", "06") }
-    operation = each(1..=300)
-    (_, meddled) = sim.pause_at_file_operation(
-      operation,
-      1m,
+    (_, meddled) = agency.pause_at_each_step(
       () => agency.run("--wait 0s {command}"),
       _ => {
         removed = try agency.try_lock()
@@ -1323,7 +1320,6 @@ test "whenever its holder replaces the lock, no file changes until the new one i
     )
 
     if meddled is some(some((_, files))) { expect agency.all_files() == files }
-    if operation == 300 { expect meddled is none }  // So no operation was left out.
   })
 }
 
@@ -1399,17 +1395,10 @@ test "at every step of a publication, a reader finds only whole revisions" with 
   set_time_limit(120s)
   with_agency(() => {
     (command, views) = stages(each(false, true))
-    operation = each(1..=300)
-    (result, seen) = sim.pause_at_file_operation(
-      operation,
-      1m,
-      () => agency.run(command),
-      _ => agency.public_view(),
-    )
+    (result, seen) = agency.pause_at_each_step(() => agency.run(command), _ => agency.public_view())
 
     expect result.exit_code == 0
     if seen is some(view) { expect views.has(view) }
-    if operation == 300 { expect seen is none }  // So no operation was left out.
   })
 }
 
@@ -1471,10 +1460,7 @@ test "a revision that a reader has seen comes back unchanged after a power cut" 
     number = each(1, 2)
     (command, _) = stages(number == 2)
     path = "{public_06}/r{number}/manifest.json"
-    operation = each(1..=300)
-    (_, seen) = sim.pause_at_file_operation(
-      operation,
-      1m,
+    (_, seen) = agency.pause_at_each_step(
       () => agency.run(command),
       _ => {
         text = read_file(path)
@@ -1487,8 +1473,6 @@ test "a revision that a reader has seen comes back unchanged after a power cut" 
       _ = agency.deposit("temperature", "06")
       expect read_file(path) == text and agency.latest() == "06 r{number + 1}"
     }
-
-    if operation == 300 { expect seen is none }  // So no operation was left out.
   })
 }
 
@@ -1518,12 +1502,10 @@ test "at every step of a remedy, readers find the old link or the new, and then 
   with_agency(() => {
     agency.publish_both()
     remedy = each_remedy()
-    operation = each(1..=500)
-    (result, seen) = sim.pause_at_file_operation(
-      operation,
-      1m,
+    (result, seen) = agency.pause_at_each_step(
       () => agency.run(remedy.command),
       _ => (agency.latest(), agency.notices()),
+      limit: 500,
     )
 
     expect result.exit_code == 0 and remedy.is_done()
@@ -1531,8 +1513,6 @@ test "at every step of a remedy, readers find the old link or the new, and then 
       expect link == remedy.latest or (link == "06 r1" and notices is none)
       expect notices is none or notices == [remedy.notice]
     }
-
-    if operation == 500 { expect seen is none }  // So no operation was left out.
   })
 }
 
@@ -1626,10 +1606,7 @@ test "a revision doesn't outlast a waiver whose writer was killed at any step" w
   set_time_limit(120s)
   with_agency(() => {
     wait_for_rain()
-    operation = each(1..=300)
-    (_, killed) = sim.pause_at_file_operation(
-      operation,
-      1m,
+    (_, killed) = agency.pause_at_each_step(
       () => agency.run(waive_command("rain", "06")),
       caller => sim.kill(caller),
     )
@@ -1638,7 +1615,6 @@ test "a revision doesn't outlast a waiver whose writer was killed at any step" w
     view = agency.public_view()
     scenarios.power_loss()
     expect agency.run("seal") == CommandResult {} and agency.public_view() == view
-    if operation == 300 { expect killed is none }  // So no operation was left out.
   })
 }
 
@@ -1675,17 +1651,14 @@ test "status doesn't take a waiver that overtakes it for damage" with scenarios 
   set_time_limit(120s)
   with_agency(() => {
     wait_for_rain()
-    operation = each(1..=60)
-    (result, waived) = sim.pause_at_file_operation(
-      operation,
-      1m,
+    (result, waived) = agency.pause_at_each_step(
       () => agency.run("status"),
       _ => agency.waive("rain", "06"),
+      limit: 60,
     )
 
     expect result == CommandResult { stdout: result.stdout }
     if waived is some(news) { expect news == says("06", ["waived rain", without_rain]) }
-    if operation == 60 { expect waived is none }  // So no operation was left out.
   })
 }
 
@@ -1812,17 +1785,15 @@ test "at any step of a retirement or a seal, the other can run, and nothing is p
   set_time_limit(120s)
   with_agency(() => {
     finish_forecast_time()
-    (is_seal_first, operation) = (each(false, true), each(1..=300))
-    (_, met) = sim.pause_at_file_operation(
-      operation,
-      1s,
+    is_seal_first = each(false, true)
+    (_, met) = agency.pause_at_each_step(
       () => seal_or_retire(is_seal_first),
       _ => seal_or_retire(not is_seal_first),
+      pause: 1s,
     )
 
     if met is none { expect agency.retire() }
     expect remains() == []
-    if operation == 300 { expect met is none }  // So no operation was left out.
   })
 }
 
@@ -1920,16 +1891,14 @@ test "of two first publications to different folders, one is refused, and stores
     _ = agency.deposit("rain", "00")
     _ = agency.deposit("rain", "06", hour)
     (ours, theirs) = (deposit_command("wind", "00"), deposit_command("wind", "06", hour))
-    operation = each(1..=400)
-    (first, rival) = sim.pause_at_file_operation(
-      operation,
-      1s,
+    (first, rival) = agency.pause_at_each_step(
       () => agency.run(ours),
       _ => run_with_public("other", theirs),
+      limit: 400,
+      pause: 1s,
     )
 
     second = rival else return
-    expect operation < 400  // So no operation was left out.
     is_first = first.exit_code == 0
     expect [first.exit_code, second.exit_code] == if is_first { [0, 3] } else { [3, 0] }
     expect agency.details_below(if is_first { "other" } else { "public" }).size == 1
