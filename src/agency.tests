@@ -11,10 +11,11 @@ import system
 import time
 import unix { Metadata }
 import server/scenarios {
-  CommandResult, checkpoint, move_clock, main_host, run_command, write_file,
+  CommandResult, checkpoint, move_clock, main_host, read_file, run_command, write_file,
 }
 import ./hours { Hour }
-import ./manifest { Manifest }
+import ./manifest { Entry, File, Manifest }
+import ./policy { Policy, Terms }
 import ./samples
 
 pub const public_06 = "public/2027-01-07T18Z/run-2027-01-07T06Z"
@@ -172,6 +173,55 @@ pub fn seal_without_publishing() {
   rename("{public_06}/r2", "{public_06}/.r2")
 }
 
+// Writes an unpublished edition straight into the shared folder, under the policy that's there, as
+// an older build would have left it.
+pub fn write_waiting(run_hour: Str, pieces: [Str], hour: Str = "18") {
+  folder = "shared/{edition_folder(run_hour, hour)}"
+  write_file("{folder}/terms.json", json.encode(terms_of(run_hour, hour)))
+  for piece in pieces {
+    write_file("{folder}/pieces/{piece}", contents(piece, run_hour, hour))
+  }
+}
+
+// Writes an edition and its revision 1 as a build from before there were versions would have left
+// them. It has every piece, and those that are `borrowed` are the 00Z run's.
+pub fn write_unversioned(run_hour: Str, borrowed: [Str] = []) {
+  (terms, folder) = (terms_of(run_hour, "18"), edition_folder(run_hour, "18"))
+  write_waiting(run_hour, ["wind", "rain", "temperature"].filter(name => not borrowed.has(name)))
+  write_file("shared/{folder}/receipt", "1\n")
+
+  var entries = List<Entry>()
+  for piece in terms.pieces {
+    maker = if borrowed.has(piece.name) { "00" } else { run_hour }
+    (path, text) = ("pieces/{piece.name}", contents(piece.name, maker))
+    write_file("public/{folder}/r1/{path}", text)
+    entries.push(Entry {
+      name: piece.name,
+      status: if maker == run_hour { :fresh } else { :borrowed },
+      from_run: samples.hour(in_full(maker)),
+      version: none,
+      file: File { path, bytes: text.size, sha256: codec.hex(sha256.sha256(text)) },
+    })
+  }
+
+  write_file("public/{folder}/r1/manifest.json", json.encode(Manifest {
+    forecast_time: terms.edition.forecast_time,
+    run: terms.edition.run,
+    revision: 1,
+    published_at: terms.deadline,
+    partial: not borrowed.is_empty(),
+    pieces: entries,
+  }))
+}
+
+fn terms_of(run_hour: Str, hour: Str) -> Terms {
+  edition = samples.edition(in_full(hour), in_full(run_hour))
+  text = read_file("shared/policy.json") else panic("there's a policy")
+  json.decode<Policy>(text).terms_for(edition, edition.run.start())
+}
+
+fn edition_folder(run_hour: Str, hour: Str) -> Text { "{in_full(hour)}/run-{in_full(run_hour)}" }
+
 // Returns the output that has these lines about one run's edition.
 pub fn says(run_hour: Str, lines: [Str], hour: Str = "18") -> Text {
   lines.map(line => "{in_full(hour)} from run {in_full(run_hour)}: {line}\n").join("")
@@ -196,7 +246,7 @@ pub fn read_public(path: Str) -> Text? {
 // Reads a revision as a reader would, checks each file against its manifest and its producer's, and
 // returns its labels, as in "wind:06 rain:00v2 temperature:-". It's none if there's no manifest.
 pub fn revision(run_hour: Str, number: Int, hour: Str = "18") -> Text? {
-  folder = "public/{in_full(hour)}/run-{in_full(run_hour)}/r{number}"
+  folder = "public/{edition_folder(run_hour, hour)}/r{number}"
   listed = json.decode_saved<Manifest>(try read_public("{folder}/manifest.json")) catch e {
     panic("{e}")
   }

@@ -12,9 +12,8 @@ import ./agency {
   contents, correct_command, deposit_command, failure, full_command, other_contents, public_06,
   says, shared_06, shared_notices, waive_command, withdraw_command, wrong_deposit,
 }
-import ./manifest { Entry, File, Manifest }
 import ./model { Model, Product }
-import ./policy { Piece, Policy, Rule, RunHours, Terms }
+import ./policy { Piece, Policy, Rule, RunHours }
 import ./samples
 
 fn with_agency(scene: fn()) {
@@ -996,96 +995,36 @@ test "notices that can't be posted don't hold up a withdrawal" with scenarios {
   })
 }
 
-// Opens an edition of 1 December, under this policy.
-fn write_terms(run: Str, policy_json: Str = samples.policy_json) -> Terms {
-  edition = samples.edition("2026-12-01T18Z", "2026-12-01T{run}Z")
-  terms = json.decode<Policy>(policy_json).terms_for(edition, edition.run.start())
-  write_file("shared/{layout.edition_folder(edition)}/terms.json", json.encode(terms))
-  terms
-}
-
-// Writes a published edition's files as they were before there were versions. Each piece is given
-// by its name, the hour of the run that made it, and its contents.
-fn write_unversioned(run: Str, pieces: [(Str, Str, Str)]) {
-  terms = write_terms(run)
-  edition = terms.edition
-  folder = layout.edition_folder(edition)
-  write_file("shared/{folder}/receipt", "1\n")
-
-  var entries = List<Entry>()
-  for (name, maker, text) in pieces {
-    if maker == run { write_file("shared/{folder}/pieces/{name}", text) }
-    write_file("public/{folder}/r1/pieces/{name}", text)
-    entries.push(Entry {
-      name,
-      status: if maker == run { :fresh } else { :borrowed },
-      from_run: samples.hour("2026-12-01T{maker}Z"),
-      version: none,
-      file: File {
-        path: "pieces/{name}",
-        bytes: text.size,
-        sha256: codec.hex(sha256.sha256(text)),
-      },
-    })
-  }
-
-  write_file("public/{folder}/r1/manifest.json", json.encode(Manifest {
-    forecast_time: edition.forecast_time,
-    run: edition.run,
-    revision: 1,
-    published_at: terms.deadline,
-    partial: entries.any(entry => entry.status != :fresh),
-    pieces: entries,
-  }))
-}
-
-// Runs a command for a run of 1 December, and returns what it printed, with short names for
-// editions.
-fn in_december(verb: Str, run: Str, rest: Str) -> List<Text> {
-  output = agency.output_of("{verb} --run 2026-12-01T{run}Z --for 2026-12-01T18Z {rest}")
-  output.lines().map(line => line.replace("2026-12-01T18Z from run 2026-12-01T", ""))
-}
-
 test "editions from before there were versions are corrected, suspended and resumed"
     with scenarios {
   with_agency(() => {
-    rain: (Str, Str, Str) = ("rain", "00", "300 mm\n")
-    write_unversioned("00", [("wind", "00", "breeze\n"), rain, ("temperature", "00", "mild\n")])
-    write_unversioned("06", [
-      ("wind", "06", "hurricane\n"),
-      rain,
-      ("temperature", "06", "boiling\n"),
-    ])
-    write_file("rain.grib", "3 mm\n")
-    write_file("bad-wind.grib", "hurricane\n")
-    write_file("wind.grib", "gale\n")
+    agency.set_clock("20:00")
+    agency.write_unversioned("00")
+    agency.write_unversioned("06", borrowed: ["rain"])
 
-    expect in_december("correct", "00", "--reason 'wrong units' rain rain.grib") == [
-      "00Z: corrected rain to version 2",
-      "06Z: published revision 2 (borrowed rain)",
-      "00Z: published revision 2 (complete)",
-    ]
-    expect in_december("correct", "00", "--reason 'wrong units' rain rain.grib")
-      == ["00Z: already has rain"]
-    expect in_december("withdraw", "06", "--reason 'bad observations' temperature")
-      == ["06Z: withdrew temperature", "06Z: published revision 3 (borrowed rain, temperature)"]
-    expect in_december("withdraw", "06", "--reason 'the model blew up' wind")
-      == ["06Z: withdrew wind", "06Z: suspended, waiting for wind"]
-    expect agency.run("deposit --run 2026-12-01T06Z --for 2026-12-01T18Z wind bad-wind.grib")
+    expect agency.correct("rain", "00")
+      == says("00", ["corrected rain to version 2"])
+        + says("06", ["published revision 2 (borrowed rain)"])
+        + says("00", ["published revision 2 (complete)"])
+    expect agency.correct("rain", "00") == says("00", ["already has rain"])
+    expect agency.withdraw("temperature", "06")
+      == says("06", ["withdrew temperature", "published revision 3 (borrowed rain, temperature)"])
+
+    suspended = "suspended, waiting for wind"
+    expect agency.withdraw("wind", "06") == says("06", ["withdrew wind", suspended])
+    expect agency.run(deposit_command("wind", "06"))
       == failure(1, "that piece is withdrawn, until `correct` gives it a new version")
     expect agency.output_of("status")
-      == "2026-12-01T18Z from run 2026-12-01T06Z: suspended, waiting for wind"
-        + " (deadline 2026-12-01T07:30:00Z)\n"
-        + "2026-12-01T18Z from run 2026-12-01T00Z: revision 2 (complete), latest\n"
-    expect in_december("withdraw", "00", "--reason 'bad observations' temperature") == [
-      "00Z: withdrew temperature",
-      "06Z: suspended, waiting for wind",
-      "00Z: published revision 3 (omitted temperature)",
-    ]
-    expect in_december("correct", "06", "--reason rerun wind wind.grib") == [
-      "06Z: corrected wind to version 2",
-      "06Z: published revision 4 (borrowed rain; omitted temperature)",
-    ]
+      == says("06", ["{suspended} (deadline 2027-01-07T07:30:00Z)"])
+        + says("00", ["revision 2 (complete), latest"])
+    expect agency.withdraw("temperature", "00")
+      == says("00", ["withdrew temperature"])
+        + says("06", [suspended])
+        + says("00", ["published revision 3 (omitted temperature)"])
+    expect agency.correct("wind", "06") == says("06", [
+      "corrected wind to version 2",
+      "published revision 4 (borrowed rain; omitted temperature)",
+    ])
   })
 }
 
@@ -1227,48 +1166,39 @@ test "damage in its edition's public folder doesn't keep a first piece out" with
   })
 }
 
-fn write_waiting(run: Str, pieces: [(Str, Str)], policy_json: Str = samples.policy_json) {
-  folder = layout.edition_folder(write_terms(run, policy_json).edition)
-  for (name, text) in pieces { write_file("shared/{folder}/pieces/{name}", text) }
-}
-
 test "editions from before there were waivers go out while the rain job is down" with scenarios {
   with_agency(() => {
-    write_waiting("06", [("wind", "breeze\n"), ("temperature", "mild\n")])
-    write_waiting("12", [("wind", "gale\n")])
-    write_file("rain.grib", "showers\n")
+    agency.set_clock("20:00")
+    agency.write_waiting("06", ["wind", "temperature"])
+    agency.write_waiting("12", ["wind"])
 
-    expect in_december("waive", "12", "rain")
-      == ["12Z: waived rain", "12Z: published revision 1 (borrowed temperature; omitted rain)"]
-    expect in_december("waive", "12", "rain") == ["12Z: already waived rain"]
+    expect agency.waive("rain", "12")
+      == says("12", ["waived rain", "published revision 1 (borrowed temperature; omitted rain)"])
+    expect agency.waive("rain", "12") == says("12", ["already waived rain"])
     expect agency.output_of("status")
-      == "2026-12-01T18Z from run 2026-12-01T12Z: revision 1"
-        + " (borrowed temperature; omitted rain), latest\n"
-        + "2026-12-01T18Z from run 2026-12-01T06Z: waiting for rain"
-        + " (deadline 2026-12-01T07:30:00Z)\n"
-    expect in_december("deposit", "06", "rain rain.grib") == [
-      "06Z: deposited rain",
-      "12Z: published revision 2 (borrowed rain, temperature)",
-      "06Z: published revision 1 (complete)",
-    ]
-    expect in_december("withdraw", "06", "--reason 'wrong units' rain") == [
-      "06Z: withdrew rain",
-      "12Z: published revision 3 (borrowed temperature; omitted rain)",
-      "06Z: suspended, waiting for rain",
-    ]
-    expect in_december("waive", "06", "rain")
-      == ["06Z: waived rain", "06Z: published revision 2 (omitted rain)"]
-    expect agency.run("waive --run 2026-12-01T18Z --for 2026-12-01T18Z rain")
+      == says("12", ["revision 1 (borrowed temperature; omitted rain), latest"])
+        + says("06", ["waiting for rain (deadline 2027-01-07T07:30:00Z)"])
+    expect agency.deposit("rain", "06")
+      == says("06", ["deposited rain"])
+        + says("12", ["published revision 2 (borrowed rain, temperature)"])
+        + says("06", ["published revision 1 (complete)"])
+    expect agency.withdraw("rain", "06")
+      == says("06", ["withdrew rain"])
+        + says("12", ["published revision 3 (borrowed temperature; omitted rain)"])
+        + says("06", ["suspended, waiting for rain"])
+    expect agency.waive("rain", "06")
+      == says("06", ["waived rain", "published revision 2 (omitted rain)"])
+    expect agency.run(waive_command("rain", "18"))
       == failure(1, "that edition has no deposit in the shared folder")
   })
 }
 
 test "a waiver doesn't bring a distant deadline forward" with scenarios {
   with_agency(() => {
-    patient = samples.policy_json.replace("90", "100000000")
-    write_file("shared/policy.json", patient)
-    write_waiting("06", [("wind", "breeze\n"), ("temperature", "mild\n")], patient)
-    expect in_december("waive", "06", "rain") == ["06Z: waived rain", "06Z: waiting for rain"]
+    agency.set_clock("20:00")
+    write_file("shared/policy.json", samples.policy_json.replace("90", "100000000"))
+    agency.write_waiting("06", ["wind", "temperature"])
+    expect agency.waive("rain", "06") == says("06", ["waived rain", "waiting for rain"])
   })
 }
 
@@ -1693,27 +1623,20 @@ test "a withdrawal outlasts the restoring of the shared notices" with scenarios 
 test "an edition from an older build stays suspended, whatever shared folder is given or restored"
     with scenarios {
   with_agency(() => {
-    write_unversioned("06", [
-      ("wind", "06", "hurricane\n"),
-      ("rain", "06", "300 mm\n"),
-      ("temperature", "06", "mild\n"),
-    ])
+    agency.set_clock("20:00")
+    agency.write_unversioned("06")
     write_file("empty/.keep", "")
-    write_file("rain.grib", "3 mm\n")
-    _ = in_december("correct", "06", "--reason 'wrong units' rain rain.grib")
-    path = "shared/2026-12-01T18Z/notices.json"
-    backup = read_file(path) else panic("there's a notice")
+    _ = agency.correct("rain", "06")
+    backup = read_file(shared_notices) else panic("there's a notice")
 
-    withdrawal =
-      "withdraw --run 2026-12-01T06Z --for 2026-12-01T18Z --reason 'the model blew up' wind"
+    withdrawal = withdraw_command("wind", "06")
     result = scenarios.run_command("--shared empty --public public {withdrawal}")
     expect result.exit_code == 3 and result.stdout == ""
 
     _ = agency.output_of(withdrawal)
-    write_file(path, backup)
+    write_file(shared_notices, backup)
     expect agency.output_of("status")
-      == "2026-12-01T18Z from run 2026-12-01T06Z: suspended, waiting for wind"
-        + " (deadline 2026-12-01T07:30:00Z)\n"
+      == says("06", ["suspended, waiting for wind (deadline 2027-01-07T07:30:00Z)"])
   })
 }
 
@@ -1936,18 +1859,15 @@ test "folders from an older build are paired by their next revision or withdrawa
 test "an edition that was waiting under an older build ties the folders when it goes out"
     with scenarios {
   with_agency(() => {
-    write_waiting("06", [("rain", "3 mm\n")])
+    agency.set_clock("20:00")
+    agency.write_waiting("06", ["rain"])
     write_file("empty/.keep", "")
-    write_file("wind.grib", "hurricane\n")
-    write_file("temperature.grib", "mild\n")
-    expect in_december("deposit", "06", "wind wind.grib")
-      == ["06Z: deposited wind", "06Z: published revision 1 (omitted temperature)"]
+    expect agency.deposit("wind", "06")
+      == says("06", ["deposited wind", "published revision 1 (omitted temperature)"])
 
-    late = "temperature temperature.grib"
-    expect run_with_public("empty", "deposit --run 2026-12-01T06Z --for 2026-12-01T18Z {late}")
-      == wrong_folder("empty")
-    expect in_december("deposit", "06", late)
-      == ["06Z: deposited temperature", "06Z: published revision 2 (complete)"]
+    expect run_with_public("empty", deposit_command("temperature", "06")) == wrong_folder("empty")
+    expect agency.deposit("temperature", "06")
+      == says("06", ["deposited temperature", "published revision 2 (complete)"])
   })
 }
 
@@ -2073,31 +1993,24 @@ test "however the correction of a cleared-out edition ends, a repeat does it onc
 
 test "editions from an older build are put right after they're cleared out" with scenarios {
   with_agency(() => {
-    lent: List<(Str, Str, Str)> = [("rain", "00", "300 mm\n"), ("temperature", "00", "mild\n")]
-    write_file("rain.grib", "3 mm\n")
-    correction = "--reason 'wrong units' rain rain.grib"
+    agency.set_clock("20:00")
     if each(false, true) {
-      for run in ["00", "06"] {
-        write_unversioned(run, [("wind", run, "hurricane\n"), lent[0], lent[1]])
-      }
-
-      agency.remove_tree("shared/2026-12-01T18Z/run-2026-12-01T06Z")
-      expect in_december("correct", "00", correction) == [
-        "00Z: corrected rain to version 2",
-        "06Z: published revision 2 (borrowed rain, temperature)",
-        "00Z: published revision 2 (complete)",
-      ]
+      agency.write_unversioned("00")
+      agency.write_unversioned("06", borrowed: ["rain", "temperature"])
+      agency.remove_tree(shared_06)
+      expect agency.correct("rain", "00")
+        == says("00", ["corrected rain to version 2"])
+          + says("06", ["published revision 2 (borrowed rain, temperature)"])
+          + says("00", ["published revision 2 (complete)"])
     } else {
-      write_unversioned("06", [
-        ("wind", "06", "hurricane\n"),
-        ("rain", "06", "300 mm\n"),
-        ("temperature", "06", "mild\n"),
-      ])
-      agency.remove_tree("shared/2026-12-01T18Z")
-      expect agency.run("deposit --run 2026-12-01T06Z --for 2026-12-01T18Z rain rain.grib")
-        == failure(1, other_contents)
-      expect in_december("correct", "06", correction)
-        == ["06Z: corrected rain to version 2", "06Z: published revision 2 (complete)"]
+      agency.write_unversioned("06")
+      agency.remove_tree("shared/2027-01-07T18Z")
+      expect agency.run(wrong_deposit("rain", "06")) == failure(1, other_contents)
+      command = deposit_command("rain", "06")
+      write_file("jobs/rain-06-18", "of another size")
+      expect agency.run(command) == failure(1, other_contents)
+      expect agency.correct("rain", "06")
+        == says("06", ["corrected rain to version 2", "published revision 2 (complete)"])
     }
   })
 }
