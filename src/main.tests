@@ -1,9 +1,8 @@
-// These tests run the real main on a simulated machine.
-import codec
+// These tests run the real main on a simulated machine. So do those in rules/, which has a file for
+// each group of rules.
 import file_details
 import json
 import random { Rng }
-import sha256
 import sim
 import tasks
 import unix { FileControl, FileInfo }
@@ -16,180 +15,10 @@ import ./model { Model, Product }
 import ./policy { Piece, Policy, Rule, RunHours }
 import ./samples
 
-fn with_agency(scene: fn()) {
+pub fn with_agency(scene: fn()) {
   scenarios.run(main, autostart: false, () => {
     agency.set_up()
     scene()
-  })
-}
-
-test "a piece can be deposited again, but not changed" with scenarios {
-  with_agency(() => {
-    waiting = "waiting for rain, temperature"
-    expect agency.deposit("wind", "06") == says("06", ["deposited wind", waiting])
-    expect agency.deposit("wind", "06") == says("06", ["already has wind", waiting])
-
-    command = deposit_command("wind", "06")
-    write_file("jobs/wind-06-18", each("short", contents("WIND", "06")))
-    expect agency.run(command) == failure(1, other_contents)
-    expect read_file("{shared_06}/pieces/wind") == contents("wind", "06")
-  })
-}
-
-test "a refused piece leaves nothing behind" with scenarios {
-  with_agency(() => {
-    expect agency.run(deposit_command("snow", "06"))
-      == failure(1, "the edition has no piece of that name")
-    expect agency.run(deposit_command("wind", "05"))
-      == failure(1, "the policy has no run at that hour")
-    expect agency.run(deposit_command("wind", "12")) == failure(1, "that run hasn't started yet")
-
-    command = deposit_command("wind", "06")
-    write_file("jobs/wind-06-18", "")
-    expect agency.run(command) == failure(1, "the file is empty")
-    expect agency.run("{command}x") == failure(3, "jobs/wind-06-18x: no such file or folder")
-    expect agency.run(command.replace("T06Z", "")).exit_code == 2
-    expect not agency.is_folder("shared/2027-01-07T18Z")
-  })
-}
-
-test "an edition keeps the policy that its first piece arrived under" with scenarios {
-  with_agency(() => {
-    _ = agency.deposit("wind", "06")
-    write_file("shared/policy.json", samples.policy_json.replace("rain", "snow"))
-    _ = agency.deposit("rain", "06")
-    _ = agency.deposit("snow", "00")
-    expect agency.run(deposit_command("snow", "06")).exit_code == 1
-  })
-}
-
-test "a deposit that fails doesn't tie its edition to the policy of the moment" with scenarios {
-  with_agency(() => {
-    _ = agency.deposit("rain", "00")
-    holder = agency.try_lock()
-    waiting = scenarios.start_command(full_command(deposit_command("wind", "06")))
-    expect waiting.wait_for_exit(2s) is none
-    write_file("jobs/wind-06-18", "half")
-    _ = take holder
-    expect waiting.wait_for_exit(2s) == 3
-
-    write_file("shared/policy.json", samples.policy_json.replace(`"borrow"`, `"required"`))
-    agency.set_clock("07:30")
-    expect agency.deposit("wind", "06") == says("06", ["deposited wind", "waiting for rain"])
-  })
-}
-
-test "however a first deposit ends, the policy is kept just if its piece was stored"
-    with scenarios {
-  set_time_limit(120s)
-  with_agency(() => {
-    _ = agency.deposit("rain", "00")
-    command = deposit_command("wind", "06")
-    _ = simulate(except: [:clock_jump], () => agency.run(command))
-    is_stored = read_file("{shared_06}/pieces/wind") is not none
-
-    write_file("shared/policy.json", samples.policy_json.replace(`"borrow"`, `"required"`))
-    agency.set_clock("07:30")
-    _ = agency.deposit("wind", "06")
-    expect (agency.revision("06", 1) is not none) == is_stored
-  })
-}
-
-test "a published edition keeps its policy, even if its pieces are cleared out" with scenarios {
-  with_agency(() => {
-    agency.publish_partial()
-    agency.remove_tree("{shared_06}/pieces")
-    write_file("shared/policy.json", samples.policy_json.replace("rain", "snow"))
-    _ = agency.deposit("rain", "06")
-    expect agency.revision("06", 2) == "wind:06 rain:06 temperature:-"
-  })
-}
-
-test "the borrower's own policy says what it may borrow, and from which run" with scenarios {
-  with_agency(() => {
-    _ = agency.deposit("rain", "00")
-    _ = agency.deposit("rain", "06")
-    (was, now, labels): (Str, Str, Text?) = each(
-      ("[0, 6, 12, 18]", "[0, 12]", "wind:12 rain:00 temperature:-"),
-      ("[0, 6, 12, 18]", "[0, 6, 9, 12]", none),
-      (`"borrow"`, `"required"`, none),
-    )
-
-    write_file("shared/policy.json", samples.policy_json.replace(was, now))
-    agency.set_clock("13:30")
-    _ = agency.deposit("wind", "12")
-    expect agency.revision("12", 1) == labels
-  })
-}
-
-test "a mistake in the policy is pointed out" with scenarios {
-  with_agency(() => {
-    write_file("shared/policy.json", samples.policy_json.replace("rain", "wind"))
-    expect agency.run(deposit_command("wind", "06"))
-      == failure(3, `shared/policy.json: "pieces": must list each name once`)
-  })
-}
-
-test "a file that changes while its deposit waits for the lock isn't taken" with scenarios {
-  with_agency(() => {
-    _ = agency.deposit("rain", "06")
-    command = full_command(deposit_command("wind", "06"))
-    holder = agency.try_lock()
-    expect scenarios.run_command("--wait 1s {command}").exit_code == 3
-
-    waiting = scenarios.start_command(command)
-    expect waiting.wait_for_exit(2s) is none
-    write_file("jobs/wind-06-18", "half")
-    _ = take holder
-    expect waiting.wait_for_exit(2s) == 3
-    expect read_file("{shared_06}/pieces/wind") is none
-  })
-}
-
-test "a deposit that has waited for its turn follows the policy that it then finds" with scenarios {
-  with_agency(() => {
-    holder = agency.try_lock()
-    waiting = scenarios.start_command(full_command(deposit_command("rain", "06")))
-    expect waiting.wait_for_exit(2s) is none
-    write_file("shared/policy.json", samples.policy_json.replace("rain", "snow"))
-    _ = take holder
-    expect waiting.wait_for_exit(2s) == 1
-  })
-}
-
-test "of two different files for one piece, just one is taken" with scenarios {
-  with_agency(() => {
-    command = full_command(deposit_command("wind", "06"))
-    write_file("jobs/wind-06-18x", "other wind")
-    check_concurrent(command, "{command}x")
-  })
-}
-
-test "the last piece publishes the edition, whichever it is" with scenarios {
-  with_agency(() => {
-    last = each("wind", "rain", "temperature")
-    for piece in ["wind", "rain", "temperature"] {
-      if piece != last { _ = agency.deposit(piece, "06") }
-    }
-
-    expect agency.revision("06", 1) is none
-    expect agency.deposit(last, "06")
-      == says("06", ["deposited {last}", "published revision 1 (complete)"])
-    expect agency.revision("06", 1) == "wind:06 rain:06 temperature:06"
-
-    expect agency.deposit(last, "06") == says("06", ["already has {last}"])
-    expect agency.revision("06", 2) is none
-  })
-}
-
-test "after the deadline, a deposit seals a partial edition" with scenarios {
-  with_agency(() => {
-    _ = agency.deposit("rain", "00")
-    _ = agency.deposit("temperature", "00", hour: "12")  // This has the same lead time.
-    agency.set_clock("07:30")
-    expect agency.deposit("wind", "06")
-      == says("06", ["deposited wind", "published revision 1 (borrowed rain; omitted temperature)"])
-    expect agency.revision("06", 1) == "wind:06 rain:00 temperature:-"
   })
 }
 
@@ -200,35 +29,6 @@ test "the two folders have to exist, and to be apart" with scenarios {
       == failure(3, "gone: no such file or folder")
     expect scenarios.run_command("--shared shared --public {each("shared", ".")} {command}")
       == failure(2, "the shared folder can't be in the public one")
-  })
-}
-
-test "each late piece makes a revision, and leaves the earlier ones alone" with scenarios {
-  with_agency(() => {
-    agency.publish_partial()
-    first = read_file("{public_06}/r1/manifest.json")
-
-    expect agency.deposit("temperature", "06")
-      == says("06", ["deposited temperature", "published revision 2 (borrowed rain)"])
-    expect agency.deposit("rain", "06")
-      == says("06", ["deposited rain", "published revision 3 (complete)"])
-
-    expect read_file("{public_06}/r1/manifest.json") == first
-    expect agency.revision("06", 1) == "wind:06 rain:00 temperature:-"
-    expect agency.revision("06", 2) == "wind:06 rain:00 temperature:06"
-    expect agency.revision("06", 3) == "wind:06 rain:06 temperature:06"
-    expect agency.latest() == "06 r3"
-  })
-}
-
-test "a late piece is published after the lender is cleared out, or the clock goes back"
-    with scenarios {
-  with_agency(() => {
-    agency.publish_partial()
-    scenarios.remove_file("shared/2027-01-07T18Z/run-2027-01-07T00Z/pieces/rain")
-    agency.set_clock("07:00")
-    _ = agency.deposit("temperature", "06")
-    expect agency.revision("06", 2) == "wind:06 rain:00 temperature:06"
   })
 }
 
@@ -347,64 +147,6 @@ test "a newer run becomes the latest once it's sealed, for its own forecast time
     agency.set_clock("07:30")
     _ = agency.deposit("wind", "06")
     expect agency.latest() == "06 r1" and agency.latest("12") == "00 r2"
-  })
-}
-
-test "a revision shares an unchanged file, or copies it if a hard link is refused" with scenarios {
-  with_agency(() => {
-    agency.publish_partial()
-    refusal: system.FsError? = each(none, :denied, :unsupported)
-    if refusal is some(reason) { FileControl.link_in.answer_next(:failed(reason)) }
-    _ = agency.deposit("temperature", "06")
-    expect agency.revision("06", 2) == "wind:06 rain:00 temperature:06"
-
-    is_shared = scenarios.main_host().run_function(
-      () => io.is_same_file(
-        "public/2027-01-07T18Z/run-2027-01-07T06Z/r1/pieces/wind",
-        "public/2027-01-07T18Z/run-2027-01-07T06Z/r2/pieces/wind",
-      )
-    )
-
-    expect is_shared == (refusal is none)
-  })
-}
-
-test "seal publishes each overdue edition once, and nothing before its deadline" with scenarios {
-  with_agency(() => {
-    for hour in ["12", "15", "18"] {
-      for piece in ["wind", "rain"] { _ = agency.deposit(piece, "06", hour) }
-    }
-
-    agency.set_clock("07:29")
-    expect agency.run("seal") == CommandResult {}
-
-    agency.set_clock("07:30")
-    news = ["published revision 1 (omitted temperature)"]
-    expect agency.run("seal --for 2027-01-07T15Z")
-      == CommandResult { stdout: says("06", news, "15") }
-    expect agency.run("seal") == CommandResult { stdout: says("06", news) + says("06", news, "12") }
-    expect agency.run("seal") == CommandResult {}
-    expect agency.revision("06", 1, "12") == "wind:06 rain:06 temperature:-"
-    expect agency.latest("12") == "06 r1"
-  })
-}
-
-test "a late piece of the previous run seals the edition that has to borrow it" with scenarios {
-  with_agency(() => {
-    agency.set_clock("07:30")
-    expect agency.deposit("wind", "06") == says("06", ["deposited wind", "waiting for rain"])
-    expect agency.deposit("rain", "00")
-      == says("00", ["deposited rain"])
-        + says("06", ["published revision 1 (borrowed rain; omitted temperature)"])
-        + says("00", ["waiting for wind"])
-  })
-}
-
-test "a borrowed piece isn't lent on to the next run" with scenarios {
-  with_agency(() => {
-    agency.publish_partial()
-    agency.set_clock("14:00")
-    expect agency.deposit("wind", "12") == says("12", ["deposited wind", "waiting for rain"])
   })
 }
 
@@ -596,44 +338,6 @@ test "status shows where each edition stands, and publishes nothing" with scenar
   })
 }
 
-test "revisions go on past the tenth, though r10 is listed before r9" with scenarios {
-  with_agency(() => {
-    pieces = List.filled_by(11, at => Piece { name: "level{at}", rule: :omit })
-    write_file("shared/policy.json", json.encode(Policy {
-      run_hours: [0],
-      deadline_minutes: 0,
-      pieces,
-    }))
-
-    for at, piece in pieces {
-      _ = agency.deposit(piece.name, "00")
-      expect agency.latest() == "00 r{at + 1}"
-    }
-
-    expect agency.revision("00", 11) == pieces.map(piece => "{piece.name}:00").join(" ")
-  })
-}
-
-test "a piece that takes several reads is copied, summed and compared whole" with scenarios {
-  with_agency(() => {
-    _ = agency.deposit("rain", "00")
-    command = deposit_command("wind", "00")
-    var large = List.filled_by(300_000, at => u8(at % 251))
-    write_file("jobs/wind-00-18", large)
-    expect agency.run(command).exit_code == 0
-    expect agency.run(command) == CommandResult { stdout: says("00", ["already has wind"]) }
-
-    folder = "public/2027-01-07T18Z/run-2027-01-07T00Z/r1"
-    listed = read_file("{folder}/manifest.json") else panic("it's published")
-    expect scenarios.read_file_bytes("{folder}/pieces/wind") == large
-    expect listed.contains(`"bytes": 300000,`) and listed.contains(codec.hex(sha256.sha256(large)))
-
-    large[299_999] = 255
-    write_file("jobs/wind-00-18", large)
-    expect agency.run(command).exit_code == 1
-  })
-}
-
 test "a damaged record is reported, and never taken for a missing one" with scenarios {
   with_agency(() => {
     agency.publish_partial()
@@ -646,22 +350,6 @@ test "a damaged record is reported, and never taken for a missing one" with scen
   })
 }
 
-test "a piece isn't omitted because its lender's folder can't be read" with scenarios {
-  with_agency(() => {
-    _ = agency.deposit("temperature", "00")
-    for piece in ["wind", "rain"] { _ = agency.deposit(piece, "06") }
-    agency.set_clock("07:30")
-
-    lender = "shared/2027-01-07T18Z/run-2027-01-07T00Z/pieces"
-    agency.set_mode(lender, 0)
-    expect agency.run("seal").exit_code == 3 and agency.revision_count() == 0
-
-    agency.set_mode(lender, 0o755)
-    expect agency.run("seal").exit_code == 0
-    expect agency.revision("06", 1) == "wind:06 rain:06 temperature:00"
-  })
-}
-
 test "a latest link that leads somewhere else is left alone" with scenarios {
   with_agency(() => {
     agency.publish_partial()
@@ -671,21 +359,6 @@ test "a latest link that leads somewhere else is left alone" with scenarios {
     expect agency.run("seal")
       == failure(3, "public/2027-01-07T18Z/latest: it doesn't lead to a revision")
     expect agency.link() == "pinned"
-  })
-}
-
-test "an edition whose first deposit was cut short isn't sealed until it's made again"
-    with scenarios {
-  with_agency(() => {
-    _ = agency.deposit("wind", "06")
-    agency.remove_tree("{shared_06}/pieces")
-    if each(false, true) { scenarios.remove_file("{shared_06}/terms.json") }
-    agency.set_clock("07:30")
-    expect agency.run("seal") == CommandResult {}
-    expect agency.run("status").exit_code == 0
-
-    agency.publish_partial()
-    expect agency.revision("06", 1) == "wind:06 rain:00 temperature:-"
   })
 }
 
