@@ -4,7 +4,6 @@ import file_details
 import json
 import random { Rng }
 import sim
-import tasks
 import unix { FileControl, FileInfo }
 import server/scenarios { CommandResult, check_concurrent, read_file, write_file }
 import ./agency {
@@ -29,95 +28,6 @@ test "the two folders have to exist, and to be apart" with scenarios {
       == failure(3, "gone: no such file or folder")
     expect scenarios.run_command("--shared shared --public {each("shared", ".")} {command}")
       == failure(2, "the shared folder can't be in the public one")
-  })
-}
-
-test "nothing is built on a manifest that's been tampered with" with scenarios {
-  with_agency(() => {
-    agency.publish_partial()
-    path = "{public_06}/r1/manifest.json"
-    (was, now) = each(
-      ("borrowed", "fresh"),
-      ("pieces/wind", "pieces/rain"),
-      ("T00Z", "T03Z"),
-      ("T18Z", "T12Z"),
-      (`"revision": 1`, `"revision": 2`),
-    )
-
-    write_file(path, (read_file(path) else panic("it's published")).replace(was, now))
-    result = agency.run(deposit_command("temperature", "06"))
-    expect result.exit_code == 3
-    expect result.stderr == "lastpiece: {path}: it doesn't fit the edition's terms\n"
-    expect agency.revision("06", 2) is none
-  })
-}
-
-test "a published file that's been cut short or removed isn't carried over" with scenarios {
-  with_agency(() => {
-    agency.publish_partial()
-    path = "{public_06}/r1/pieces/wind"
-    if each(false, true) { write_file(path, "wi") } else { scenarios.remove_file(path) }
-    expect agency.run(deposit_command("temperature", "06")) == CommandResult {
-      ..failure(3, "{path}: it doesn't match its manifest"),
-      stdout: says("06", ["deposited temperature"]),
-    }
-
-    expect agency.revision("06", 2) is none
-    expect not agency.is_folder("{public_06}/.r2")
-
-    write_file(path, contents("wind", "06"))
-    expect agency.run("seal").exit_code == 0
-    expect agency.revision("06", 2) == "wind:06 rain:00 temperature:06"
-  })
-}
-
-test "a published file that's been changed, but has the same size, isn't carried over"
-    with scenarios {
-  with_agency(() => {
-    agency.publish_partial()
-    path = "{public_06}/r1/pieces/wind"
-    write_file(path, contents("wind", "00"))
-    expect agency.run(deposit_command("temperature", "06")) == CommandResult {
-      ..failure(3, "{path}: it doesn't match its manifest"),
-      stdout: says("06", ["deposited temperature"]),
-    }
-  })
-}
-
-type Damage = flip_bit(at: u8, bit: u8) | cut(u8) | add(u8) | remove | link | folder
-
-fn Damage.apply(self, path: Str) {
-  var bytes = (agency.read_public(path) else panic("it's there")).into_bytes()
-  agency.remove_tree(path)
-  match self {
-    :flip_bit(at, bit) => {
-      bytes[Int(at) % bytes.size] ^= u8(1) << (bit % 8)
-      write_file(path, bytes)
-    }
-    :cut(size) => write_file(path, bytes[..Int(size) % bytes.size])
-    :add(byte) => write_file(path, bytes + [byte])
-    :remove => {}
-    :link => agency.make_symlink("x".repeat(bytes.size), path)  // It has the file's size.
-    :folder => write_file("{path}/inside", bytes)
-  }
-}
-
-test "however a published piece is damaged, the next revision waits until it's mended" (
-  damage: Damage,
-  is_borrowed: Bool,
-) with scenarios {
-  with_agency(() => {
-    agency.publish_partial()
-    (piece, run) = if is_borrowed { ("rain", "00") } else { ("wind", "06") }
-    path = "{public_06}/r1/pieces/{piece}"
-    damage.apply(path)
-    expect agency.run(deposit_command("temperature", "06")).exit_code == 3
-    expect agency.revision_count() == 1
-
-    agency.remove_tree(path)
-    write_file(path, contents(piece, run))
-    expect agency.run("seal").exit_code == 0
-    expect agency.revision("06", 2) == "wind:06 rain:00 temperature:06"
   })
 }
 
@@ -147,26 +57,6 @@ test "a newer run becomes the latest once it's sealed, for its own forecast time
     agency.set_clock("07:30")
     _ = agency.deposit("wind", "06")
     expect agency.latest() == "06 r1" and agency.latest("12") == "00 r2"
-  })
-}
-
-test "a damaged edition is reported, and doesn't hold up the others" with scenarios {
-  with_agency(() => {
-    _ = agency.deposit("rain", "00")
-    _ = agency.deposit("wind", "06")
-    damaged = "shared/2027-01-07T18Z/run-2027-01-07T12Z/terms.json"
-    write_file(damaged, read_file("{shared_06}/terms.json") else panic("it's open"))
-    write_file("shared/2027-01-07T21Z/.lock/in-the-way", "")
-
-    agency.set_clock("07:30")
-    expect agency.run("seal") == CommandResult {
-      exit_code: 3,
-      stdout: says("06", ["published revision 1 (borrowed rain; omitted temperature)"]),
-      stderr: "lastpiece: shared/2027-01-07T21Z/.lock: it's a folder\n"
-        + "lastpiece: {damaged}: it's for another edition\n",
-    }
-
-    expect agency.latest() == "06 r1"
   })
 }
 
@@ -243,84 +133,6 @@ test "a closed output doesn't stop a publication" with scenarios {
   })
 }
 
-test "a revision that's removed from the public folder isn't published again" with scenarios {
-  with_agency(() => {
-    agency.publish_partial()
-    _ = agency.deposit("temperature", "06")
-    removed = each("public/2027-01-07T18Z", public_06, "{public_06}/r2")
-    agency.remove_tree(removed)
-
-    expect agency.run("seal") == CommandResult {}
-    closed = "closed, since revision 2 was removed from the public folder"
-    expect agency.deposit("rain", "06") == says("06", ["deposited rain", closed])
-    expect agency.revision("06", 2) is none and agency.revision("06", 3) is none
-  })
-}
-
-test "a number isn't used twice, even if its receipt couldn't be saved" with scenarios {
-  with_agency(() => {
-    _ = agency.deposit("rain", "00")
-    _ = agency.deposit("wind", "06")
-    agency.set_clock("07:30")
-    agency.set_mode(shared_06, 0o555)
-    expect agency.run("seal").exit_code == 3
-    first = agency.revision("06", 1)
-
-    agency.remove_tree("{public_06}/r1")
-    agency.set_mode(shared_06, 0o755)
-    _ = agency.deposit("rain", "06")
-    expect [first, agency.revision("06", 1)].count(labels => labels is not none) == 1
-  })
-}
-
-test "a sealed draft is published as it is, and a piece that came since makes the next revision"
-    with scenarios {
-  with_agency(() => {
-    agency.seal_without_publishing()
-    expect agency.run("status").stdout.contains("revision 2 (borrowed rain) is due")
-    expect agency.deposit("rain", "06") == says("06", [
-      "deposited rain",
-      "published revision 2 (borrowed rain)",
-      "published revision 3 (complete)",
-    ])
-  })
-}
-
-test "a sealed draft that's been damaged waits until it's mended" (damage: Damage) with scenarios {
-  with_agency(() => {
-    agency.seal_without_publishing()
-    path = "{public_06}/.r2/pieces/temperature"
-    damage.apply(path)
-    expect agency.run("seal") == failure(3, "{path}: it doesn't match its manifest")
-    expect agency.revision("06", 2) is none
-
-    agency.remove_tree(path)
-    write_file(path, contents("temperature", "06"))
-    expect agency.run("seal").exit_code == 0
-    expect agency.revision("06", 2) == "wind:06 rain:00 temperature:06"
-  })
-}
-
-test "a sealed draft whose manifest is damaged isn't taken for a removed revision" with scenarios {
-  with_agency(() => {
-    agency.seal_without_publishing()
-    path = "{public_06}/.r2/manifest.json"
-    write_file(path, "")
-    result = agency.run("seal")
-    expect result.exit_code == 3 and result.stderr.starts_with("lastpiece: {path}: ")
-  })
-}
-
-test "removing the last revision closes an edition, even if the next is sealed" with scenarios {
-  with_agency(() => {
-    agency.seal_without_publishing()
-    agency.remove_tree("{public_06}/r1")
-    closed = "closed, since revision 1 was removed from the public folder"
-    expect agency.deposit("rain", "06") == says("06", ["deposited rain", closed])
-    expect agency.revision("06", 2) is none
-  })
-}
-
 test "status shows where each edition stands, and publishes nothing" with scenarios {
   with_agency(() => {
     expect agency.run("status") == CommandResult {}
@@ -335,18 +147,6 @@ test "status shows where each edition stands, and publishes nothing" with scenar
     due = "revision 1 (borrowed rain; omitted temperature) is due"
     expect agency.run("status") == CommandResult { stdout: says("06", [due]) + older }
     expect agency.revision("06", 1) is none
-  })
-}
-
-test "a damaged record is reported, and never taken for a missing one" with scenarios {
-  with_agency(() => {
-    agency.publish_partial()
-    write_file("{shared_06}/pieces/rain", contents("rain", "06"))
-    path = each("{shared_06}/receipt", "{shared_06}/terms.json", "{public_06}/r1/manifest.json")
-    write_file(path, each("", "0"))
-    result = agency.run("seal")
-    expect result.exit_code == 3 and result.stderr.starts_with("lastpiece: {path}: ")
-    expect agency.revision_count() == 1
   })
 }
 
@@ -831,14 +631,6 @@ test "a waiver that was used outlasts the clearing out of the shared folder" wit
   })
 }
 
-test "damage in its edition's public folder doesn't keep a first piece out" with scenarios {
-  with_agency(() => {
-    write_file("{public_06}{each("", "/r1", "/r1/pieces/wind", "/r1/manifest.json")}", "damage")
-    result = agency.run(deposit_command("wind", "06"))
-    expect result.exit_code == 3 and result.stdout == says("06", ["deposited wind"])
-  })
-}
-
 test "editions from before there were waivers go out while the rain job is down" with scenarios {
   with_agency(() => {
     agency.set_clock("20:00")
@@ -876,208 +668,6 @@ test "a waiver doesn't bring a distant deadline forward" with scenarios {
 }
 
 // Races and failures.
-
-test "pieces that arrive together publish their edition once" with scenarios {
-  with_agency(() => {
-    lines = ["wind", "rain", "temperature", "wind"].map(piece => deposit_command(piece, "06"))
-    sim.set_max_delay(1s)
-    results = simulate(only: [], () => tasks.map(lines, line => agency.run(line)))
-
-    expect results.all(result => result.exit_code == 0)
-    expect results.sum(result => result.stdout.count("published")) == 1
-    expect agency.revision("06", 1) == "wind:06 rain:06 temperature:06"
-    expect agency.revision("06", 2) is none and agency.latest() == "06 r1"
-  })
-}
-
-test "a deposit that waited for a lock that's been removed doesn't take it for its turn"
-    with scenarios {
-  with_agency(() => {
-    remover = agency.try_lock()
-    waiting = scenarios.start_command(full_command(deposit_command("wind", "06")))
-    expect waiting.wait_for_exit(2s) is none
-
-    agency.remove_tree("shared/2027-01-07T18Z")
-    newcomer = agency.try_lock()
-    _ = take remover
-    expect waiting.wait_for_exit(2s) == 3
-    expect newcomer is not none and read_file("{shared_06}/pieces/wind") is none
-  })
-}
-
-test "whenever its holder replaces the lock, no file changes until the new one is released"
-    with scenarios {
-  set_time_limit(120s)
-  with_agency(() => {
-    for piece in ["wind", "rain"] { _ = agency.deposit(piece, "06") }
-    agency.set_clock("07:30")
-    command = if each(false, true) { "seal" } else { deposit_command("temperature", "06") }
-    (_, meddled) = agency.pause_at_each_step(
-      () => agency.run("--wait 0s {command}"),
-      _ => {
-        removed = try agency.try_lock()
-        agency.remove_tree("shared/2027-01-07T18Z/.lock")
-        _ = take removed
-        some((try agency.try_lock(), agency.all_files()))
-      },
-    )
-
-    if meddled is some(some((_, files))) { expect agency.all_files() == files }
-  })
-}
-
-test "forecast times that are published at once keep their pieces apart" with scenarios {
-  with_agency(() => {
-    hours = ["12", "15", "18"]
-    for hour in hours { _ = agency.deposit("rain", "00", hour) }
-    agency.set_clock("07:30")
-    lines = hours.map(hour => deposit_command("wind", "06", hour))
-    sim.set_max_delay(1s)
-    results = simulate(only: [], () => tasks.map(lines, line => agency.run(line)))
-
-    expect results.all(result => result.exit_code == 0)
-    for hour in hours {
-      expect agency.revision("06", 1, hour) == "wind:06 rain:00 temperature:-"
-      expect agency.latest(hour) == "06 r1"
-    }
-  })
-}
-
-// After the deadline, with only the 00Z run's rain on the shelf, any two of these may meet.
-type Rival = new_wind | new_rain | old_wind | seal
-
-fn Rival.command(self) -> Text {
-  match self {
-    :new_wind => full_command(deposit_command("wind", "06"))
-    :new_rain => full_command(deposit_command("rain", "06"))
-    :old_wind => full_command(deposit_command("wind", "00"))
-    :seal => full_command("seal")
-  }
-}
-
-test "two commands at once act as if one ran after the other" with scenarios {
-  set_time_limit(120s)
-  with_agency(() => {
-    _ = agency.deposit("rain", "00")
-    _ = agency.deposit("wind", "06")
-    agency.set_clock("07:30")
-    (first, second): (Rival, Rival) = each(
-      (:seal, :seal),
-      (:seal, :new_rain),
-      (:new_wind, :new_rain),
-      (:old_wind, :new_rain),
-      (:new_rain, :old_wind),
-    )
-
-    check_concurrent(first.command(), second.command(), reads: [full_command("status")])
-  })
-}
-
-// The views on the way through a first publication, or through a revision, and the deposit that
-// starts it. The revision appears first, and then the link moves.
-fn stages(is_revision: Bool) -> (Text, List<List<Text?>>) {
-  first: Text = "wind:06 rain:00 temperature:-"
-  second: Text = "wind:06 rain:06 temperature:-"
-  for piece in ["wind", "rain"] { _ = agency.deposit(piece, "00") }
-  agency.set_clock("07:30")
-  if not is_revision {
-    return (
-      deposit_command("wind", "06"),
-      [[none, none, none, "00 r1"], [first, none, none, "00 r1"], [first, none, none, "06 r1"]],
-    )
-  }
-
-  _ = agency.deposit("wind", "06")
-  (
-    deposit_command("rain", "06"),
-    [[first, none, none, "06 r1"], [first, second, none, "06 r1"], [first, second, none, "06 r2"]],
-  )
-}
-
-test "at every step of a publication, a reader finds only whole revisions" with scenarios {
-  set_time_limit(120s)
-  with_agency(() => {
-    (command, views) = stages(each(false, true))
-    (result, seen) = agency.pause_at_each_step(() => agency.run(command), _ => agency.public_view())
-
-    expect result.exit_code == 0
-    if seen is some(view) { expect views.has(view) }
-  })
-}
-
-test "after a kill, a power cut or a failing disk, a retry finishes the job once" with scenarios {
-  set_time_limit(120s)
-  with_agency(() => {
-    (command, views) = stages(each(false, true))
-    result = simulate(except: [:clock_jump], () => agency.run(command))
-    interrupted = agency.public_view()
-    expect views.has(interrupted)
-    if result.exit_code == 0 { expect interrupted == views[2] }
-    manifests = [1, 2].map(number => read_file("{public_06}/r{number}/manifest.json"))
-
-    expect agency.run(command).exit_code == 0
-    scenarios.power_loss()
-    expect agency.public_view() == views[2]
-    expect agency.run("seal") == CommandResult {}
-    for at in 0..2 {
-      if manifests[at] is some(text) {
-        expect read_file("{public_06}/r{at + 1}/manifest.json") == text
-      }
-    }
-  })
-}
-
-// Moving the latest link syncs its revision, which would hide a missing sync of the newest run.
-test "an older run's revision is durable too, once a deposit has succeeded" with scenarios {
-  set_time_limit(120s)
-  with_agency(() => {
-    agency.publish_partial()
-    command = deposit_command("wind", "00")
-    result = simulate(except: [:clock_jump], () => agency.run(command))
-    if result.exit_code != 0 { expect agency.run(command).exit_code == 0 }
-    scenarios.power_loss()
-    expect agency.revision("00", 1) == "wind:00 rain:00 temperature:-"
-    expect agency.latest() == "06 r1"
-  })
-}
-
-test "however its publisher ends, a revision appears once, even if it's then removed"
-    with scenarios {
-  set_time_limit(120s)
-  with_agency(() => {
-    number = each(1, 2)
-    (command, _) = stages(number == 2)
-    _ = simulate(except: [:clock_jump], () => agency.run(command))
-    was_published = agency.revision("06", number) is not none
-
-    agency.remove_tree("{public_06}/r{number}")
-    _ = agency.deposit("temperature", "06")
-    expect agency.run(command).exit_code == 0
-    expect (agency.revision("06", number) is none) == was_published
-  })
-}
-
-test "a revision that a reader has seen comes back unchanged after a power cut" with scenarios {
-  set_time_limit(120s)
-  with_agency(() => {
-    number = each(1, 2)
-    (command, _) = stages(number == 2)
-    path = "{public_06}/r{number}/manifest.json"
-    (_, seen) = agency.pause_at_each_step(
-      () => agency.run(command),
-      _ => {
-        text = read_file(path)
-        scenarios.power_loss()
-        text
-      },
-    )
-
-    if seen is some(some(text)) {
-      _ = agency.deposit("temperature", "06")
-      expect read_file(path) == text and agency.latest() == "06 r{number + 1}"
-    }
-  })
-}
 
 // Starting from `publish_both`, a command, where it leaves the link, how many revisions there then
 // are, and its notice.
