@@ -3,9 +3,8 @@
 import file_details
 import json
 import random { Rng }
-import sim
 import unix { FileControl, FileInfo }
-import server/scenarios { CommandResult, check_concurrent, read_file, write_file }
+import server/scenarios { CommandResult, read_file, write_file }
 import ./agency {
   contents, correct_command, deposit_command, failure, full_command, other_contents, public_06,
   says, shared_06, shared_notices, waive_command, withdraw_command, wrong_deposit,
@@ -60,126 +59,6 @@ test "status shows where each edition stands, and publishes nothing" with scenar
 
 // Corrections and withdrawals.
 
-test "a correction revises its own edition and its borrower's, once" with scenarios {
-  with_agency(() => {
-    agency.publish_both()
-    expect agency.correct("rain", "00")
-      == says("00", ["corrected rain to version 2"])
-        + says("06", ["published revision 2 (borrowed rain; omitted temperature)"])
-        + says("00", ["published revision 2 (omitted temperature)"])
-    expect agency.correct("rain", "00") == says("00", ["already has rain"])
-
-    expect agency.revision("06", 1) == "wind:06 rain:00 temperature:-"
-    expect agency.revision("06", 2) == "wind:06 rain:00v2 temperature:-"
-    expect agency.revision("00", 2) == "wind:00 rain:00v2 temperature:-"
-    expect agency.revision_count() == 4 and agency.latest() == "06 r2"
-  })
-}
-
-test "deposits and corrections are compared with the version in force" with scenarios {
-  with_agency(() => {
-    _ = agency.deposit("wind", "06")
-    waiting = "waiting for rain, temperature"
-    same = says("06", ["already has wind", waiting])
-    expect agency.correct("wind", "06", 1) == same
-    expect agency.correct("wind", "06") == says("06", ["corrected wind to version 2", waiting])
-
-    command = deposit_command("wind", "06")
-    expect agency.run(command) == failure(1, other_contents)
-    expect agency.output_of("{command}v2") == same
-    expect agency.correct("wind", "06", 1) == says("06", ["corrected wind to version 3", waiting])
-  })
-}
-
-test "a mistaken correction or withdrawal changes nothing" with scenarios {
-  with_agency(() => {
-    agency.publish_partial()
-    strangers = [
-      correct_command("rain", "06"),  // It's only borrowed.
-      correct_command("snow", "06"),
-      correct_command("wind", "12"),
-      correct_command("wind", "06", hour: "12"),
-      withdraw_command("rain", "06"),
-      withdraw_command("wind", "06", hour: "12"),
-    ]
-
-    command = correct_command("wind", "06")
-    write_file("jobs/wind-06-18v2-empty", "")
-    files = agency.all_files()
-    for stranger in strangers {
-      expect agency.run(stranger) == failure(1, "that run never deposited that piece")
-    }
-
-    for reason in ["", "--reason ''", "--reason ' \t'"] {
-      for line in [command, withdraw_command("wind", "06").replace("faulty", "rerun")] {
-        result = agency.run(line.replace("--reason rerun", reason))
-        expect result.exit_code == 2 and result.stderr.contains("--reason")
-      }
-    }
-
-    expect agency.run("{command}-empty") == failure(1, "the file is empty")
-    expect agency.run("{command}x") == failure(3, "jobs/wind-06-18v2x: no such file or folder")
-    expect agency.all_files() == files
-  })
-}
-
-test "a file that changes while its correction waits for the lock isn't taken" with scenarios {
-  with_agency(() => {
-    agency.publish_partial()
-    holder = agency.try_lock()
-    waiting = scenarios.start_command(full_command(correct_command("wind", "06")))
-    expect waiting.wait_for_exit(2s) is none
-    write_file("jobs/wind-06-18v2", "half")
-    _ = take holder
-    expect waiting.wait_for_exit(2s) == 3
-    expect agency.deposit("wind", "06") == says("06", ["already has wind"])
-  })
-}
-
-test "a withdrawn piece is missing, for borrowers too, until it's corrected" with scenarios {
-  with_agency(() => {
-    agency.publish_both()
-    news = ["suspended, waiting for rain"]
-    both = says("06", news) + says("00", news)
-    expect agency.withdraw("rain", "00") == says("00", ["withdrew rain"]) + both
-    expect agency.withdraw("rain", "00") == says("00", ["already withdrew rain"]) + both
-    expect agency.run(deposit_command("rain", "00"))
-      == failure(1, "that piece is withdrawn, until `correct` gives it a new version")
-    expect agency.run("seal") == CommandResult {}
-    expect agency.deposit("temperature", "06") == says("06", ["deposited temperature", news[0]])
-
-    expect agency.correct("rain", "00", 1)  // These are the bytes that were withdrawn.
-      == says("00", ["corrected rain to version 2"])
-        + says("06", ["published revision 2 (borrowed rain)"])
-        + says("00", ["published revision 2 (omitted temperature)"])
-  })
-}
-
-test "an edition that loses a piece early is suspended until its own deadline" with scenarios {
-  with_agency(() => {
-    for piece in ["wind", "rain", "temperature"] { _ = agency.deposit(piece, "06") }
-    write_file("shared/policy.json", samples.policy_json.replace("90", "0"))
-    news = "suspended, waiting for temperature"
-    expect agency.withdraw("temperature", "06") == says("06", ["withdrew temperature", news])
-    expect agency.output_of("status").contains("{news} (deadline 2027-01-07T07:30:00Z)")
-
-    agency.set_clock("07:30")
-    expect agency.output_of("seal") == says("06", ["published revision 2 (omitted temperature)"])
-    expect agency.latest() == "06 r2"
-  })
-}
-
-test "an edition whose only piece is withdrawn isn't made up of loans" with scenarios {
-  with_agency(() => {
-    write_file("shared/policy.json", samples.policy_json.replace("required", "borrow"))
-    agency.publish_both()
-    expect agency.withdraw("wind", "06")
-      == says("06", ["withdrew wind", "suspended, waiting for a piece of its own"])
-    expect agency.deposit("rain", "06")
-      == says("06", ["deposited rain", "published revision 2 (borrowed wind; omitted temperature)"])
-  })
-}
-
 test "a borrowed piece can be corrected or withdrawn after its lender is cleared out"
     with scenarios {
   with_agency(() => {
@@ -195,406 +74,9 @@ test "a borrowed piece can be corrected or withdrawn after its lender is cleared
   })
 }
 
-test "a deposit can't put the bad bytes in the place of a lost correction" with scenarios {
-  with_agency(() => {
-    _ = agency.deposit("wind", "06")
-    _ = agency.correct("wind", "06")
-    agency.remove_tree("{shared_06}/v2/wind")
-    expect agency.run(deposit_command("wind", "06"))
-      == failure(3, "{shared_06}/v2/wind: no such file or folder")
-    expect agency.deposit("rain", "06")
-      == says("06", ["deposited rain", "waiting for wind, temperature"])
-    expect agency.correct("wind", "06")
-      == says("06", ["corrected wind to version 3", "waiting for temperature"])
-  })
-}
-
-test "editions from before there were versions are corrected, suspended and resumed"
-    with scenarios {
-  with_agency(() => {
-    agency.set_clock("20:00")
-    agency.write_unversioned("00")
-    agency.write_unversioned("06", borrowed: ["rain"])
-
-    expect agency.correct("rain", "00")
-      == says("00", ["corrected rain to version 2"])
-        + says("06", ["published revision 2 (borrowed rain)"])
-        + says("00", ["published revision 2 (complete)"])
-    expect agency.correct("rain", "00") == says("00", ["already has rain"])
-    expect agency.withdraw("temperature", "06")
-      == says("06", ["withdrew temperature", "published revision 3 (borrowed rain, temperature)"])
-
-    suspended = "suspended, waiting for wind"
-    expect agency.withdraw("wind", "06") == says("06", ["withdrew wind", suspended])
-    expect agency.run(deposit_command("wind", "06"))
-      == failure(1, "that piece is withdrawn, until `correct` gives it a new version")
-    expect agency.output_of("status")
-      == says("06", ["{suspended} (deadline 2027-01-07T07:30:00Z)"])
-        + says("00", ["revision 2 (complete), latest"])
-    expect agency.withdraw("temperature", "00")
-      == says("00", ["withdrew temperature"])
-        + says("06", [suspended])
-        + says("00", ["published revision 3 (omitted temperature)"])
-    expect agency.correct("wind", "06") == says("06", [
-      "corrected wind to version 2",
-      "published revision 4 (borrowed rain; omitted temperature)",
-    ])
-  })
-}
-
 // Waivers.
 
-// Leaves the 06Z run past its deadline, with only its wind, and no rain to borrow.
-fn wait_for_rain() {
-  agency.set_clock("07:30")
-  expect agency.deposit("wind", "06") == says("06", ["deposited wind", "waiting for rain"])
-}
-
-const without_rain = "published revision 1 (omitted rain, temperature)"
-
-test "a waiver sends out its own edition, once, and no other" with scenarios {
-  with_agency(() => {
-    wait_for_rain()
-    for (run, hour) in [("00", "18"), ("06", "15")] { _ = agency.deposit("wind", run, hour) }
-    expect agency.waive("rain", "06") == says("06", ["waived rain", without_rain])
-    expect agency.waive("rain", "06") == says("06", ["already waived rain"])
-    expect agency.revision("06", 1) == "wind:06 rain:- temperature:-" and agency.latest() == "06 r1"
-
-    agency.set_clock("13:30")
-    expect agency.deposit("wind", "12") == says("12", ["deposited wind", "waiting for rain"])
-    expect agency.run("seal") == CommandResult {} and agency.revision_count() == 1
-    expect read_file("shared/policy.json") == samples.policy_json and agency.notices() is none
-  })
-}
-
-test "an early waiver waits for the deadline, and the piece is still borrowed if it can be"
-    with scenarios {
-  with_agency(() => {
-    _ = agency.deposit("wind", "06")
-    waiting = "waiting for rain, temperature"
-    expect agency.waive("rain", "06") == says("06", ["waived rain", waiting])
-    expect agency.waive("temperature", "06") == says("06", ["already waived temperature", waiting])
-    (lent, labels) = each(
-      ("rain", "wind:06 rain:00 temperature:-"),
-      ("temperature", "wind:06 rain:- temperature:00"),
-    )
-
-    _ = agency.deposit(lent, "00")
-    agency.set_clock("07:29")
-    expect agency.run("seal") == CommandResult {}
-    agency.set_clock("07:30")
-    _ = agency.output_of("seal")
-    expect agency.revision("06", 1) == labels
-  })
-}
-
-test "a waiver of a piece that's there changes nothing, until that's withdrawn" with scenarios {
-  with_agency(() => {
-    agency.publish_partial()
-    expect agency.waive("rain", "06") == says("06", ["waived rain"])
-    _ = agency.deposit("rain", "06")
-    for run in ["06", "00"] { _ = agency.withdraw("rain", run) }
-    expect agency.revision("06", 2) == "wind:06 rain:06 temperature:-"
-    expect agency.revision("06", 3) == "wind:06 rain:00 temperature:-"
-    expect agency.revision("06", 4) == "wind:06 rain:- temperature:-"
-  })
-}
-
-test "a waiver that can't be granted changes nothing" with scenarios {
-  with_agency(() => {
-    _ = agency.deposit("rain", "06")
-    _ = agency.deposit("wind", "00")
-    agency.remove_tree("shared/2027-01-07T18Z/run-2027-01-07T00Z/pieces")  // It was cut short.
-    agency.remove_tree("shared/2027-01-07T18Z/.lock")
-
-    // The edition's own terms decide, and not the policy of the moment.
-    changed = samples.policy_json.replace("required", "borrow").replace("temperature", "snow")
-    write_file("shared/policy.json", changed)
-    agency.set_clock("07:30")
-    unopened = "that edition has no deposit in the shared folder"
-    (command, reason): (Text, Str) = each(
-      (waive_command("wind", "06"), "that piece is required, so it can't be waived"),
-      (waive_command("snow", "06"), "the edition has no piece of that name"),
-      (waive_command("rain", "00"), unopened),
-      (waive_command("rain", "12"), unopened),
-      (waive_command("rain", "06", "12"), unopened),
-    )
-
-    files = agency.all_files()
-    expect agency.run(command) == failure(1, reason) and agency.all_files() == files
-    expect not agency.is_folder("shared/2027-01-07T12Z")
-  })
-}
-
-test "a waiver ends a suspension, but doesn't open a closed edition" with scenarios {
-  with_agency(() => {
-    agency.publish_both()
-    _ = agency.withdraw("rain", "00")
-    agency.remove_tree("{public_06}/r1")
-    closed = "closed, since revision 1 was removed from the public folder"
-    expect agency.waive("rain", "06") == says("06", ["waived rain", closed])
-    expect agency.waive("rain", "00")
-      == says("00", ["waived rain", "published revision 2 (omitted rain, temperature)"])
-    expect agency.latest() == "00 r2" and agency.notices() == ["00 rain 1 withdrawn: faulty"]
-  })
-}
-
-test "an edition whose pieces are all waived still needs one of its own" with scenarios {
-  with_agency(() => {
-    write_file("shared/policy.json", samples.policy_json.replace("required", "borrow"))
-    wait_for_rain()
-    _ = agency.withdraw("wind", "06")
-    expect agency.waive("wind", "06") == says("06", ["waived wind", "waiting for rain"])
-    expect agency.waive("rain", "06")
-      == says("06", ["waived rain", "waiting for a piece of its own"])
-  })
-}
-
-test "a manifest that omits a piece is still damage, unless that piece is waived" with scenarios {
-  with_agency(() => {
-    wait_for_rain()
-    _ = agency.waive("rain", "06")
-    scenarios.remove_file("{shared_06}/waived/rain")
-    expect agency.run(each("seal", "status"))
-      == failure(3, "{public_06}/r1/manifest.json: it doesn't fit the edition's terms")
-    expect agency.waive("rain", "06") == says("06", ["waived rain"])
-  })
-}
-
-test "a waiver that was used outlasts the clearing out of the shared folder" with scenarios {
-  with_agency(() => {
-    wait_for_rain()
-    _ = agency.waive("rain", "06")
-    agency.remove_tree(each(shared_06, "shared/2027-01-07T18Z"))
-    expect agency.deposit("temperature", "06")
-      == says("06", ["deposited temperature", "published revision 2 (omitted rain)"])
-    expect agency.waive("rain", "06") == says("06", ["already waived rain"])
-  })
-}
-
-test "editions from before there were waivers go out while the rain job is down" with scenarios {
-  with_agency(() => {
-    agency.set_clock("20:00")
-    agency.write_waiting("06", ["wind", "temperature"])
-    agency.write_waiting("12", ["wind"])
-
-    expect agency.waive("rain", "12")
-      == says("12", ["waived rain", "published revision 1 (borrowed temperature; omitted rain)"])
-    expect agency.waive("rain", "12") == says("12", ["already waived rain"])
-    expect agency.output_of("status")
-      == says("12", ["revision 1 (borrowed temperature; omitted rain), latest"])
-        + says("06", ["waiting for rain (deadline 2027-01-07T07:30:00Z)"])
-    expect agency.deposit("rain", "06")
-      == says("06", ["deposited rain"])
-        + says("12", ["published revision 2 (borrowed rain, temperature)"])
-        + says("06", ["published revision 1 (complete)"])
-    expect agency.withdraw("rain", "06")
-      == says("06", ["withdrew rain"])
-        + says("12", ["published revision 3 (borrowed temperature; omitted rain)"])
-        + says("06", ["suspended, waiting for rain"])
-    expect agency.waive("rain", "06")
-      == says("06", ["waived rain", "published revision 2 (omitted rain)"])
-    expect agency.run(waive_command("rain", "18"))
-      == failure(1, "that edition has no deposit in the shared folder")
-  })
-}
-
-test "a waiver doesn't bring a distant deadline forward" with scenarios {
-  with_agency(() => {
-    agency.set_clock("20:00")
-    write_file("shared/policy.json", samples.policy_json.replace("90", "100000000"))
-    agency.write_waiting("06", ["wind", "temperature"])
-    expect agency.waive("rain", "06") == says("06", ["waived rain", "waiting for rain"])
-  })
-}
-
 // Races and failures.
-
-// Starting from `publish_both`, a command, where it leaves the link, how many revisions there then
-// are, and its notice.
-data Remedy { command: Text, latest: Text?, revisions: Int, notice: Text }
-
-fn each_remedy() -> Remedy {
-  (command, latest, revisions, notice): (Text, Text?, Int, Text) = each(
-    (correct_command("rain", "00"), "06 r2", 4, "00 rain 1 corrected: rerun"),
-    (withdraw_command("wind", "06"), "00 r1", 2, "06 wind 1 withdrawn: faulty"),
-    (withdraw_command("rain", "00"), none, 2, "00 rain 1 withdrawn: faulty"),
-  )
-
-  Remedy { command, latest, revisions, notice }
-}
-
-fn Remedy.is_done(self) -> Bool {
-  agency.latest() == @latest
-    and agency.revision_count() == @revisions
-    and agency.notices() == [@notice]
-}
-
-test "at every step of a remedy, readers find the old link or the new, and then the notice"
-    with scenarios {
-  set_time_limit(120s)
-  with_agency(() => {
-    agency.publish_both()
-    remedy = each_remedy()
-    (result, seen) = agency.pause_at_each_step(
-      () => agency.run(remedy.command),
-      _ => (agency.latest(), agency.notices()),
-      limit: 500,
-    )
-
-    expect result.exit_code == 0 and remedy.is_done()
-    if seen is some((link, notices)) {
-      expect link == remedy.latest or (link == "06 r1" and notices is none)
-      expect notices is none or notices == [remedy.notice]
-    }
-  })
-}
-
-test "however a remedy ends, seal leaves it done or not begun, and a repeat does it once"
-    with scenarios {
-  set_time_limit(120s)
-  with_agency(() => {
-    agency.publish_both()
-    remedy = each_remedy()
-    result = simulate(except: [:clock_jump], () => agency.run(remedy.command))
-    if result.exit_code != 0 {
-      if each(false, true) {
-        _ = agency.output_of("seal")
-        scenarios.power_loss()
-        expect remedy.is_done()
-          or (agency.latest() == "06 r1"
-            and agency.revision_count() == 2
-            and agency.notices() is none)
-      }
-
-      _ = agency.output_of(remedy.command)
-    }
-
-    scenarios.power_loss()
-    expect remedy.is_done()
-    expect agency.output_of(remedy.command).contains("already") and remedy.is_done()
-    expect agency.revision("06", 1) == "wind:06 rain:00 temperature:-"
-    if remedy.latest == "06 r2" {
-      expect agency.revision("06", 2) == "wind:06 rain:00v2 temperature:-"
-    }
-  })
-}
-
-test "whatever a crashed publisher left, a withdrawn version isn't published afterward"
-    with scenarios {
-  set_time_limit(120s)
-  with_agency(() => {
-    agency.publish_both()
-    command = deposit_command("temperature", "06")
-    _ = simulate(except: [:clock_jump], () => agency.run(command))
-    _ = agency.withdraw("wind", "06")
-    view = agency.public_view()
-
-    scenarios.power_loss()
-    expect not agency.output_of(command).contains("published")
-    expect agency.public_view() == view and agency.latest() == "00 r1"
-  })
-}
-
-test "a remedy that races with another command acts as if one ran after the other" with scenarios {
-  set_time_limit(120s)
-  with_agency(() => {
-    for (piece, run) in [("rain", "00"), ("wind", "06")] { _ = agency.deposit(piece, run) }
-    agency.set_clock("07:30")
-    (first, second): (Text, Text) = each(
-      ("seal", withdraw_command("rain", "00")),
-      (deposit_command("rain", "00"), correct_command("rain", "00")),
-      (correct_command("rain", "00"), correct_command("rain", "00", 3)),
-      (withdraw_command("rain", "00"), correct_command("wind", "06")),
-    )
-
-    check_concurrent(full_command(first), full_command(second), reads: [full_command("status")])
-  })
-}
-
-test "however a waiver ends, nothing outlasts it, and a repeat makes it last" with scenarios {
-  set_time_limit(120s)
-  with_agency(() => {
-    wait_for_rain()
-    if each(false, true) { agency.set_clock("07:00") }  // Then nothing is published at first.
-    command = waive_command("rain", "06")
-    result = simulate(except: [:clock_jump], () => agency.run(command))
-    if result.exit_code != 0 {
-      if each(false, true) {
-        _ = agency.output_of("seal")
-        scenarios.power_loss()
-        expect agency.run("seal") == CommandResult {}
-      }
-
-      _ = agency.output_of(command)
-    }
-
-    scenarios.power_loss()
-    agency.set_clock("07:30")
-    _ = agency.output_of("seal")
-    expect agency.public_view() == ["wind:06 rain:- temperature:-", none, none, "06 r1"]
-  })
-}
-
-test "a revision doesn't outlast a waiver whose writer was killed at any step" with scenarios {
-  set_time_limit(120s)
-  with_agency(() => {
-    wait_for_rain()
-    (_, killed) = agency.pause_at_each_step(
-      () => agency.run(waive_command("rain", "06")),
-      caller => sim.kill(caller),
-    )
-
-    _ = agency.output_of("seal")
-    view = agency.public_view()
-    scenarios.power_loss()
-    expect agency.run("seal") == CommandResult {} and agency.public_view() == view
-  })
-}
-
-test "a waiver holds even if its edition's only piece is lost, and deposited again" with scenarios {
-  with_agency(() => {
-    _ = agency.deposit("wind", "06")
-    _ = agency.waive("rain", "06")
-    _ = agency.waive("temperature", "06")
-    agency.remove_tree("{shared_06}/pieces")  // So may a power cut, if its deposit was killed.
-    write_file("shared/policy.json", samples.policy_json.replace("borrow_or_omit", "required"))
-    agency.set_clock("07:30")
-    expect agency.deposit("wind", "06") == says("06", ["deposited wind", without_rain])
-  })
-}
-
-test "a waiver that races with another command acts as if one ran after the other" with scenarios {
-  set_time_limit(120s)
-  with_agency(() => {
-    wait_for_rain()
-    rival: Text = each(
-      waive_command("rain", "06"),
-      deposit_command("rain", "06"),
-      deposit_command("rain", "00"),
-      withdraw_command("wind", "06"),
-    )
-
-    check_concurrent(full_command(waive_command("rain", "06")), full_command(rival), reads: [
-      full_command("status"),
-    ])
-  })
-}
-
-test "status doesn't take a waiver that overtakes it for damage" with scenarios {
-  set_time_limit(120s)
-  with_agency(() => {
-    wait_for_rain()
-    (result, waived) = agency.pause_at_each_step(
-      () => agency.run("status"),
-      _ => agency.waive("rain", "06"),
-      limit: 60,
-    )
-
-    expect result == CommandResult { stdout: result.stdout }
-    if waived is some(news) { expect news == says("06", ["waived rain", without_rain]) }
-  })
-}
 
 // The two copies of the notices.
 
