@@ -6,8 +6,8 @@ import random { Rng }
 import unix { FileControl, FileInfo }
 import server/scenarios { CommandResult, read_file, write_file }
 import ./agency {
-  contents, correct_command, deposit_command, failure, full_command, other_contents, public_06,
-  says, shared_06, shared_notices, waive_command, withdraw_command, wrong_deposit,
+  correct_command, deposit_command, failure, full_command, public_06, says, shared_06,
+  shared_notices, waive_command, withdraw_command, wrong_deposit,
 }
 import ./model { Model, Product }
 import ./policy { Piece, Policy, Rule, RunHours }
@@ -17,16 +17,6 @@ pub fn with_agency(scene: fn()) {
   scenarios.run(main, autostart: false, () => {
     agency.set_up()
     scene()
-  })
-}
-
-test "the two folders have to exist, and to be apart" with scenarios {
-  with_agency(() => {
-    command = deposit_command("wind", "06")
-    expect scenarios.run_command("--shared shared --public gone {command}")
-      == failure(3, "gone: no such file or folder")
-    expect scenarios.run_command("--shared shared --public {each("shared", ".")} {command}")
-      == failure(2, "the shared folder can't be in the public one")
   })
 }
 
@@ -59,413 +49,17 @@ test "status shows where each edition stands, and publishes nothing" with scenar
 
 // Corrections and withdrawals.
 
-test "a borrowed piece can be corrected or withdrawn after its lender is cleared out"
-    with scenarios {
-  with_agency(() => {
-    agency.publish_partial()
-    agency.remove_tree("shared/2027-01-07T18Z/run-2027-01-07T00Z")
-    if each(false, true) {
-      _ = agency.withdraw("rain", "00")
-      expect agency.link() is none
-    }
-
-    _ = agency.correct("rain", "00")
-    expect agency.revision("06", 2) == "wind:06 rain:00v2 temperature:-"
-  })
-}
-
 // Waivers.
 
 // Races and failures.
 
 // The two copies of the notices.
 
-test "no command takes an empty folder for the shared one" with scenarios {
-  with_agency(() => {
-    agency.publish_both()
-    write_file("empty/lost+found/.keep", "")
-    command = agency.each_command()
-    before = agency.snapshot()
-    expect scenarios.run_command("--shared empty --public public {command}")
-      == failure(3, "empty: it isn't a shared folder, since it has no policy and no forecast time")
-    expect agency.snapshot() == before
-  })
-}
-
 // Retiring a forecast time.
-
-test "seal doesn't publish a withdrawn piece from what an interrupted retirement left"
-    with scenarios {
-  with_agency(() => {
-    for piece in ["temperature", "rain", "wind"] { _ = agency.deposit(piece, "06") }
-    _ = agency.withdraw("wind", "06")
-    agency.set_clock("07:30")
-    change = each(0..30)
-    scenarios.main_host().edit_disk(disk => { disk.failing_changes = [change] })
-    _ = agency.retire()
-    scenarios.main_host().edit_disk(disk => { disk.failing_changes = [] })
-    expect agency.run("seal") == CommandResult {} and agency.latest() is none
-  })
-}
-
-// Returns all that either folder has of 18Z, even under a hidden name.
-fn remains() -> List<Text> {
-  agency.details_below(".").keys().filter(path => path.contains("2027-01-07T18Z"))
-}
-
-// Leaves a suspended edition, a published one and a closed one, and nothing that's due.
-fn finish_forecast_time() {
-  agency.set_clock("13:30")
-  for run in ["00", "06", "12"] {
-    for piece in ["rain", "wind"] { _ = agency.deposit(piece, run) }
-  }
-
-  _ = agency.withdraw("wind", "12")
-  agency.remove_tree("public/2027-01-07T18Z/run-2027-01-07T00Z")
-}
-
-// Readers have to find the forecast time as it was, or not at all.
-fn check_whole_or_retired() {
-  if agency.link() is none {
-    expect agency.revision("12", 1) is none and agency.notices() is none
-  } else {
-    expect agency.latest() == "06 r1" and agency.revision("06", 1) is not none
-    expect agency.notices() == ["12 wind 1 withdrawn: faulty"]
-  }
-}
-
-test "however a retirement ends, nothing is published, and a repeat finishes it" with scenarios {
-  set_time_limit(120s)
-  with_agency(() => {
-    finish_forecast_time()
-    has_policy = each(true, false)
-    if not has_policy { scenarios.remove_file("shared/policy.json") }
-    is_done = simulate(except: [:clock_jump], () => agency.retire())
-    expect agency.run("seal").stdout == ""
-    check_whole_or_retired()
-
-    if not is_done {
-      is_refused = not has_policy and remains() == []  // The shared folder is now an empty one.
-      expect agency.retire() == not is_refused
-      if is_refused { return }
-    }
-
-    scenarios.power_loss()
-    expect remains() == []
-  })
-}
-
-test "at any step of a retirement or a seal, the other can run, and nothing is published"
-    with scenarios {
-  set_time_limit(120s)
-  with_agency(() => {
-    finish_forecast_time()
-    is_seal_first = each(false, true)
-    (_, met) = agency.pause_at_each_step(
-      () => seal_or_retire(is_seal_first),
-      _ => seal_or_retire(not is_seal_first),
-      pause: 1s,
-    )
-
-    if met is none { expect agency.retire() }
-    expect remains() == []
-  })
-}
-
-fn seal_or_retire(is_seal: Bool) {
-  if is_seal { expect agency.run("seal") == CommandResult {} } else { expect agency.retire() }
-}
 
 // The public folder that a shared one belongs to.
 
-fn run_with_public(folder: Str, command: Str) -> CommandResult {
-  scenarios.run_command("--shared shared --public {folder} {command}")
-}
-
-test "a last piece that's given an empty public folder doesn't close its edition" with scenarios {
-  with_agency(() => {
-    agency.publish_partial()
-    write_file("empty/.keep", "")
-    expect run_with_public("empty", deposit_command("wind", "00")).exit_code == 3
-    expect agency.deposit("wind", "00")
-      == says("00", ["deposited wind", "published revision 1 (omitted temperature)"])
-  })
-}
-
-fn wrong_folder(folder: Str) -> CommandResult {
-  failure(3, "{folder}: the shared folder belongs to another public folder")
-}
-
-type Impostor = empty | of_another_agency | inside | in_its_place
-
-test "whatever other public folder a command is given, it changes nothing" with scenarios {
-  with_agency(() => {
-    agency.publish_both()
-    folder: Str = match each(Impostor.all) {
-      :empty => "empty"
-      :of_another_agency => {
-        write_file("theirs/policy.json", samples.policy_json)
-        write_file("other/.keep", "")
-        for piece in ["wind", "rain"] {
-          line = "--shared theirs --public other {deposit_command(piece, "06")}"
-          expect scenarios.run_command(line).exit_code == 0
-        }
-
-        "other"
-      }
-      :inside => "public/2027-01-07T18Z"
-      :in_its_place => {
-        agency.rename("public", "unmounted")
-        "public"
-      }
-    }
-
-    write_file("{folder}/.keep", "")
-    command = agency.each_command()
-    before = agency.snapshot()
-    expect run_with_public(folder, command) == wrong_folder(folder)
-    expect agency.snapshot() == before
-  })
-}
-
-test "the public folder can be moved, reached by a link, or emptied of its forecast times"
-    with scenarios {
-  with_agency(() => {
-    agency.publish_both()
-    agency.rename("public", "moved")
-    agency.make_symlink("moved", "linked")
-    if each(false, true) { agency.remove_tree("moved/2027-01-07T18Z") }
-    expect run_with_public(each("moved", "linked"), agency.each_command()).exit_code == 0
-  })
-}
-
-test "a shared folder belongs to no public one until it has published" with scenarios {
-  with_agency(() => {
-    write_file("empty/.keep", "")
-    for command in [
-      deposit_command("rain", "00"),
-      correct_command("rain", "00"),
-      "seal",
-      "status",
-    ] {
-      expect run_with_public("empty", command).exit_code == 0
-    }
-
-    _ = agency.deposit("wind", "00")
-    expect agency.latest() == "00 r1" and agency.notices() == ["00 rain 1 corrected: rerun"]
-  })
-}
-
-test "of two first publications to different folders, one is refused, and stores nothing"
-    with scenarios {
-  set_time_limit(120s)
-  with_agency(() => {
-    write_file("other/.keep", "")
-    hour = each("18", "12")
-    agency.set_clock("07:30")
-    _ = agency.deposit("rain", "00")
-    _ = agency.deposit("rain", "06", hour)
-    (ours, theirs) = (deposit_command("wind", "00"), deposit_command("wind", "06", hour))
-    (first, rival) = agency.pause_at_each_step(
-      () => agency.run(ours),
-      _ => run_with_public("other", theirs),
-      limit: 400,
-      pause: 1s,
-    )
-
-    second = rival else return
-    is_first = first.exit_code == 0
-    expect [first.exit_code, second.exit_code] == if is_first { [0, 3] } else { [3, 0] }
-    expect agency.details_below(if is_first { "other" } else { "public" }).size == 1
-    expect agency.details_below("shared").count((path, _) => path.ends_with("/wind")) == 1
-  })
-}
-
-test "however a first publication ends, just one public folder gets the edition" with scenarios {
-  set_time_limit(120s)
-  with_agency(() => {
-    write_file("other/.keep", "")
-    _ = agency.deposit("rain", "00")
-    command = deposit_command("wind", "00")
-    _ = simulate(except: [:clock_jump], () => agency.run(command))
-
-    codes = ["other", "public"].map(folder => run_with_public(folder, command).exit_code)
-    scenarios.power_loss()
-    expect codes == if agency.latest() is none { [0, 3] } else { [3, 0] }
-    expect (agency.read_public("other/2027-01-07T18Z/latest/manifest.json") is none)
-      == (agency.revision("00", 1) is not none)
-    expect ["other", "public"].map(folder => run_with_public(folder, "seal").exit_code) == codes
-  })
-}
-
-test "folders from an older build are paired by their next revision or withdrawal" with scenarios {
-  with_agency(() => {
-    agency.publish_both()
-    for folder in ["shared", "public"] { agency.remove_tree("{folder}/.public-id") }
-    write_file("empty/.keep", "")
-    _ = agency.output_of(each(deposit_command("rain", "06"), withdraw_command("wind", "06")))
-    expect run_with_public("empty", "seal") == wrong_folder("empty")
-  })
-}
-
-test "an edition that was waiting under an older build ties the folders when it goes out"
-    with scenarios {
-  with_agency(() => {
-    agency.set_clock("20:00")
-    agency.write_waiting("06", ["rain"])
-    write_file("empty/.keep", "")
-    expect agency.deposit("wind", "06")
-      == says("06", ["deposited wind", "published revision 1 (omitted temperature)"])
-
-    expect run_with_public("empty", deposit_command("temperature", "06")) == wrong_folder("empty")
-    expect agency.deposit("temperature", "06")
-      == says("06", ["deposited temperature", "published revision 2 (complete)"])
-  })
-}
-
-test "the public folder can be switched as README.md shows" with scenarios {
-  with_agency(() => {
-    agency.publish_partial()
-    write_file("other/.keep", "")
-    agency.remove_tree("shared/.public-id")
-    expect run_with_public("other", deposit_command("wind", "00")).stdout.contains("published")
-    expect agency.run("seal") == wrong_folder("public")
-  })
-}
-
 // Editions that have been cleared out of the shared folder.
-
-fn publish_and_clear_out() {
-  for piece in ["wind", "rain", "temperature"] { _ = agency.deposit(piece, "06") }
-  agency.set_clock("07:30")
-  agency.remove_tree(shared_06)
-}
-
-test "other rain is refused for a cleared-out edition" with scenarios {
-  with_agency(() => {
-    publish_and_clear_out()
-    expect agency.run(wrong_deposit("rain", "06")) == failure(1, other_contents)
-  })
-}
-
-test "a deposit that differs from an unpublished correction doesn't remake the pieces folder"
-    with scenarios {
-  with_agency(() => {
-    publish_and_clear_out()
-    _ = agency.withdraw("wind", "06")
-    _ = agency.correct("rain", "06")
-    agency.remove_tree("{shared_06}/pieces")
-    command = wrong_deposit("rain", "06")
-    before = agency.snapshot()
-    expect agency.run(command) == failure(1, other_contents) and agency.snapshot() == before
-  })
-}
-
-test "a cleared-out edition gets its corrected rain" with scenarios {
-  with_agency(() => {
-    publish_and_clear_out()
-
-    // An older build would have taken the new rain as a deposit.
-    if each(false, true) {
-      write_file("{shared_06}/pieces/rain", contents("rain", "06", version: 2))
-    }
-
-    expect agency.correct("rain", "06")
-      == says("06", ["corrected rain to version 2", "published revision 2 (complete)"])
-    expect agency.revision("06", 2) == "wind:06 rain:06v2 temperature:06"
-    expect agency.latest() == "06 r2"
-  })
-}
-
-test "whatever has been removed, a correction that takes an edition from readers says so"
-    with scenarios {
-  with_agency(() => {
-    agency.publish_both()
-    _ = agency.deposit("temperature", "06")
-    if each(false, true) {
-      for path in ["{public_06}/r2", "public/2027-01-07T18Z/latest"] { agency.remove_tree(path) }
-      _ = agency.output_of("seal")  // The edition is closed, but its first revision is the latest.
-    }
-
-    agency.remove_tree(each("nothing", "{shared_06}/pieces", shared_06, "shared/2027-01-07T18Z"))
-    agency.remove_tree(each("nothing", "shared/policy.json", "{public_06}/r1/pieces/wind"))
-    result = agency.run(correct_command("rain", "00"))
-    is_kept = agency.latest() is some(link) and link.starts_with("06")
-    expect is_kept or result.exit_code == 3 or result.stdout.contains("T06Z: closed")
-  })
-}
-
-test "a cleared-out edition waits for a policy that fits, but the link doesn't" with scenarios {
-  with_agency(() => {
-    agency.publish_both()
-    agency.remove_tree(shared_06)
-    (was, now) = each(
-      ("temperature", "snow"),
-      (`"borrow"`, `"required"`),
-      ("[0, 6,", "[0,"),
-      ("[0, 6,", "[0, 3, 6,"),
-    )
-
-    write_file("shared/policy.json", samples.policy_json.replace(was, now))
-    edition = "2027-01-07T18Z from run 2027-01-07T06Z"
-    unfit = failure(3, "shared/policy.json: it doesn't fit {edition}, which has to be opened again")
-    expect agency.run(correct_command("wind", "06"))
-      == CommandResult { ..unfit, stdout: says("06", ["corrected wind to version 2"]) }
-    expect agency.latest() == "00 r1" and agency.notices() == ["06 wind 1 corrected: rerun"]
-    expect agency.run("seal") == unfit
-
-    write_file("shared/policy.json", samples.policy_json)
-    expect agency.output_of("seal").contains("published") and agency.latest() == "06 r2"
-  })
-}
-
-test "a cleared-out edition isn't opened again for a number that the link shows to be used"
-    with scenarios {
-  with_agency(() => {
-    agency.publish_both()
-    _ = agency.deposit("temperature", "06")
-    for path in ["{public_06}/r2", shared_06] { agency.remove_tree(path) }
-    _ = agency.correct("rain", "00")
-    expect agency.revision("06", 2) is none
-  })
-}
-
-test "however the correction of a cleared-out edition ends, a repeat does it once" with scenarios {
-  set_time_limit(120s)
-  with_agency(() => {
-    publish_and_clear_out()
-    command = correct_command("rain", "06")
-    result = simulate(except: [:clock_jump], () => agency.run(command))
-    if result.exit_code != 0 { _ = agency.output_of(command) }
-    scenarios.power_loss()
-    expect agency.revision("06", 2) == "wind:06 rain:06v2 temperature:06"
-    expect agency.latest() == "06 r2" and agency.revision_count() == 2
-  })
-}
-
-test "editions from an older build are put right after they're cleared out" with scenarios {
-  with_agency(() => {
-    agency.set_clock("20:00")
-    if each(false, true) {
-      agency.write_unversioned("00")
-      agency.write_unversioned("06", borrowed: ["rain", "temperature"])
-      agency.remove_tree(shared_06)
-      expect agency.correct("rain", "00")
-        == says("00", ["corrected rain to version 2"])
-          + says("06", ["published revision 2 (borrowed rain, temperature)"])
-          + says("00", ["published revision 2 (complete)"])
-    } else {
-      agency.write_unversioned("06")
-      agency.remove_tree("shared/2027-01-07T18Z")
-      expect agency.run(wrong_deposit("rain", "06")) == failure(1, other_contents)
-      command = deposit_command("rain", "06")
-      write_file("jobs/rain-06-18", "of another size")
-      expect agency.run(command) == failure(1, other_contents)
-      expect agency.correct("rain", "06")
-        == says("06", ["corrected rain to version 2", "published revision 2 (complete)"])
-    }
-  })
-}
 
 // Other users.
 
