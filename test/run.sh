@@ -30,6 +30,19 @@ check_latest() {
   check_revision "public/$1/latest"
 }
 
+# Usage: kill_repeatedly DELAYS CHECK ARGUMENT...
+# Starts the program once for each delay, kills it after that many seconds, and then runs CHECK.
+kill_repeatedly() {
+  delays=$1 check=$2
+  shift 2
+  for delay in $delays; do
+    code=0
+    timeout -s KILL "$delay" "$PROGRAM" --shared shared --public public "$@" > /dev/null || code=$?
+    [ $code = 0 ] || [ $code = 137 ] || fail "$1 exited with $code"
+    $check
+  done
+}
+
 # Before the deadline, two runs' producers and a seal all race. Each edition is published once.
 set_deadline 100000000
 for piece in wind rain temperature; do echo "$piece" > "$piece"; done
@@ -55,13 +68,9 @@ hour=2020-02-01T18Z
 edition=public/$hour/run-2020-02-01T06Z
 head -c 200000000 /dev/urandom > large
 lastpiece deposit --run 2020-02-01T00Z --for $hour rain large > /dev/null
-for delay in 0.02 0.05 0.1 0.2 0.4 0.8; do
-  code=0
-  timeout -s KILL $delay "$PROGRAM" --shared shared --public public \
-    deposit --run 2020-02-01T06Z --for $hour wind large > /dev/null || code=$?
-  [ $code = 0 ] || [ $code = 137 ] || fail "a deposit exited with $code"
-  if [ -e $edition/r1 ]; then check_revision $edition/r1; fi
-done
+check_first_revision() { if [ -e $edition/r1 ]; then check_revision $edition/r1; fi; }
+kill_repeatedly "0.02 0.05 0.1 0.2 0.4 0.8" check_first_revision \
+  deposit --run 2020-02-01T06Z --for $hour wind large
 
 lastpiece deposit --run 2020-02-01T06Z --for $hour wind large > /dev/null
 check_latest $hour run-2020-02-01T06Z/r1
@@ -91,12 +100,7 @@ exec 9<&-
 # A large correction takes effect once, despite kills.
 echo more >> large
 amend="--run 2020-02-01T06Z --for $hour --reason rerun"
-for delay in 0.02 0.05 0.1 0.2 0.4 0.8; do
-  code=0
-  timeout -s KILL $delay "$PROGRAM" --shared shared --public public \
-    correct $amend wind large > /dev/null || code=$?
-  [ $code = 0 ] || [ $code = 137 ] || fail "a correction exited with $code"
-done
+kill_repeatedly "0.02 0.05 0.1 0.2 0.4 0.8" true correct $amend wind large
 
 lastpiece correct $amend wind large > /dev/null
 check_latest $hour run-2020-02-01T06Z/r3
@@ -133,12 +137,7 @@ check_latest $hour run-2020-02-02T06Z/r1
 hour=2020-02-01T18Z
 for _ in $(seq 30); do lastpiece seal --for $hour; done > sealed &
 sealer=$!
-for delay in 0.002 0.005 0.01 0.02 0.05; do
-  code=0
-  timeout -s KILL $delay "$PROGRAM" --shared shared --public public \
-    retire --for $hour > /dev/null || code=$?
-  [ $code = 0 ] || [ $code = 137 ] || fail "a retirement exited with $code"
-done
+kill_repeatedly "0.002 0.005 0.01 0.02 0.05" true retire --for $hour
 
 [ "$(lastpiece retire --for $hour)" = "$hour: retired" ] || fail "$hour wasn't retired"
 wait $sealer
