@@ -346,6 +346,11 @@ pub fn details_below(folder: Str) -> Map<Text, Metadata> {
   })
 }
 
+// Returns all that either folder has of 18Z, even under a hidden name.
+pub fn remains() -> List<Text> {
+  details_below(".").keys().filter(path => path.contains("2027-01-07T18Z"))
+}
+
 pub fn revision_count() -> Int {
   main_host().edit_disk(disk => disk.files.count((path, _) => {
     path.starts_with("public/") and path.ends_with("/manifest.json")

@@ -73,6 +73,20 @@ test "a file that changes while its deposit waits for the lock isn't taken" with
   })
 }
 
+test "if another file is renamed over it while a deposit waits, the original bytes are taken"
+    with scenarios {
+  with_agency(() => {
+    holder = agency.try_lock()
+    waiting = scenarios.start_command(full_command(deposit_command("wind", "06")))
+    expect waiting.wait_for_exit(2s) is none
+    write_file("jobs/newer", "other wind")
+    agency.rename("jobs/newer", "jobs/wind-06-18")
+    _ = take holder
+    expect waiting.wait_for_exit(2s) == 0
+    expect read_file("{shared_06}/pieces/wind") == contents("wind", "06")
+  })
+}
+
 test "of two different files for one piece, just one is taken" with scenarios {
   with_agency(() => {
     command = full_command(deposit_command("wind", "06"))

@@ -3,11 +3,6 @@ import server/scenarios { CommandResult }
 import ../agency
 import ../main { with_agency }
 
-// Returns all that either folder has of 18Z, even under a hidden name.
-fn remains() -> List<Text> {
-  agency.details_below(".").keys().filter(path => path.contains("2027-01-07T18Z"))
-}
-
 // Leaves a suspended edition, a published one and a closed one, and nothing that's due.
 fn finish_forecast_time() {
   agency.set_clock("13:30")
@@ -54,13 +49,14 @@ test "however a retirement ends, nothing is published, and a repeat finishes it"
     check_whole_or_retired()
 
     if not is_done {
-      is_refused = not has_policy and remains() == []  // The shared folder is now an empty one.
+      // The shared folder is now an empty one.
+      is_refused = not has_policy and agency.remains() == []
       expect agency.retire() == not is_refused
       if is_refused { return }
     }
 
     scenarios.power_loss()
-    expect remains() == []
+    expect agency.remains() == []
   })
 }
 
@@ -81,6 +77,6 @@ test "at any step of a retirement or a seal, the other can run, and nothing is p
     )
 
     if met is none { expect agency.retire() }
-    expect remains() == []
+    expect agency.remains() == []
   })
 }
