@@ -81,6 +81,9 @@ pub fn Desk.take_turn_unless_retired(self, forecast_time: Hour, wait: Duration) 
   }
 
   claim if succeeds and result is some(held) { held.forecast_time == forecast_time }
+  claim if succeeds and result is none {
+    Shelf.take_turn_unless_retired(_, forecast_time) returned none
+  }
 
   turn = @shelf.take_turn_unless_retired(forecast_time, wait)
   @check_pair()

@@ -195,9 +195,7 @@ pub fn Shelf.open_piece(self, deposit: Deposit) -> io.File {
 }
 
 pub fn Shelf.take_turn(self, forecast_time: Hour, wait: Duration) -> Turn {
-  claim if succeeds {
-    result.forecast_time == forecast_time and Shelf.lock returned _
-  }
+  claim if succeeds { holds_lock(result, forecast_time) }
 
   @root.make_folders("{forecast_time}")
   @lock(forecast_time, wait)
@@ -206,6 +204,11 @@ pub fn Shelf.take_turn(self, forecast_time: Hour, wait: Duration) -> Turn {
 // Returns none if the forecast time isn't here, even if it went during the wait. Making its folder
 // again would undo a retirement.
 pub fn Shelf.take_turn_unless_retired(self, forecast_time: Hour, wait: Duration) -> Turn? {
+  claim if succeeds and result is some(turn) { holds_lock(turn, forecast_time) }
+  claim if succeeds and result is none {
+    last io.Folder.exists(_, "{forecast_time}") returned false
+  }
+
   @lock(forecast_time, wait) catch e {
     if @root.exists("{forecast_time}") { fail e }
     return none
@@ -213,12 +216,7 @@ pub fn Shelf.take_turn_unless_retired(self, forecast_time: Hour, wait: Duration)
 }
 
 fn Shelf.lock(self, forecast_time: Hour, wait: Duration) -> Turn {
-  claim if succeeds {
-    result.forecast_time == forecast_time
-      and io.Folder.open_to_write(_, "{forecast_time}/.lock") returned _
-      and last io.File.lock(locked, _, false) returned _
-      and locked.name == result.lock.name
-  }
+  claim if succeeds { holds_lock(result, forecast_time) }
 
   // On NFS, a lock on the folder itself might not keep out other machines.
   path = "{forecast_time}/.lock"
@@ -425,4 +423,14 @@ spec fn was_gathered(edition: Edition, notices: [Notice], deposits: [Deposit]) -
   any Shelf.in_force(_, asked, heeded) returned found {
     asked == edition and heeded == notices and every deposit in found { deposits.has(deposit) }
   }
+}
+
+// Whether the turn holds this forecast time's lock file, by the very handle that was locked.
+spec fn holds_lock(turn: Turn, forecast_time: Hour) -> Bool {
+  turn.forecast_time == forecast_time
+    and last io.File.lock(locked, _, false) returned _
+    and identical(locked, turn.lock)
+    and any io.Folder.open_to_write(_, path) returned opened {
+      path == "{forecast_time}/.lock" and identical(opened, turn.lock)
+    }
 }
