@@ -6,7 +6,7 @@
 //     FORECAST_TIME/notices.json
 //     FORECAST_TIME/run-RUN/rNUMBER/manifest.json
 //     FORECAST_TIME/run-RUN/rNUMBER/pieces/NAME
-part public/drafts
+part public/drafts, public/link, public/notices
 
 import codec
 import file_details
@@ -111,32 +111,6 @@ fn checksum(file: io.File) -> Text {
 // A revision can be there without being durable, if its publisher was killed just after the rename.
 pub fn Public.make_durable(self, edition: Edition) { @root.sync(edition_folder(edition)) }
 
-// Returns the notices that readers have been given.
-pub fn Public.notices(self, forecast_time: Hour) -> List<Notice> {
-  layout.notices_in(@root, forecast_time) catch io.Error { reason: :is_folder | :not_folder, .. } {
-    []
-  }
-}
-
-// Brings the readers' copy of the notices up to date.
-pub fn Public.post_notices(self, turn: Turn, notices: [Notice]) {
-  claim before io.Folder.save(_, to, saved) {
-    to == "{turn.forecast_time}/notices.json"
-      and last versioning.encode(notices) returned encoded
-      and saved == encoded.bytes
-  }
-
-  if notices.is_empty() { return }
-  (path, text) = (notices_path(turn.forecast_time), versioning.encode(notices))
-  @root.make_folders("{turn.forecast_time}")
-  posted = @root.read(path) catch io.Error { reason: :missing, .. } { [] }
-  if posted == text.bytes {
-    @root.sync("{turn.forecast_time}")  // Whoever saved them may have been killed before this.
-  } else {
-    @root.save(path, text)
-  }
-}
-
 // Returns the number of the edition's last revision, unless that holds a bad version.
 fn Public.last_sound_number(self, edition: Edition, notices: [Notice]) -> RevisionNumber? {
   claim if succeeds {
@@ -228,134 +202,6 @@ pub fn Public.own_manifest(self, edition: Edition, number: RevisionNumber) -> Ma
   listed
 }
 
-// Moves the latest link forward, to the newest edition whose last revision holds no bad version. It
-// goes by what's in the folder, so it also finishes the work of an invocation that was killed.
-pub fn Public.advance_latest(self, turn: Turn, notices: [Notice]) {
-  claim before Public.last_sound_number(_, _, heeded) { heeded == notices }
-
-  // Here the link only moves to something newer than what it was just seen to lead to.
-  claim before Public.point_latest(_, forecast_time, next) {
-    last Public.latest(_, forecast_time) returned current
-      and if current is some(was) { latest.is_newer(next, was) }
-  }
-
-  // It's moved to the successor, if there is one, and to nothing but a revision that was found
-  // here.
-  claim if succeeds {
-    last latest.successor returned chosen
-      and if chosen is some(address) {
-        Public.point_latest(_, turn.forecast_time, address) returned _
-      }
-  }
-
-  claim before Public.point_latest(_, forecast_time, next) {
-    forecast_time == turn.forecast_time and was_found(forecast_time, next)
-  }
-
-  // No run is overlooked, unless a newer one is published.
-  claim before latest.successor(current, candidates) {
-    last Public.latest(_, turn.forecast_time) returned seen
-      and seen == current
-      and last layout.editions_in(_, turn.forecast_time) returned listed
-      and (every edition in listed { Public.last_sound_number(_, edition) called })
-      and has_all_found(candidates)
-      and every Public.last_sound_number(_, unread) failed _ {
-        any address in candidates { address.run.number > unread.run.number }
-      }
-  }
-
-  var published = List<Address>()
-  for edition in layout.editions_in(@root, turn.forecast_time) {
-    invariant every address in published { was_found(turn.forecast_time, address) }
-
-    found = @last_sound_number(edition, notices) catch e {
-      // Whatever an older run has published, it isn't the latest.
-      if not published.any(address => address.run > edition.run) { fail e }
-      none
-    }
-
-    if found is some(number) { published.push(Address { run: edition.run, number }) }
-  }
-
-  next = latest.successor(@latest(turn.forecast_time), published)
-  if next is some(address) { @point_latest(turn.forecast_time, address) }
-
-  // Even if the link was right, whoever moved it may have been killed before that was durable.
-  @root.sync("{turn.forecast_time}")
-}
-
-// Takes the latest link off a bad version. That can't wait for an edition that's unreadable, so
-// this passes over one, and leaves it for `advance_latest` to report.
-pub fn Public.retreat_latest(self, turn: Turn, notices: [Notice]) {
-  claim before Public.last_sound_number(_, _, heeded) { heeded == notices }
-  claim before Public.point_latest(_, forecast_time, next) {
-    forecast_time == turn.forecast_time and was_found(forecast_time, next)
-  }
-
-  claim if succeeds {
-    Public.point_latest returned _ or io.Folder.remove(_, "{turn.forecast_time}/latest") returned _
-  }
-
-  if @newest_sound(turn.forecast_time, notices) is some(address) {
-    @point_latest(turn.forecast_time, address)
-  } else {
-    @root.remove("{turn.forecast_time}/latest", durable: false)
-  }
-
-  @root.sync("{turn.forecast_time}")
-}
-
-fn Public.newest_sound(self, forecast_time: Hour, notices: [Notice]) -> Address? {
-  for edition in layout.editions_in(@root, forecast_time) {
-    found = @last_sound_number(edition, notices) catch _ { continue }
-    number = found else continue
-    @open_up_edition(edition) catch _ { continue }
-    return Address { run: edition.run, number }
-  }
-
-  none
-}
-
-pub fn Public.latest(self, forecast_time: Hour) -> Address? {
-  link = "{forecast_time}/latest"
-  target = file_details.link_target_in(@root, link) catch io.Error { reason: :missing, .. } {
-    return none
-  }
-
-  latest.parse(target.utf8_lossy()) else fail bad_file(@root, link, "it doesn't lead to a revision")
-}
-
-// A new link is renamed over the old one, so readers never find it missing.
-fn Public.point_latest(self, forecast_time: Hour, address: Address) {
-  claim if succeeds { io.Folder.rename returned _ }
-  claim before io.Folder.rename(_, from, to) {
-    to == "{forecast_time}/latest"
-      and last file_details.make_symlink_below(_, from, target) returned _
-      and target == "run-{address.run}/r{address.number}"
-  }
-
-  // The link wouldn't come back from a stray, so a folder's name isn't enough to move it.
-  claim before io.Folder.rename {
-    folder = "{forecast_time}/run-{address.run}/r{address.number}"
-    last Public.read_manifest(_, "{folder}/manifest.json") returned found
-      and found.forecast_time == forecast_time
-      and found.run == address.run
-      and found.revision == address.number
-  }
-
-  edition = Edition { forecast_time, run: address.run }
-  _ = @own_manifest(edition, address.number)
-  @open_up_edition(edition)
-
-  // The link mustn't outlast its revision in a power cut.
-  @make_durable(edition)
-
-  draft = "{forecast_time}/.latest"
-  @root.remove(draft, durable: false)
-  file_details.make_symlink_below(@root, draft, "{address}")
-  @root.rename(draft, "{forecast_time}/latest", durable: false)
-}
-
 pub fn Public.retire(self, forecast_time: Hour) {
   if @root.exists("{forecast_time}") { layout.set_aside(@root, forecast_time) }
   @root.sync()  // Or a power cut could bring back part of it.
@@ -367,17 +213,3 @@ fn revision_folder(edition: Edition, number: RevisionNumber) -> Text {
 }
 
 fn manifest_path(folder: Str) -> Text { "{folder}/manifest.json" }
-
-spec fn was_found(forecast_time: Hour, address: Address) -> Bool {
-  any Public.last_sound_number(_, edition) returned highest {
-    edition.forecast_time == forecast_time
-      and edition.run == address.run
-      and highest == address.number
-  }
-}
-
-spec fn has_all_found(addresses: [Address]) -> Bool {
-  every Public.last_sound_number(_, edition) returned highest {
-    if highest is some(number) { addresses.has(Address { run: edition.run, number }) }
-  }
-}
