@@ -38,8 +38,10 @@ pub fn deposit(desk: Desk, piece: Deposit, file: Path, wait: Duration, edit repo
   claim before settle_all(_, held, _, _) { held.forecast_time == piece.edition.forecast_time }
 
   // Nothing is saved for bytes that aren't those that readers have.
-  claim before Shelf.open_edition { last Public.has_other_bytes returned false }
-  claim before Shelf.put(_, _, stored) { last Public.has_other_bytes(_, stored) returned false }
+  claim before Shelf.open_edition { last Public.has_other_bytes_ignoring_damage returned false }
+  claim before Shelf.put(_, _, stored) {
+    last Public.has_other_bytes_ignoring_damage(_, stored) returned false
+  }
 
   // These are checked before anything is made, so that a refusal leaves nothing behind.
   _ = terms_for(desk, piece)
@@ -172,7 +174,7 @@ fn open_source(file: Path) -> (io.File, io.Stat) {
 // the shared folder doesn't.
 fn version_for(desk: Desk, piece: Deposit, source: io.File, notices: [Notice]) -> Deposit {
   current = piece.in_force(notices) else fail Refusal.withdrawn_piece
-  if desk.public.has_other_bytes(current, source) { fail Conflict {} }
+  if desk.public.has_other_bytes_ignoring_damage(current, source) { fail Conflict {} }
   current
 }
 

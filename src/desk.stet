@@ -131,7 +131,9 @@ pub fn Desk.notices(self, forecast_time: Hour) -> List<Notice> {
 
 // A piece may still be published after its file has been cleared out of the shared folder.
 pub fn Desk.was_deposited(self, piece: Deposit) -> Bool {
-  @shelf.has(piece) or piece.is_bad(@notices(piece.edition.forecast_time)) or @public.holds(piece)
+  @shelf.has(piece)
+    or piece.is_bad(@notices(piece.edition.forecast_time))
+    or @public.any_last_manifest_lists(piece)
 }
 
 // Whether these are the bytes in force, both in the shared folder and for readers.
@@ -139,17 +141,19 @@ pub fn Desk.has_bytes(self, piece: Deposit, source: io.File, notices: [Notice]) 
   claim if succeeds and result {
     piece.in_force(notices) is some(compared)
       and Shelf.has_bytes(_, compared) returned true
-      and Public.has_other_bytes(_, compared) returned false
+      and Public.has_other_bytes_ignoring_damage(_, compared) returned false
   }
 
   current = piece.in_force(notices) else return false
-  @shelf.has_bytes(current, source) and not @public.has_other_bytes(current, source)
+  @shelf.has_bytes(current, source) and not @public.has_other_bytes_ignoring_damage(current, source)
 }
 
 // Returns the terms that an edition would be opened on now. If it has been cleared out of the
 // shared folder, it keeps the waivers that its last revision shows.
 pub fn Desk.opening_terms(self, edition: Edition) -> Terms {
-  @shelf.policy().terms_for(edition, Clock.now()).waiving(@public.omissions(edition))
+  @shelf.policy()
+    .terms_for(edition, Clock.now())
+    .waiving(@public.omissions_ignoring_damage(edition))
 }
 
 // Returns them newest first. One that's been cleared out only matters if a version is bad.
@@ -196,7 +200,7 @@ pub fn Desk.terms_to_settle(self, turn: Turn, edition: Edition, notices: [Notice
 
 // Returns the manifest of a cleared-out edition's last revision, if that holds a bad version.
 fn Desk.manifest_to_replace(self, edition: Edition, notices: [Notice]) -> Manifest? {
-  listed = try @public.last_manifest(edition)
+  listed = try @public.last_manifest_ignoring_damage(edition)
   if not listed.holds_bad(notices) { return none }
 
   // The receipt is gone, but the link may show that the next number was used, by a removed

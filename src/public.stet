@@ -1,12 +1,12 @@
 // The public folder. Readers use it without any lock, so each change appears by one rename. This
-// file reads what's been published, and its parts make the changes.
+// file has what its parts share, which is finding a revision and reading its manifest.
 //
 //     .public-id
 //     FORECAST_TIME/latest -> run-RUN/rNUMBER
 //     FORECAST_TIME/notices.json
 //     FORECAST_TIME/run-RUN/rNUMBER/manifest.json
 //     FORECAST_TIME/run-RUN/rNUMBER/pieces/NAME
-part public/drafts, public/link, public/notices
+part public/drafts, public/last_revision, public/link, public/notices
 
 import codec
 import file_details
@@ -26,6 +26,62 @@ import ./versioning { Deposit, Notice }
 pub type Public { root: io.Folder }
 
 pub fn Public.open(path: Path) -> Public { Public { root: io.Folder.open_to_edit(path) } }
+
+pub fn Public.editions(self, forecast_time: Hour) -> List<Edition> {
+  layout.editions_in(@root, forecast_time)
+}
+
+pub fn Public.has_revision(self, edition: Edition, number: RevisionNumber) -> Bool {
+  @root.exists(revision_folder(edition, number))
+}
+
+// Reads a revision's manifest, and fails unless that names the revision.
+pub fn Public.own_manifest(self, edition: Edition, number: RevisionNumber) -> Manifest {
+  claim if succeeds {
+    folder = "{edition.forecast_time}/run-{edition.run}/r{number}"
+    last Public.read_manifest(_, "{folder}/manifest.json") returned found
+      and found == result
+      and result.forecast_time == edition.forecast_time
+      and result.run == edition.run
+      and result.revision == number
+  }
+
+  path = manifest_path(revision_folder(edition, number))
+  listed = @read_manifest(path)
+  if listed.edition() != edition or listed.revision != number {
+    fail bad_file(@root, path, "it's for another revision")
+  }
+
+  listed
+}
+
+fn Public.read_revision(
+  self,
+  folder: Str,
+  terms: Terms,
+  number: RevisionNumber,
+) -> (Revision, Manifest) {
+  claim if succeeds {
+    (found, its_manifest) = result
+    found.terms == terms and found.number == number and its_manifest.describes(found)
+  }
+
+  path = manifest_path(folder)
+  listed = @read_manifest(path)
+  if listed.to_revision(terms) is some(revision) and revision.number == number {
+    return (revision, listed)
+  }
+
+  fail bad_file(@root, path, "it doesn't fit the edition's terms")
+}
+
+fn Public.read_manifest(self, path: Str) -> Manifest {
+  text = @root.read(path)
+  json.decode_saved<Manifest>(text) catch e { fail bad_file(@root, path, "{e}") }
+}
+
+// A revision can be there without being durable, if its publisher was killed just after the rename.
+pub fn Public.make_durable(self, edition: Edition) { @root.sync(edition_folder(edition)) }
 
 pub fn Public.check_id(self, expected: [u8]) {
   claim if succeeds {
@@ -54,152 +110,10 @@ pub fn Public.open_up_edition(self, edition: Edition) {
   if highest is some(number) { access.open_up_tree(@root, revision_folder(edition, number)) }
 }
 
-// Returns the edition's last revision, or none if it has none.
-pub fn Public.last_revision(self, terms: Terms) -> Revision? {
-  claim if succeeds and result is some(found) { found.terms == terms }
-  claim if succeeds {
-    last Public.last_number(_, terms.edition) returned highest and highest == result?.number
-  }
-
-  number = try @last_number(terms.edition)
-  @read_revision(revision_folder(terms.edition, number), terms, number).0
-}
-
-fn Public.read_revision(
-  self,
-  folder: Str,
-  terms: Terms,
-  number: RevisionNumber,
-) -> (Revision, Manifest) {
-  claim if succeeds {
-    (found, its_manifest) = result
-    found.terms == terms and found.number == number and its_manifest.describes(found)
-  }
-
-  path = manifest_path(folder)
-  listed = @read_manifest(path)
-  if listed.to_revision(terms) is some(revision) and revision.number == number {
-    return (revision, listed)
-  }
-
-  fail bad_file(@root, path, "it doesn't fit the edition's terms")
-}
-
-fn Public.read_manifest(self, path: Str) -> Manifest {
-  text = @root.read(path)
-  json.decode_saved<Manifest>(text) catch e { fail bad_file(@root, path, "{e}") }
-}
-
-fn Public.last_number(self, edition: Edition) -> RevisionNumber? {
-  claim if succeeds {
-    last layout.names_in(_, "{edition.forecast_time}/run-{edition.run}") returned names
-      and (result is none or any name in names { latest.parse_number(name) == result })
-      and every name in names { (latest.parse_number(name) else 0) <= (result else 0) }
-  }
-
-  layout.names_in(@root, edition_folder(edition))
-    .filter_map(name => latest.parse_number(name))
-    .max()
-}
-
 fn checksum(file: io.File) -> Text {
   var hash = sha256.Sha256.new()
   file.read_with(chunk => hash.add(chunk))
   codec.hex(hash.digest())
-}
-
-// A revision can be there without being durable, if its publisher was killed just after the rename.
-pub fn Public.make_durable(self, edition: Edition) { @root.sync(edition_folder(edition)) }
-
-// Returns the number of the edition's last revision, unless that holds a bad version.
-fn Public.last_sound_number(self, edition: Edition, notices: [Notice]) -> RevisionNumber? {
-  claim if succeeds {
-    last Public.last_number(_, edition) returned highest
-      and if highest is some(found) and not notices.is_empty() {
-        last Public.own_manifest(_, edition, found) returned listed
-          and if listed.lists_bad(notices) { result is none } else { result == found }
-      } else {
-        result == highest
-      }
-  }
-
-  number = try @last_number(edition)
-  if notices.is_empty() { return number }
-  if @own_manifest(edition, number).holds_bad(notices) { none } else { number }
-}
-
-// Whether any edition's last revision has this deposit.
-pub fn Public.holds(self, deposit: Deposit) -> Bool {
-  for edition in layout.editions_in(@root, deposit.edition.forecast_time) {
-    if edition.run < deposit.edition.run { continue }
-    number = @last_number(edition) else continue
-    if @own_manifest(edition, number).file_of(deposit) is not none { return true }
-  }
-
-  false
-}
-
-// Whether any edition's last revision has this deposit, with bytes that aren't those of `source`.
-pub fn Public.has_other_bytes(self, deposit: Deposit, source: io.File) -> Bool {
-  var files = Set<File>()
-  for edition in @editions(deposit.edition.forecast_time) {
-    if edition.run < deposit.edition.run { continue }
-    listed = @last_manifest(edition) catch e {
-      if edition == deposit.edition { fail e }
-      continue  // Trouble with one edition doesn't hold up the others.
-    }
-
-    if listed?.file_of(deposit) is some(file) { files.add(file) }
-  }
-
-  for file in files {
-    if file.bytes != source.size() or file.sha256 != checksum(source) { return true }
-  }
-
-  false
-}
-
-// Returns the pieces that the edition's last revision goes without.
-pub fn Public.omissions(self, edition: Edition) -> List<PieceName> {
-  listed = @last_manifest(edition) else return []
-  listed.pieces.filter(entry => entry.status == :omitted).map(entry => entry.name)
-}
-
-// It's none for a stray or a damaged manifest too, so that one doesn't keep a piece out. That's
-// reported when its edition is settled.
-pub fn Public.last_manifest(self, edition: Edition) -> Manifest? {
-  @own_manifest(edition, try @last_number(edition)) catch e {
-    if e is BadFile(_) | io.Error { reason: :missing | :not_folder, .. } { return none }
-    fail e
-  }
-}
-
-pub fn Public.editions(self, forecast_time: Hour) -> List<Edition> {
-  layout.editions_in(@root, forecast_time)
-}
-
-pub fn Public.has_revision(self, edition: Edition, number: RevisionNumber) -> Bool {
-  @root.exists(revision_folder(edition, number))
-}
-
-// Reads a revision's manifest, and fails unless that names the revision.
-pub fn Public.own_manifest(self, edition: Edition, number: RevisionNumber) -> Manifest {
-  claim if succeeds {
-    folder = "{edition.forecast_time}/run-{edition.run}/r{number}"
-    last Public.read_manifest(_, "{folder}/manifest.json") returned found
-      and found == result
-      and result.forecast_time == edition.forecast_time
-      and result.run == edition.run
-      and result.revision == number
-  }
-
-  path = manifest_path(revision_folder(edition, number))
-  listed = @read_manifest(path)
-  if listed.edition() != edition or listed.revision != number {
-    fail bad_file(@root, path, "it's for another revision")
-  }
-
-  listed
 }
 
 pub fn Public.retire(self, forecast_time: Hour) {

@@ -13,7 +13,7 @@ pub fn Public.latest(self, forecast_time: Hour) -> Address? {
 // Moves the latest link forward, to the newest edition whose last revision holds no bad version. It
 // goes by what's in the folder, so it also finishes the work of an invocation that was killed.
 pub fn Public.advance_latest(self, turn: Turn, notices: [Notice]) {
-  claim before Public.last_sound_number(_, _, heeded) { heeded == notices }
+  claim before Public.last_number_unless_bad(_, _, heeded) { heeded == notices }
 
   // Here the link only moves to something newer than what it was just seen to lead to.
   claim before Public.point_latest(_, forecast_time, next) {
@@ -39,9 +39,9 @@ pub fn Public.advance_latest(self, turn: Turn, notices: [Notice]) {
     last Public.latest(_, turn.forecast_time) returned seen
       and seen == current
       and last layout.editions_in(_, turn.forecast_time) returned listed
-      and (every edition in listed { Public.last_sound_number(_, edition) called })
+      and (every edition in listed { Public.last_number_unless_bad(_, edition) called })
       and has_all_found(candidates)
-      and every Public.last_sound_number(_, unread) failed _ {
+      and every Public.last_number_unless_bad(_, unread) failed _ {
         any address in candidates { address.run.number > unread.run.number }
       }
   }
@@ -50,7 +50,7 @@ pub fn Public.advance_latest(self, turn: Turn, notices: [Notice]) {
   for edition in layout.editions_in(@root, turn.forecast_time) {
     invariant every address in published { was_found(turn.forecast_time, address) }
 
-    found = @last_sound_number(edition, notices) catch e {
+    found = @last_number_unless_bad(edition, notices) catch e {
       // Whatever an older run has published, it isn't the latest.
       if not published.any(address => address.run > edition.run) { fail e }
       none
@@ -69,7 +69,7 @@ pub fn Public.advance_latest(self, turn: Turn, notices: [Notice]) {
 // Takes the latest link off a bad version. That can't wait for an edition that's unreadable, so
 // this passes over one, and leaves it for `advance_latest` to report.
 pub fn Public.retreat_latest(self, turn: Turn, notices: [Notice]) {
-  claim before Public.last_sound_number(_, _, heeded) { heeded == notices }
+  claim before Public.last_number_unless_bad(_, _, heeded) { heeded == notices }
   claim before Public.point_latest(_, forecast_time, next) {
     forecast_time == turn.forecast_time and was_found(forecast_time, next)
   }
@@ -89,7 +89,7 @@ pub fn Public.retreat_latest(self, turn: Turn, notices: [Notice]) {
 
 fn Public.newest_sound(self, forecast_time: Hour, notices: [Notice]) -> Address? {
   for edition in layout.editions_in(@root, forecast_time) {
-    found = @last_sound_number(edition, notices) catch _ { continue }
+    found = @last_number_unless_bad(edition, notices) catch _ { continue }
     number = found else continue
     @open_up_edition(edition) catch _ { continue }
     return Address { run: edition.run, number }
@@ -130,7 +130,7 @@ fn Public.point_latest(self, forecast_time: Hour, address: Address) {
 }
 
 spec fn was_found(forecast_time: Hour, address: Address) -> Bool {
-  any Public.last_sound_number(_, edition) returned highest {
+  any Public.last_number_unless_bad(_, edition) returned highest {
     edition.forecast_time == forecast_time
       and edition.run == address.run
       and highest == address.number
@@ -138,7 +138,7 @@ spec fn was_found(forecast_time: Hour, address: Address) -> Bool {
 }
 
 spec fn has_all_found(addresses: [Address]) -> Bool {
-  every Public.last_sound_number(_, edition) returned highest {
+  every Public.last_number_unless_bad(_, edition) returned highest {
     if highest is some(number) { addresses.has(Address { run: edition.run, number }) }
   }
 }
