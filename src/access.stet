@@ -14,7 +14,7 @@ pub fn relax_umask() {
 
 // Fails if this folder has a default ACL that would lock readers out, since that overrides the
 // umask.
-pub fn check_new_files(root: io.Folder, folder: io.Folder) {
+pub fn check_default_acl(root: io.Folder, folder: io.Folder) {
   acl = match FileInfo.get_attribute(folder.handle, "system.posix_acl_default") {
     :ok(bytes) => bytes
     :failed(:missing | :unsupported) => return
@@ -59,32 +59,32 @@ fn needed_mode(top: Metadata, user: Int, group: Int) -> Int {
 }
 
 // An older build may have left things unreadable. A save keeps a file's mode, as a hard link does,
-// so these are opened up before anything is built on them. That needs no turn, so a name may
+// so these are made readable before anything is built on them. That needs no turn, so a name may
 // vanish.
 
-pub fn open_up_forecast_time(root: io.Folder, forecast_time: Hour) {
-  open_up_folder(root, "{forecast_time}")
-  _ = open_up(root, notices_path(forecast_time))
+pub fn make_forecast_time_readable(root: io.Folder, forecast_time: Hour) {
+  make_folder_readable(root, "{forecast_time}")
+  _ = make_readable(root, notices_path(forecast_time))
 }
 
 // This is for a folder that's going to get something new.
-pub fn open_up_folder(root: io.Folder, path: Str) {
-  if not open_up(root, path) { return }
+pub fn make_folder_readable(root: io.Folder, path: Str) {
+  if not make_readable(root, path) { return }
   folder = root.subfolder(path) catch io.Error { reason: :missing, .. } { return }
-  check_new_files(root, folder)
+  check_default_acl(root, folder)
 }
 
-pub fn open_up_tree(root: io.Folder, path: Str) {
-  if not open_up(root, path) { return }
+pub fn make_tree_readable(root: io.Folder, path: Str) {
+  if not make_readable(root, path) { return }
   for name in layout.names_in(root, path) {
     // A hidden file is one that's still being saved.
-    if not name.starts_with(".") { open_up_tree(root, "{path}/{name}") }
+    if not name.starts_with(".") { make_tree_readable(root, "{path}/{name}") }
   }
 }
 
 // Returns whether it's a folder that readers can now enter. What even its owner can't read was shut
 // on purpose, and is left so.
-fn open_up(root: io.Folder, path: Str) -> Bool {
+fn make_readable(root: io.Folder, path: Str) -> Bool {
   found = file_details.metadata_in(root, path) else return false
   if found.kind is not :file | :folder or (found.mode & 0o400) == 0 { return false }
 

@@ -38,7 +38,7 @@ pub fn deposit(desk: Desk, piece: Deposit, file: Path, wait: Duration, edit repo
   claim before settle_all(_, held, _, _) { held.forecast_time == piece.edition.forecast_time }
 
   // Nothing is saved for bytes that aren't those that readers have.
-  claim before Shelf.open_edition { last Public.has_other_bytes_ignoring_damage returned false }
+  claim before Shelf.start_edition { last Public.has_other_bytes_ignoring_damage returned false }
   claim before Shelf.put(_, _, stored) {
     last Public.has_other_bytes_ignoring_damage(_, stored) returned false
   }
@@ -52,7 +52,7 @@ pub fn deposit(desk: Desk, piece: Deposit, file: Path, wait: Duration, edit repo
 
   turn = desk.take_turn(piece.edition, wait)
   current = version_for(desk, piece, source, desk.durable_notices(turn))
-  desk.shelf.open_edition(turn, terms_for(desk, piece))
+  desk.shelf.start_edition(turn, terms_for(desk, piece))
   is_new = desk.shelf.put(turn, current, source, seen)
   report.say(piece.edition, "{if is_new { "deposited" } else { "already has" }} {piece.name}")
   settle_all(desk, turn, piece.edition, edit report)
@@ -155,7 +155,7 @@ pub fn waive(desk: Desk, edition: Edition, name: PieceName, wait: Duration, edit
 }
 
 fn rule_to_waive(shelf: Shelf, edition: Edition, name: PieceName) -> Rule {
-  terms = shelf.binding_terms(edition) else fail Refusal.unopened_edition
+  terms = shelf.binding_terms(edition) else fail Refusal.unstarted_edition
   terms.rule_to_waive(name)
 }
 
@@ -179,7 +179,7 @@ fn version_for(desk: Desk, piece: Deposit, source: io.File, notices: [Notice]) -
 }
 
 fn terms_for(desk: Desk, piece: Deposit) -> Terms {
-  terms = desk.shelf.binding_terms(piece.edition) else desk.opening_terms(piece.edition)
+  terms = desk.shelf.binding_terms(piece.edition) else desk.starting_terms(piece.edition)
   if not terms.has_piece(piece.name) { fail Refusal.unknown_piece }
   terms
 }
@@ -199,7 +199,7 @@ pub fn seal(desk: Desk, only: Hour?, wait: Duration, edit report: Report) {
   for forecast_time in forecast_times(desk.shelf, only) {
     report.attempt((edit notes) => {
       turn = desk.take_turn_unless_retired(forecast_time, wait) else return
-      desk.open_up_forecast_time(forecast_time)
+      desk.make_forecast_time_readable(forecast_time)
       settle_all(desk, turn, none, edit notes)
     })
   }
@@ -258,7 +258,7 @@ fn settle_all(
   edit report: Report,
   action: Action? = none,
 ) {
-  // Unless a problem is reported, every edition that's open or holds a bad version has been
+  // Unless a problem is reported, every edition that's started or holds a bad version has been
   // settled.
   claim if succeeds and report.problems.size == old report.problems.size {
     last Desk.editions_to_settle(_, turn.forecast_time) returned listed

@@ -67,8 +67,8 @@ pub fn Desk.take_turn(self, edition: Edition, wait: Duration) -> Turn {
   }
 
   // These come first, so that nothing is made if readers couldn't have it.
-  @open_up_forecast_time(edition.forecast_time)
-  @open_up_edition(edition)
+  @make_forecast_time_readable(edition.forecast_time)
+  @make_edition_readable(edition)
 
   turn = @shelf.take_turn(edition.forecast_time, wait)
   @check_pair()
@@ -95,14 +95,14 @@ pub fn Desk.check_new_files(self) {
   @public.check_new_files()
 }
 
-pub fn Desk.open_up_forecast_time(self, forecast_time: Hour) {
-  @shelf.open_up_forecast_time(forecast_time)
-  @public.open_up_forecast_time(forecast_time)
+pub fn Desk.make_forecast_time_readable(self, forecast_time: Hour) {
+  @shelf.make_forecast_time_readable(forecast_time)
+  @public.make_forecast_time_readable(forecast_time)
 }
 
-fn Desk.open_up_edition(self, edition: Edition) {
-  @shelf.open_up_edition(edition)
-  @public.open_up_edition(edition)
+fn Desk.make_edition_readable(self, edition: Edition) {
+  @shelf.make_edition_readable(edition)
+  @public.make_edition_readable(edition)
 }
 
 // Either copy may have been cleared out or restored from a backup, which mustn't revive anything
@@ -148,9 +148,9 @@ pub fn Desk.has_bytes(self, piece: Deposit, source: io.File, notices: [Notice]) 
   @shelf.has_bytes(current, source) and not @public.has_other_bytes_ignoring_damage(current, source)
 }
 
-// Returns the terms that an edition would be opened on now. If it has been cleared out of the
+// Returns the terms that an edition would be started on now. If it has been cleared out of the
 // shared folder, it keeps the waivers that its last revision shows.
-pub fn Desk.opening_terms(self, edition: Edition) -> Terms {
+pub fn Desk.starting_terms(self, edition: Edition) -> Terms {
   @shelf.policy()
     .terms_for(edition, Clock.now())
     .waiving(@public.omissions_ignoring_damage(edition))
@@ -168,10 +168,10 @@ pub fn Desk.editions_to_settle(self, forecast_time: Hour, notices: [Notice]) -> 
       and every edition in published { result.has(edition) }
   }
 
-  open = @shelf.editions(forecast_time)
-  if notices.is_empty() { return open }
-  cleared = @public.editions(forecast_time).filter(edition => not open.has(edition))
-  (open + cleared).sorted_by(edition => -edition.run.number)
+  started = @shelf.editions(forecast_time)
+  if notices.is_empty() { return started }
+  cleared = @public.editions(forecast_time).filter(edition => not started.has(edition))
+  (started + cleared).sorted_by(edition => -edition.run.number)
 }
 
 // Returns none if the edition's first deposit was cut short, or if it's been cleared out and can
@@ -181,18 +181,18 @@ pub fn Desk.terms_to_settle(self, turn: Turn, edition: Edition, notices: [Notice
     last Shelf.terms(_, edition) returned saved and saved == result
   }
 
-  // An edition is opened again just if it's found to need that.
-  claim before Desk.reopen {
+  // An edition is started again just if it's found to need that.
+  claim before Desk.restart {
     last Desk.manifest_to_replace(_, edition, notices) returned some(_)
   }
 
   claim if succeeds and result is none and not notices.is_empty() {
-    Desk.manifest_to_replace(_, edition, notices) returned none or Desk.reopen returned _
+    Desk.manifest_to_replace(_, edition, notices) returned none or Desk.restart returned _
   }
 
   if not notices.is_empty() {
     if @shelf.binding_terms(edition) is some(terms) { return terms }
-    if @manifest_to_replace(edition, notices) is some(listed) { @reopen(turn, listed) }
+    if @manifest_to_replace(edition, notices) is some(listed) { @restart(turn, listed) }
   }
 
   @shelf.terms(edition)
@@ -209,14 +209,14 @@ fn Desk.manifest_to_replace(self, edition: Edition, notices: [Notice]) -> Manife
   if link.run == edition.run and link.number > listed.revision { none } else { listed }
 }
 
-fn Desk.reopen(self, turn: Turn, listed: Manifest) {
+fn Desk.restart(self, turn: Turn, listed: Manifest) {
   // Terms that don't fit aren't kept, so it's enough to mend the policy.
-  claim before Shelf.open_edition(_, _, saved) { listed.to_revision(saved) is not none }
+  claim before Shelf.start_edition(_, _, saved) { listed.to_revision(saved) is not none }
 
   edition = listed.edition()
-  terms = @opening_terms(edition) catch Refusal(_) { fail @shelf.unfit_policy(edition) }
+  terms = @starting_terms(edition) catch Refusal(_) { fail @shelf.unfit_policy(edition) }
   if listed.to_revision(terms) is none { fail @shelf.unfit_policy(edition) }
-  @shelf.open_edition(turn, terms)
+  @shelf.start_edition(turn, terms)
 }
 
 // Returns the notices, having made sure that nothing that's built on them can outlast them.
@@ -355,7 +355,7 @@ pub fn Desk.settle(self, turn: Turn, terms: Terms) -> State {
   state = @state(terms)
   match state {
     :due(revision) | :sealed(revision) => {
-      @open_up_edition(terms.edition)
+      @make_edition_readable(terms.edition)
       if state is :due(_) {
         @shelf.make_waivers_durable(terms.edition)  // The manifest may not fit without them.
         @public.prepare(turn, revision, @shelf)
@@ -363,7 +363,7 @@ pub fn Desk.settle(self, turn: Turn, terms: Terms) -> State {
         @public.check_draft(revision)
       }
 
-      @public.open_up_draft(revision)
+      @public.make_draft_readable(revision)
       @pair()
 
       // Even if the receipt is there, its writer may have been killed before it was durable.

@@ -50,7 +50,7 @@ pub Edition is Shown {
 }
 
 // An edition keeps the terms that its first piece arrived under, so that a change of policy can't
-// reopen or relabel what's been published.
+// revise or relabel what's been published.
 pub data Terms { edition: Edition, previous_run: Hour?, deadline: Moment, pieces: Pieces }
   where is_earlier(previous_run, edition.run), "the previous run must be an earlier one"
 
@@ -69,7 +69,7 @@ pub table Refusal   | message: Str {
   empty_piece       | "the file is empty"
   never_deposited   | "that run never deposited that piece"
   withdrawn_piece   | "that piece is withdrawn, until `correct` gives it a new version"
-  unopened_edition  | "that edition has no deposit in the shared folder"
+  unstarted_edition | "that edition has no deposit in the shared folder"
   required_piece    | "that piece is required, so it can't be waived"
 }
 

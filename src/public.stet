@@ -97,17 +97,19 @@ pub fn Public.durable_id(self) -> List<u8> {
   layout.keep_id(@root, "{codec.hex(Random.bytes(16))}\n")
 }
 
-pub fn Public.check_new_files(self) { access.check_new_files(@root, @root) }
+pub fn Public.check_new_files(self) { access.check_default_acl(@root, @root) }
 
-pub fn Public.open_up_forecast_time(self, forecast_time: Hour) {
-  access.open_up_forecast_time(@root, forecast_time)
+pub fn Public.make_forecast_time_readable(self, forecast_time: Hour) {
+  access.make_forecast_time_readable(@root, forecast_time)
 }
 
 // This takes in the last revision, since the next one shares its files.
-pub fn Public.open_up_edition(self, edition: Edition) {
-  access.open_up_folder(@root, edition_folder(edition))
+pub fn Public.make_edition_readable(self, edition: Edition) {
+  access.make_folder_readable(@root, edition_folder(edition))
   highest = @last_number(edition) catch io.Error { reason: :not_folder, .. } { none }
-  if highest is some(number) { access.open_up_tree(@root, revision_folder(edition, number)) }
+  if highest is some(number) {
+    access.make_tree_readable(@root, revision_folder(edition, number))
+  }
 }
 
 fn checksum(file: io.File) -> Text {

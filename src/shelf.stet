@@ -46,15 +46,15 @@ pub fn Shelf.public_id(self) -> List<u8>? { layout.id_in(@root) }
 
 pub fn Shelf.keep_public_id(self, id: [u8]) { _ = layout.keep_id(@root, id) }
 
-pub fn Shelf.check_new_files(self) { access.check_new_files(@root, @root) }
+pub fn Shelf.check_new_files(self) { access.check_default_acl(@root, @root) }
 
-pub fn Shelf.open_up_forecast_time(self, forecast_time: Hour) {
-  access.open_up_forecast_time(@root, forecast_time)
+pub fn Shelf.make_forecast_time_readable(self, forecast_time: Hour) {
+  access.make_forecast_time_readable(@root, forecast_time)
 }
 
-pub fn Shelf.open_up_edition(self, edition: Edition) {
-  access.open_up_folder(@root, edition_folder(edition))
-  access.open_up_tree(@root, edition_folder(edition))
+pub fn Shelf.make_edition_readable(self, edition: Edition) {
+  access.make_folder_readable(@root, edition_folder(edition))
+  access.make_tree_readable(@root, edition_folder(edition))
 }
 
 pub fn Shelf.policy(self) -> Policy {
@@ -72,7 +72,7 @@ pub fn Shelf.editions(self, forecast_time: Hour) -> List<Edition> {
   layout.editions_in(@root, forecast_time)
 }
 
-// Returns the edition's terms, with its waivers applied, or none if it hasn't been opened.
+// Returns the edition's terms, with its waivers applied, or none if it hasn't been started.
 pub fn Shelf.terms(self, edition: Edition) -> Terms? {
   claim if succeeds and result is some(found) { found.edition == edition }
 
@@ -251,7 +251,7 @@ pub fn Shelf.binding_terms(self, edition: Edition) -> Terms? {
 }
 
 // Saves the edition's terms, unless it's bound by some.
-pub fn Shelf.open_edition(self, turn: Turn, terms: Terms) {
+pub fn Shelf.start_edition(self, turn: Turn, terms: Terms) {
   require turn.forecast_time == terms.edition.forecast_time
 
   claim before io.Folder.save(_, to) {

@@ -59,8 +59,8 @@ pub fn Public.check_draft(self, revision: Revision) {
   }
 }
 
-pub fn Public.open_up_draft(self, revision: Revision) {
-  access.open_up_tree(@root, draft_folder(revision.terms.edition, revision.number))
+pub fn Public.make_draft_readable(self, revision: Revision) {
+  access.make_tree_readable(@root, draft_folder(revision.terms.edition, revision.number))
 }
 
 // Gives the revision's draft its public name.

@@ -91,7 +91,7 @@ fn Public.newest_sound(self, forecast_time: Hour, notices: [Notice]) -> Address?
   for edition in layout.editions_in(@root, forecast_time) {
     found = @last_number_unless_bad(edition, notices) catch _ { continue }
     number = found else continue
-    @open_up_edition(edition) catch _ { continue }
+    @make_edition_readable(edition) catch _ { continue }
     return Address { run: edition.run, number }
   }
 
@@ -118,7 +118,7 @@ fn Public.point_latest(self, forecast_time: Hour, address: Address) {
 
   edition = Edition { forecast_time, run: address.run }
   _ = @own_manifest(edition, address.number)
-  @open_up_edition(edition)
+  @make_edition_readable(edition)
 
   // The link mustn't outlast its revision in a power cut.
   @make_durable(edition)

@@ -134,7 +134,7 @@ test "a damaged edition is reported, and doesn't hold up the others" with scenar
     _ = agency.deposit("rain", "00")
     _ = agency.deposit("wind", "06")
     damaged = "shared/2027-01-07T18Z/run-2027-01-07T12Z/terms.json"
-    write_file(damaged, read_file("{shared_06}/terms.json") else panic("it's open"))
+    write_file(damaged, read_file("{shared_06}/terms.json") else panic("it's started"))
     write_file("shared/2027-01-07T21Z/.lock/in-the-way", "")
 
     agency.set_clock("07:30")

@@ -84,13 +84,13 @@ test "a waiver that can't be granted changes nothing" with scenarios {
     changed = samples.policy_json.replace("required", "borrow").replace("temperature", "snow")
     write_file("shared/policy.json", changed)
     agency.set_clock("07:30")
-    unopened = "that edition has no deposit in the shared folder"
+    unstarted = "that edition has no deposit in the shared folder"
     (command, reason): (Text, Str) = each(
       (waive_command("wind", "06"), "that piece is required, so it can't be waived"),
       (waive_command("snow", "06"), "the edition has no piece of that name"),
-      (waive_command("rain", "00"), unopened),
-      (waive_command("rain", "12"), unopened),
-      (waive_command("rain", "06", "12"), unopened),
+      (waive_command("rain", "00"), unstarted),
+      (waive_command("rain", "12"), unstarted),
+      (waive_command("rain", "06", "12"), unstarted),
     )
 
     files = agency.all_files()
