@@ -14,7 +14,9 @@ pub fn relax_umask() {
 
 // Fails if this folder has a default ACL that would lock readers out, since that overrides the
 // umask.
-pub fn check_default_acl(root: io.Folder, folder: io.Folder) {
+pub fn check_default_acl(root: io.Folder) { check_default_acl_within(root, root) }
+
+fn check_default_acl_within(root: io.Folder, folder: io.Folder) {
   acl = match FileInfo.get_attribute(folder.handle, "system.posix_acl_default") {
     :ok(bytes) => bytes
     :failed(:missing | :unsupported) => return
@@ -71,7 +73,7 @@ pub fn make_forecast_time_readable(root: io.Folder, forecast_time: Hour) {
 pub fn make_folder_readable(root: io.Folder, path: Str) {
   if not make_readable(root, path) { return }
   folder = root.subfolder(path) catch io.Error { reason: :missing, .. } { return }
-  check_default_acl(root, folder)
+  check_default_acl_within(root, folder)
 }
 
 pub fn make_tree_readable(root: io.Folder, path: Str) {

@@ -198,8 +198,7 @@ pub fn seal(desk: Desk, only: Hour?, wait: Duration, edit report: Report) {
 
   for forecast_time in forecast_times(desk.shelf, only) {
     report.attempt((edit notes) => {
-      turn = desk.take_turn_unless_retired(forecast_time, wait) else return
-      desk.make_forecast_time_readable(forecast_time)
+      turn = desk.take_turn_to_seal(forecast_time, wait) else return
       settle_all(desk, turn, none, edit notes)
     })
   }
@@ -212,7 +211,7 @@ pub fn retire(desk: Desk, forecast_time: Hour, wait: Duration, edit report: Repo
   // `seal` goes by the shared folder, so that has to go first.
   claim before Public.retire { Shelf.set_aside returned _ }
 
-  desk.shelf.set_aside(desk.take_turn_unless_retired(forecast_time, wait))
+  desk.shelf.set_aside(desk.take_turn_to_retire(forecast_time, wait))
   desk.public.retire(forecast_time)
   desk.shelf.remove_retired(forecast_time)
   report.lines.push("{forecast_time}: retired")

@@ -4,6 +4,7 @@
 // published by renaming the draft. So after a crash, a sealed revision's draft is either there to
 // be renamed, or has been published. It's never made again.
 import io
+import ./access
 import ./hours { Hour }
 import ./layout { BadFile }
 import ./manifest { Manifest }
@@ -60,7 +61,8 @@ pub fn Desk.pair_if_published(self, turn: Turn) {
   if not @public.editions(turn.forecast_time).is_empty() { @pair() }
 }
 
-// The first publication may come during the wait, so the folders are checked again.
+// Takes a turn to change this edition. The first publication may come during the wait, so every
+// kind of turn checks the folders again.
 pub fn Desk.take_turn(self, edition: Edition, wait: Duration) -> Turn {
   claim if succeeds {
     after Shelf.lock returned _ { Desk.check_pair returned _ }
@@ -75,7 +77,19 @@ pub fn Desk.take_turn(self, edition: Edition, wait: Duration) -> Turn {
   turn
 }
 
-pub fn Desk.take_turn_unless_retired(self, forecast_time: Hour, wait: Duration) -> Turn? {
+// Returns none if the forecast time has been retired.
+pub fn Desk.take_turn_to_seal(self, forecast_time: Hour, wait: Duration) -> Turn? {
+  turn = try @take_turn_unless_retired(forecast_time, wait)
+  @make_forecast_time_readable(forecast_time)
+  turn
+}
+
+// This makes nothing readable, since nothing is going to be built on it.
+pub fn Desk.take_turn_to_retire(self, forecast_time: Hour, wait: Duration) -> Turn? {
+  @take_turn_unless_retired(forecast_time, wait)
+}
+
+fn Desk.take_turn_unless_retired(self, forecast_time: Hour, wait: Duration) -> Turn? {
   claim if succeeds {
     after Shelf.lock returned _ { Desk.check_pair returned _ }
   }
@@ -90,14 +104,9 @@ pub fn Desk.take_turn_unless_retired(self, forecast_time: Hour, wait: Duration) 
   turn
 }
 
-pub fn Desk.check_new_files(self) {
-  @shelf.check_new_files()
-  @public.check_new_files()
-}
-
 pub fn Desk.make_forecast_time_readable(self, forecast_time: Hour) {
-  @shelf.make_forecast_time_readable(forecast_time)
-  @public.make_forecast_time_readable(forecast_time)
+  access.make_forecast_time_readable(@shelf.root, forecast_time)
+  access.make_forecast_time_readable(@public.root, forecast_time)
 }
 
 fn Desk.make_edition_readable(self, edition: Edition) {

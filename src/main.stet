@@ -94,7 +94,10 @@ fn run(options: Options, edit report: Report) {
   if io.is_within(options.shared.path(), options.public.path()) { fail SharedInPublic {} }
   desk = Desk.open(options.shared.path(), options.public.path())
   access.relax_umask()
-  if options.command is not :status(_) | :retire(_) { desk.check_new_files() }
+  if options.command is not :status(_) | :retire(_) {
+    access.check_default_acl(desk.shelf.root)
+    access.check_default_acl(desk.public.root)
+  }
 
   wait = options.wait else forever
   match options.command {

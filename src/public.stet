@@ -23,7 +23,7 @@ import ./sealing { Revision, RevisionNumber }
 import ./shelf { Shelf, Turn, stored_in }
 import ./versioning { Deposit, Notice }
 
-pub type Public { root: io.Folder }
+pub type Public { pub readonly root: io.Folder }
 
 pub fn Public.open(path: Path) -> Public { Public { root: io.Folder.open_to_edit(path) } }
 
@@ -95,12 +95,6 @@ pub fn Public.check_id(self, expected: [u8]) {
 // Returns this folder's id, and first gives it one if it has none.
 pub fn Public.durable_id(self) -> List<u8> {
   layout.keep_id(@root, "{codec.hex(Random.bytes(16))}\n")
-}
-
-pub fn Public.check_new_files(self) { access.check_default_acl(@root, @root) }
-
-pub fn Public.make_forecast_time_readable(self, forecast_time: Hour) {
-  access.make_forecast_time_readable(@root, forecast_time)
 }
 
 // This takes in the last revision, since the next one shares its files.

@@ -21,7 +21,7 @@ import ./policy { Edition, PieceName, Policy, Terms }
 import ./sealing { RevisionNumber }
 import ./versioning { Deposit, Notice, Reason, is_condemned }
 
-pub type Shelf { root: io.Folder }
+pub type Shelf { pub readonly root: io.Folder }
 
 // The sole right to change one forecast time's editions, here and in the public folder. The lock is
 // an flock, so the kernel releases it if its holder dies.
@@ -45,12 +45,6 @@ pub fn Shelf.open(path: Path) -> Shelf {
 pub fn Shelf.public_id(self) -> List<u8>? { layout.id_in(@root) }
 
 pub fn Shelf.keep_public_id(self, id: [u8]) { _ = layout.keep_id(@root, id) }
-
-pub fn Shelf.check_new_files(self) { access.check_default_acl(@root, @root) }
-
-pub fn Shelf.make_forecast_time_readable(self, forecast_time: Hour) {
-  access.make_forecast_time_readable(@root, forecast_time)
-}
 
 pub fn Shelf.make_edition_readable(self, edition: Edition) {
   access.make_folder_readable(@root, edition_folder(edition))
