@@ -6,6 +6,7 @@ import time
 import ./desk { Desk, State }
 import ./hours { Hour }
 import ./layout { BadFile }
+import ./pairing
 import ./policy { Edition, PieceName, Refusal, Rule, Terms }
 import ./public { Public }
 import ./shelf { Conflict, Shelf, Turn }
@@ -91,7 +92,7 @@ pub fn correct(
 
   report.say(piece.edition, news)
   settle_all(desk, turn, piece.edition, edit report, action: :corrected)
-  desk.pair_if_published(turn)
+  pairing.tie_if_published(desk.shelf, desk.public, turn)
 }
 
 pub fn withdraw(desk: Desk, piece: Deposit, reason: Reason, wait: Duration, edit report: Report) {
@@ -124,7 +125,7 @@ pub fn withdraw(desk: Desk, piece: Deposit, reason: Reason, wait: Duration, edit
   }
 
   settle_all(desk, turn, piece.edition, edit report, action: :withdrawn)
-  desk.pair_if_published(turn)
+  pairing.tie_if_published(desk.shelf, desk.public, turn)
 }
 
 pub fn waive(desk: Desk, edition: Edition, name: PieceName, wait: Duration, edit report: Report) {

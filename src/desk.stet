@@ -8,6 +8,7 @@ import ./access
 import ./hours { Hour }
 import ./layout { BadFile }
 import ./manifest { Manifest }
+import ./pairing
 import ./policy { Edition, Refusal, Terms }
 import ./public { Public }
 import ./sealing { Revision, RevisionNumber, is_sound }
@@ -28,44 +29,19 @@ pub type State =
 
 pub fn Desk.open(shared: Path, public: Path) -> Desk {
   // There's no desk for the wrong public folder, and finding that out changes nothing.
-  claim if succeeds { Desk.check_pair returned _ }
+  claim if succeeds { pairing.check returned _ }
   claim never uses files except [files.read, io.Folder.open_to_edit]
 
   desk = Desk { shelf: Shelf.open(shared), public: Public.open(public) }
-  desk.check_pair()
+  pairing.check(desk.shelf, desk.public)
   desk
-}
-
-fn Desk.check_pair(self) {
-  claim if succeeds {
-    last Shelf.public_id returned owner
-      and if owner is some(id) { Public.check_id(_, id) returned _ }
-  }
-
-  if @shelf.public_id() is some(id) { @public.check_id(id) }
-}
-
-// Makes the shared folder belong to the public one, or fails if it belongs to another.
-fn Desk.pair(self) {
-  claim if succeeds { Shelf.keep_public_id returned _ }
-  claim if succeeds {
-    after Shelf.keep_public_id returned _ { Desk.check_pair returned _ }
-  }
-
-  @shelf.keep_public_id(@public.durable_id())
-  @check_pair()
-}
-
-// A notice may come with no revision, but it's still a publication if readers had a forecast here.
-pub fn Desk.pair_if_published(self, turn: Turn) {
-  if not @public.editions(turn.forecast_time).is_empty() { @pair() }
 }
 
 // Takes a turn to change this edition. The first publication may come during the wait, so every
 // kind of turn checks the folders again.
 pub fn Desk.take_turn(self, edition: Edition, wait: Duration) -> Turn {
   claim if succeeds {
-    after Shelf.lock returned _ { Desk.check_pair returned _ }
+    after Shelf.lock returned _ { pairing.check returned _ }
   }
 
   // These come first, so that nothing is made if readers couldn't have it.
@@ -73,7 +49,7 @@ pub fn Desk.take_turn(self, edition: Edition, wait: Duration) -> Turn {
   @make_edition_readable(edition)
 
   turn = @shelf.take_turn(edition.forecast_time, wait)
-  @check_pair()
+  pairing.check(@shelf, @public)
   turn
 }
 
@@ -91,7 +67,7 @@ pub fn Desk.take_turn_to_retire(self, forecast_time: Hour, wait: Duration) -> Tu
 
 fn Desk.take_turn_unless_retired(self, forecast_time: Hour, wait: Duration) -> Turn? {
   claim if succeeds {
-    after Shelf.lock returned _ { Desk.check_pair returned _ }
+    after Shelf.lock returned _ { pairing.check returned _ }
   }
 
   claim if succeeds and result is some(held) { held.forecast_time == forecast_time }
@@ -100,7 +76,7 @@ fn Desk.take_turn_unless_retired(self, forecast_time: Hour, wait: Duration) -> T
   }
 
   turn = @shelf.take_turn_unless_retired(forecast_time, wait)
-  @check_pair()
+  pairing.check(@shelf, @public)
   turn
 }
 
@@ -332,7 +308,7 @@ pub fn Desk.settle(self, turn: Turn, terms: Terms) -> State {
   }
 
   // Nothing is published to a folder that the shared one doesn't belong to.
-  claim before Public.publish { Desk.pair returned _ }
+  claim before Public.publish { pairing.tie returned _ }
 
   // What's due or sealed is published, or else this fails.
   claim if succeeds { last Desk.state(_, terms) returned found and found == result }
@@ -373,7 +349,7 @@ pub fn Desk.settle(self, turn: Turn, terms: Terms) -> State {
       }
 
       @public.make_draft_readable(revision)
-      @pair()
+      pairing.tie(@shelf, @public)
 
       // Even if the receipt is there, its writer may have been killed before it was durable.
       @shelf.save_receipt(turn, terms.edition, revision.number)

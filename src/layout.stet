@@ -27,24 +27,6 @@ pub fn notices_in(root: io.Folder, forecast_time: Hour) -> List<Notice> {
   json.decode_saved<List<Notice>>(text) catch e { fail bad_file(root, path, "{e}") }
 }
 
-// Both folders have this file. It names the public one, wherever that's moved.
-const id_path = ".public-id"
-
-pub fn id_in(root: io.Folder) -> List<u8>? {
-  root.read(id_path) catch io.Error { reason: :missing, .. } { return none }
-}
-
-// Saves the id unless the folder has one, and returns the one that it durably has.
-pub fn keep_id(root: io.Folder, id: [u8]) -> List<u8> {
-  if id_in(root) is some(kept) {
-    root.sync()  // Whoever saved it may have been killed before this.
-    return kept
-  }
-
-  root.save_new(id_path, id)
-  id
-}
-
 // A folder that hasn't been made yet has no names.
 pub fn names_in(root: io.Folder, folder: Str) -> List<Text> {
   root.list_names(folder) catch io.Error { reason: :missing, .. } { [] }

@@ -83,20 +83,6 @@ fn Public.read_manifest(self, path: Str) -> Manifest {
 // A revision can be there without being durable, if its publisher was killed just after the rename.
 pub fn Public.make_durable(self, edition: Edition) { @root.sync(edition_folder(edition)) }
 
-pub fn Public.check_id(self, expected: [u8]) {
-  claim if succeeds {
-    last layout.id_in returned found and found is some(id) and id == expected
-  }
-
-  if layout.id_in(@root) is some(id) and id == expected { return }
-  fail bad_file(@root, "", "the shared folder belongs to another public folder")
-}
-
-// Returns this folder's id, and first gives it one if it has none.
-pub fn Public.durable_id(self) -> List<u8> {
-  layout.keep_id(@root, "{codec.hex(Random.bytes(16))}\n")
-}
-
 // This takes in the last revision, since the next one shares its files.
 pub fn Public.make_edition_readable(self, edition: Edition) {
   access.make_folder_readable(@root, edition_folder(edition))

@@ -17,6 +17,7 @@ import json
 import ./access
 import ./hours { Hour }
 import ./layout { BadFile, bad_file, edition_folder, notices_path }
+import ./pairing
 import ./policy { Edition, PieceName, Policy, Terms }
 import ./sealing { RevisionNumber }
 import ./versioning { Deposit, Notice, Reason, is_condemned }
@@ -40,11 +41,6 @@ pub fn Shelf.open(path: Path) -> Shelf {
 
   Shelf { root }
 }
-
-// Returns the id of the public folder that this belongs to, or none if it hasn't published yet.
-pub fn Shelf.public_id(self) -> List<u8>? { layout.id_in(@root) }
-
-pub fn Shelf.keep_public_id(self, id: [u8]) { _ = layout.keep_id(@root, id) }
 
 pub fn Shelf.make_edition_readable(self, edition: Edition) {
   access.make_folder_readable(@root, edition_folder(edition))
@@ -222,7 +218,7 @@ fn Shelf.lock(self, forecast_time: Hour, wait: Duration) -> Turn {
   if not is_in_place { fail lock.error(:changed) }
 
   // Until the first publication has chosen a public folder, all the forecast times take turns.
-  folder_lock = if @public_id() is none { some(@root.lock(wait)) } else { none }
+  folder_lock = if pairing.is_tied(self) { none } else { some(@root.lock(wait)) }
   Turn { forecast_time, lock, folder_lock }
 }
 
