@@ -9,6 +9,7 @@ import ./layout { BadFile }
 import ./pairing
 import ./policy { Edition, PieceName, Refusal, Rule, Terms }
 import ./public { Public }
+import ./retirement
 import ./shelf { Conflict, Shelf, Turn }
 import ./versioning { Action, Deposit, Notice, Reason }
 
@@ -209,12 +210,7 @@ pub fn retire(desk: Desk, forecast_time: Hour, wait: Duration, edit report: Repo
   claim never uses Desk.settle
   claim never uses Public.point_latest
 
-  // `seal` goes by the shared folder, so that has to go first.
-  claim before Public.retire { Shelf.set_aside returned _ }
-
-  desk.shelf.set_aside(desk.take_turn_to_retire(forecast_time, wait))
-  desk.public.retire(forecast_time)
-  desk.shelf.remove_retired(forecast_time)
+  retirement.retire(desk, forecast_time, wait)
   report.lines.push("{forecast_time}: retired")
 }
 

@@ -38,25 +38,10 @@ pub fn editions_in(root: io.Folder, forecast_time: Hour) -> List<Edition> {
   hours.newest_first(runs).map(run => Edition { forecast_time, run })
 }
 
-const retired_prefix = ".retired-"
+// A forecast time's folder has this before its name while it's being retired.
+pub const retired_prefix = ".retired-"
 
 // One that's half retired counts, so that the job can be finished.
 pub fn has_forecast_time(root: io.Folder) -> Bool {
   root.list_names().any(name => hours.parse(name.trim_prefix(retired_prefix)) is not none)
-}
-
-// Takes a forecast time out of use by one rename, so that nobody finds half of it.
-pub fn set_aside(root: io.Folder, forecast_time: Hour) {
-  claim before io.Folder.rename(_, from, to) {
-    from == "{forecast_time}" and to == ".retired-{forecast_time}"
-  }
-
-  remove_retired(root, forecast_time)  // An earlier try may have left some.
-  root.rename("{forecast_time}", "{retired_prefix}{forecast_time}", durable: false)
-}
-
-pub fn remove_retired(root: io.Folder, forecast_time: Hour) {
-  claim before io.Folder.remove_tree(_, removed) { removed == ".retired-{forecast_time}" }
-
-  root.remove_tree("{retired_prefix}{forecast_time}")
 }

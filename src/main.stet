@@ -9,6 +9,7 @@ import ./hours { Hour }
 import ./layout { BadFile }
 import ./policy { Edition, PieceName, Refusal }
 import ./public { Public }
+import ./retirement
 import ./shelf { Conflict, Shelf }
 import ./versioning { Deposit, Reason }
 
@@ -21,13 +22,13 @@ claim never uses Public.prepare except [Desk.settle]
 claim never uses Public.publish except [Desk.settle]
 claim never uses Shelf.save_receipt except [Desk.settle]
 claim never uses io.Folder.rename_new except [Public.publish]
-claim never uses io.Folder.remove_tree except [Public.prepare, layout.remove_retired]
+claim never uses io.Folder.remove_tree except [Public.prepare, retirement.remove_retired]
 
 // The latest link is only moved by the functions that check what it leads to.
 claim never uses Public.point_latest except [Public.advance_latest, Public.retreat_latest]
 claim never uses Public.retreat_latest except [Desk.settle_link]
-claim never uses io.Folder.rename except [Public.point_latest, layout.set_aside]
-claim never uses layout.set_aside except [commands.retire]
+claim never uses io.Folder.rename except [Public.point_latest, retirement.set_aside]
+claim never uses retirement.set_aside except [commands.retire]
 
 // Assembles forecast editions from pieces, and publishes each when its last piece arrives.
 data Options {

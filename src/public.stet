@@ -98,12 +98,6 @@ fn checksum(file: io.File) -> Text {
   codec.hex(hash.digest())
 }
 
-pub fn Public.retire(self, forecast_time: Hour) {
-  if @root.exists("{forecast_time}") { layout.set_aside(@root, forecast_time) }
-  @root.sync()  // Or a power cut could bring back part of it.
-  layout.remove_retired(@root, forecast_time)
-}
-
 fn revision_folder(edition: Edition, number: RevisionNumber) -> Text {
   "{edition.forecast_time}/{Address { run: edition.run, number }}"
 }

@@ -379,15 +379,6 @@ pub fn Shelf.save_receipt(self, turn: Turn, edition: Edition, number: RevisionNu
   @root.save(receipt_path(edition), "{number}\n")
 }
 
-pub fn Shelf.set_aside(self, turn: Turn?) {
-  if turn is some(held) { layout.set_aside(@root, held.forecast_time) }
-  @root.sync()  // Even if it was gone, whoever renamed it may have been killed before this.
-}
-
-pub fn Shelf.remove_retired(self, forecast_time: Hour) {
-  layout.remove_retired(@root, forecast_time)
-}
-
 fn receipt_path(edition: Edition) -> Text { "{edition_folder(edition)}/receipt" }
 fn terms_path(edition: Edition) -> Text { "{edition_folder(edition)}/terms.json" }
 fn pieces_folder(edition: Edition) -> Text { "{edition_folder(edition)}/pieces" }
