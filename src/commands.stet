@@ -10,7 +10,7 @@ import ./pairing
 import ./policy { Edition, PieceName, Refusal, Rule, Terms }
 import ./public { Public }
 import ./retirement
-import ./shelf { Conflict, Shelf, Turn }
+import ./shelf { Shelf, Turn }
 import ./versioning { Action, Deposit, Notice, Reason }
 
 // What a command has to say on standard output, and on standard error.
@@ -176,7 +176,7 @@ fn open_source(file: Path) -> (io.File, io.Stat) {
 // the shared folder doesn't.
 fn version_for(desk: Desk, piece: Deposit, source: io.File, notices: [Notice]) -> Deposit {
   current = piece.in_force(notices) else fail Refusal.withdrawn_piece
-  if desk.public.has_other_bytes_ignoring_damage(current, source) { fail Conflict {} }
+  if desk.public.has_other_bytes_ignoring_damage(current, source) { fail Refusal.other_contents }
   current
 }
 

@@ -10,7 +10,7 @@ import ./layout { BadFile }
 import ./policy { Edition, PieceName, Refusal }
 import ./public { Public }
 import ./retirement
-import ./shelf { Conflict, Shelf }
+import ./shelf { Shelf }
 import ./versioning { Deposit, Reason }
 
 // The folders are checked against each other when they're opened, and again at each turn.
@@ -136,7 +136,6 @@ fn main() -> u8 {
   run(options, edit report) catch e {
     exit_code = match e {
       Refusal(refusal) => complain(refused, refusal.message)
-      Conflict(_) => complain(refused, "that piece was already deposited, with other contents")
       SharedInPublic(_) => complain(misused, "the shared folder can't be in the public one")
       BadFile(file) => complain(failed, "{file}")
       io.Error(error) => complain(failed, error.unquoted())

@@ -67,6 +67,7 @@ pub table Refusal   | message: Str {
   deadline_too_late | "the deadline would be after the year 9999"
   unknown_piece     | "the edition has no piece of that name"
   empty_piece       | "the file is empty"
+  other_contents    | "that piece was already deposited, with other contents"
   never_deposited   | "that run never deposited that piece"
   withdrawn_piece   | "that piece is withdrawn, until `correct` gives it a new version"
   unstarted_edition | "that edition has no deposit in the shared folder"

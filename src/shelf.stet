@@ -18,7 +18,7 @@ import ./access
 import ./hours { Hour }
 import ./layout { BadFile, bad_file, edition_folder, notices_path }
 import ./pairing
-import ./policy { Edition, PieceName, Policy, Terms }
+import ./policy { Edition, PieceName, Policy, Refusal, Terms }
 import ./sealing { RevisionNumber }
 import ./versioning { Deposit, Notice, Reason, is_condemned }
 
@@ -27,9 +27,6 @@ pub type Shelf { pub readonly root: io.Folder }
 // The sole right to change one forecast time's editions, here and in the public folder. The lock is
 // an flock, so the kernel releases it if its holder dies.
 pub type Turn { pub readonly forecast_time: Hour, lock: io.File, folder_lock: io.Lock? }
-
-// The piece is there already, with other contents.
-pub data Conflict {}
 
 // Fails for an empty folder, as when a disk isn't mounted, since no other job would see what's
 // saved there.
@@ -262,7 +259,7 @@ pub fn Shelf.put(self, turn: Turn, deposit: Deposit, source: io.File, seen: io.S
 
   // A piece is stored under its own name, run and forecast time, and never replaced.
   claim if succeeds {
-    if result { io.Folder.save_with returned _ } else { check_same returned _ }
+    if result { io.Folder.save_with returned _ } else { have_same_bytes returned true }
   }
 
   claim before io.Folder.save_with(_, to) {
@@ -272,7 +269,7 @@ pub fn Shelf.put(self, turn: Turn, deposit: Deposit, source: io.File, seen: io.S
 
   // Only a correction stores a later version, so one whose file is lost fails here.
   if deposit.version > 1 or @has(deposit) {
-    check_same(@open_piece(deposit), source)
+    if not have_same_bytes(@open_piece(deposit), source) { fail Refusal.other_contents }
     return false
   }
 
@@ -329,20 +326,23 @@ fn Shelf.store(self, deposit: Deposit, source: io.File, seen: io.Stat) {
 pub fn Shelf.has(self, deposit: Deposit) -> Bool { @root.exists(piece_path(deposit)) }
 
 pub fn Shelf.has_bytes(self, deposit: Deposit, source: io.File) -> Bool {
-  claim if succeeds and result { check_same returned _ }
+  claim if succeeds and result { have_same_bytes returned true }
 
-  if not @has(deposit) { return false }
-  check_same(@open_piece(deposit), source) catch Conflict(_) { return false }
-  true
+  @has(deposit) and have_same_bytes(@open_piece(deposit), source)
 }
 
-fn check_same(stored: io.File, source: io.File) {
-  if stored.size() != source.size() { fail Conflict {} }
-  var at = 0
-  source.read_with(chunk => {
-    if stored.read_exact(at, chunk.size) != chunk { fail Conflict {} }
-    at += chunk.size
-  })
+const chunk_size = 64 * 1024
+
+// Fails with `busy` if `source` gets shorter meanwhile, as copying it would.
+fn have_same_bytes(stored: io.File, source: io.File) -> Bool {
+  size = stored.size()
+  if source.size() != size { return false }
+  for at in 0..size by chunk_size {
+    chunk = source.read_exact(at, min(chunk_size, size - at)) else fail source.error(:busy)
+    if stored.read_exact(at, chunk.size) != chunk { return false }
+  }
+
+  true
 }
 
 // Returns the corrections and withdrawals that have taken effect, oldest first.
