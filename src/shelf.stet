@@ -105,7 +105,7 @@ pub fn Shelf.add_waiver(self, turn: Turn, edition: Edition, name: PieceName) {
 pub fn Shelf.make_waivers_durable(self, edition: Edition) { @root.sync(waivers_folder(edition)) }
 
 // Returns the edition's own pieces, and the previous run's for the same forecast time.
-pub fn Shelf.deposits_for(self, terms: Terms, notices: [Notice]) -> List<Deposit> {
+pub fn Shelf.own_and_lender_deposits(self, terms: Terms, notices: [Notice]) -> List<Deposit> {
   claim if succeeds {
     was_gathered(terms.edition, notices, result)
       and if terms.previous_run is some(run) {
@@ -134,18 +134,18 @@ fn Shelf.in_force(self, edition: Edition, notices: [Notice]) -> List<Deposit> {
   }
 
   claim if succeeds {
-    last Shelf.deposits_of(_, edition) returned first and every deposit: Deposit {
+    last Shelf.first_versions(_, edition) returned first and every deposit: Deposit {
       if deposit.version == 1 {
         result.has(deposit) == (first.has(deposit) and not is_condemned(deposit, notices))
       }
     }
   }
 
-  stored = @deposits_of(edition) + @corrections_of(edition, notices)
+  stored = @first_versions(edition) + @corrected_versions(edition, notices)
   stored.filter(deposit => not deposit.is_bad(notices))
 }
 
-fn Shelf.corrections_of(self, edition: Edition, notices: [Notice]) -> List<Deposit> {
+fn Shelf.corrected_versions(self, edition: Edition, notices: [Notice]) -> List<Deposit> {
   claim if succeeds {
     every deposit in result { deposit.edition == edition and deposit.version > 1 }
   }
@@ -159,7 +159,7 @@ fn Shelf.corrections_of(self, edition: Edition, notices: [Notice]) -> List<Depos
   found
 }
 
-fn Shelf.deposits_of(self, edition: Edition) -> List<Deposit> {
+fn Shelf.first_versions(self, edition: Edition) -> List<Deposit> {
   claim if succeeds {
     last layout.names_in(_, "{edition.forecast_time}/run-{edition.run}/pieces") returned listed
       and every deposit: Deposit {
@@ -228,12 +228,13 @@ pub fn Shelf.binding_terms(self, edition: Edition) -> Terms? {
         and Shelf.receipt(_, edition) returned none
         and last Shelf.waivers(_, edition) returned waived
         and waived.is_empty()
-        and last Shelf.deposits_of(_, edition) returned found
+        and last Shelf.first_versions(_, edition) returned found
         and found.is_empty())
   }
 
-  is_unused =
-    @deposits_of(edition).is_empty() and @receipt(edition) is none and @waivers(edition).is_empty()
+  is_unused = @first_versions(edition).is_empty()
+    and @receipt(edition) is none
+    and @waivers(edition).is_empty()
   if is_unused { none } else { @terms(edition) }
 }
 

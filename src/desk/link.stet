@@ -70,6 +70,6 @@ fn Desk.is_link_bad(self, forecast_time: Hour, notices: [Notice]) -> Bool {
 // it.
 fn Desk.has_just_gone_bad(self, edition: Edition, notices: [Notice]) -> Bool {
   terms = @shelf.terms(edition) else return false
-  earlier = @shelf.deposits_for(terms, @public.notices(edition.forecast_time))
+  earlier = @shelf.own_and_lender_deposits(terms, @public.notices(edition.forecast_time))
   sealing.would_hold_bad(terms, earlier, notices)
 }

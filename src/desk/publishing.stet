@@ -28,7 +28,7 @@ pub fn Desk.state(self, terms: Terms) -> State {
         }
       } else {
         last Desk.notices(_, terms.edition.forecast_time) returned known
-          and last Shelf.deposits_for(_, terms, known) returned arrived
+          and last Shelf.own_and_lender_deposits(_, terms, known) returned arrived
           and is_decided(result, terms, standing, arrived, known)
       }
   }
@@ -70,7 +70,7 @@ pub fn Desk.state(self, terms: Terms) -> State {
   }
 
   notices = @notices(terms.edition.forecast_time)
-  deposits = @shelf.deposits_for(terms, notices)
+  deposits = @shelf.own_and_lender_deposits(terms, notices)
   now = Clock.now()
   if found is some(last) {
     if last.next(deposits, notices, now) is some(next) { return :due(next) }
