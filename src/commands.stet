@@ -7,11 +7,11 @@ import ./desk { Desk, State }
 import ./hours { Hour }
 import ./layout { BadFile }
 import ./pairing
-import ./policy { Edition, PieceName, Refusal, Rule, Terms }
+import ./policy { Edition, Refusal, Rule, Terms }
 import ./public { Public }
 import ./retirement
 import ./shelf { Shelf, Turn }
-import ./versioning { Action, Deposit, Notice, Reason }
+import ./versioning { Action, Deposit, Notice, PieceId, Reason }
 
 // What a command has to say on standard output, and on standard error.
 pub data Report { lines: List<Text> = [], problems: List<Text> = [] }
@@ -28,7 +28,7 @@ fn Report.attempt(edit self, work: fn(edit Report) fails io.Error | BadFile) {
   }
 }
 
-pub fn deposit(desk: Desk, piece: Deposit, file: Path, wait: Duration, edit report: Report) {
+pub fn deposit(desk: Desk, piece: PieceId, file: Path, wait: Duration, edit report: Report) {
   // Whoever stores a piece goes on to publish what it completes.
   claim if succeeds {
     any Desk.durable_notices returned known {
@@ -48,7 +48,7 @@ pub fn deposit(desk: Desk, piece: Deposit, file: Path, wait: Duration, edit repo
   // These are checked before anything is made, so that a refusal leaves nothing behind.
   _ = terms_for(desk, piece)
   (source, seen) = open_source(file)
-  if not desk.shelf.has(piece) {
+  if not desk.shelf.has(piece.first()) {
     _ = version_for(desk, piece, source, desk.notices(piece.edition.forecast_time))
   }
 
@@ -62,7 +62,7 @@ pub fn deposit(desk: Desk, piece: Deposit, file: Path, wait: Duration, edit repo
 
 pub fn correct(
   desk: Desk,
-  piece: Deposit,
+  piece: PieceId,
   file: Path,
   reason: Reason,
   wait: Duration,
@@ -96,7 +96,7 @@ pub fn correct(
   pairing.tie_if_published(desk.shelf, desk.public, turn)
 }
 
-pub fn withdraw(desk: Desk, piece: Deposit, reason: Reason, wait: Duration, edit report: Report) {
+pub fn withdraw(desk: Desk, piece: PieceId, reason: Reason, wait: Duration, edit report: Report) {
   // The version in force gets a notice, and nothing else does.
   claim before Shelf.add_notice(_, _, earlier, notice) {
     last Desk.durable_notices returned known
@@ -129,39 +129,39 @@ pub fn withdraw(desk: Desk, piece: Deposit, reason: Reason, wait: Duration, edit
   pairing.tie_if_published(desk.shelf, desk.public, turn)
 }
 
-pub fn waive(desk: Desk, edition: Edition, name: PieceName, wait: Duration, edit report: Report) {
+pub fn waive(desk: Desk, piece: PieceId, wait: Duration, edit report: Report) {
   // Only a waiver that can be granted is saved.
-  claim before Shelf.add_waiver(_, _, waived_for, waived) {
-    waived_for == edition
-      and waived == name
-      and last Shelf.binding_terms(_, edition) returned found
+  claim before Shelf.add_waiver(_, _, waived) {
+    waived == piece
+      and last Shelf.binding_terms(_, piece.edition) returned found
       and found is some(terms)
-      and any piece in terms.pieces { piece.name == name and piece.rule != :required }
+      and any listed in terms.pieces { listed.name == piece.name and listed.rule != :required }
   }
 
   claim before settle_all(_, held) {
-    held.forecast_time == edition.forecast_time and Shelf.add_waiver returned _
+    held.forecast_time == piece.edition.forecast_time and Shelf.add_waiver returned _
   }
 
   claim if succeeds { settle_all returned _ }
 
-  _ = rule_to_waive(desk.shelf, edition, name)  // So that a refusal leaves nothing behind.
+  _ = rule_to_waive(desk, piece)  // So that a refusal leaves nothing behind.
 
-  turn = desk.take_turn(edition, wait)
-  rule = rule_to_waive(desk.shelf, edition, name)
+  turn = desk.take_turn(piece.edition, wait)
+  rule = rule_to_waive(desk, piece)
 
   // Even a repeat is saved, since the first try may have been killed before it was durable.
-  desk.shelf.add_waiver(turn, edition, name)
-  report.say(edition, "{if rule.may_omit { "already waived" } else { "waived" }} {name}")
-  settle_all(desk, turn, edition, edit report)
+  desk.shelf.add_waiver(turn, piece)
+  verb = if rule.may_omit { "already waived" } else { "waived" }
+  report.say(piece.edition, "{verb} {piece.name}")
+  settle_all(desk, turn, piece.edition, edit report)
 }
 
-fn rule_to_waive(shelf: Shelf, edition: Edition, name: PieceName) -> Rule {
-  terms = shelf.binding_terms(edition) else fail Refusal.unstarted_edition
-  terms.rule_to_waive(name)
+fn rule_to_waive(desk: Desk, piece: PieceId) -> Rule {
+  terms = desk.shelf.binding_terms(piece.edition) else fail Refusal.unstarted_edition
+  terms.rule_to_waive(piece.name)
 }
 
-fn check_deposited(desk: Desk, piece: Deposit) {
+fn check_deposited(desk: Desk, piece: PieceId) {
   if not desk.was_deposited(piece) { fail Refusal.never_deposited }
 }
 
@@ -174,13 +174,13 @@ fn open_source(file: Path) -> (io.File, io.Stat) {
 
 // Returns the version that a deposit of `source` counts as. Readers may have that version even if
 // the shared folder doesn't.
-fn version_for(desk: Desk, piece: Deposit, source: io.File, notices: [Notice]) -> Deposit {
+fn version_for(desk: Desk, piece: PieceId, source: io.File, notices: [Notice]) -> Deposit {
   current = piece.in_force(notices) else fail Refusal.withdrawn_piece
   if desk.public.has_other_bytes_ignoring_damage(current, source) { fail Refusal.other_contents }
   current
 }
 
-fn terms_for(desk: Desk, piece: Deposit) -> Terms {
+fn terms_for(desk: Desk, piece: PieceId) -> Terms {
   terms = desk.shelf.binding_terms(piece.edition) else desk.starting_terms(piece.edition)
   if not terms.has_piece(piece.name) { fail Refusal.unknown_piece }
   terms

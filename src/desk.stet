@@ -13,7 +13,7 @@ import ./policy { Edition, Refusal, Terms }
 import ./public { Public }
 import ./sealing { Revision, RevisionNumber, is_sound }
 import ./shelf { Shelf, Turn }
-import ./versioning { Deposit, Notice }
+import ./versioning { Deposit, Notice, PieceId }
 
 pub type Desk { pub readonly shelf: Shelf, pub readonly public: Public }
 
@@ -112,14 +112,15 @@ pub fn Desk.durable_notices(self, turn: Turn) -> List<Notice> {
 }
 
 // A piece may still be published after its file has been cleared out of the shared folder.
-pub fn Desk.was_deposited(self, piece: Deposit) -> Bool {
-  @shelf.has(piece)
-    or piece.is_bad(@notices(piece.edition.forecast_time))
-    or @public.any_last_manifest_lists(piece)
+pub fn Desk.was_deposited(self, piece: PieceId) -> Bool {
+  first = piece.first()
+  @shelf.has(first)
+    or first.is_bad(@notices(piece.edition.forecast_time))
+    or @public.any_last_manifest_lists(first)
 }
 
 // Whether these are the bytes in force, both in the shared folder and for readers.
-pub fn Desk.has_bytes(self, piece: Deposit, source: io.File, notices: [Notice]) -> Bool {
+pub fn Desk.has_bytes(self, piece: PieceId, source: io.File, notices: [Notice]) -> Bool {
   claim if succeeds and result {
     piece.in_force(notices) is some(compared)
       and Shelf.has_bytes(_, compared) returned true

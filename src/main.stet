@@ -11,7 +11,7 @@ import ./policy { Edition, PieceName, Refusal }
 import ./public { Public }
 import ./retirement
 import ./shelf { Shelf }
-import ./versioning { Deposit, Reason }
+import ./versioning { PieceId, Reason }
 
 // The folders are checked against each other when they're opened, and again at each turn.
 claim never uses io.Folder.open_to_edit except [Desk.open]
@@ -79,10 +79,12 @@ Amendment is cli.Cli {
 Scope is cli.Cli { forecast_time as "--for HOUR" }
 Retirement is cli.Cli { forecast_time as "--for HOUR" }
 
-fn Target.edition(self) -> Edition { Edition { forecast_time: @forecast_time, run: @run } }
+fn Target.piece(self, name: PieceName) -> PieceId {
+  PieceId { edition: Edition { forecast_time: @forecast_time, run: @run }, name }
+}
 
-fn Amendment.piece(self, name: PieceName) -> Deposit {
-  Deposit { edition: Edition { forecast_time: @forecast_time, run: @run }, name }
+fn Amendment.piece(self, name: PieceName) -> PieceId {
+  PieceId { edition: Edition { forecast_time: @forecast_time, run: @run }, name }
 }
 
 const refused: u8 = 1
@@ -103,8 +105,7 @@ fn run(options: Options, edit report: Report) {
   wait = options.wait else forever
   match options.command {
     :deposit(name, file, target) => {
-      edition = target.edition()
-      commands.deposit(desk, Deposit { edition, name }, file.path(), wait, edit report)
+      commands.deposit(desk, target.piece(name), file.path(), wait, edit report)
     }
     :correct(name, file, amendment) => {
       commands.correct(
@@ -119,7 +120,7 @@ fn run(options: Options, edit report: Report) {
     :withdraw(name, amendment) => {
       commands.withdraw(desk, amendment.piece(name), amendment.reason, wait, edit report)
     }
-    :waive(name, target) => commands.waive(desk, target.edition(), name, wait, edit report)
+    :waive(name, target) => commands.waive(desk, target.piece(name), wait, edit report)
     :seal(scope) => commands.seal(desk, scope.forecast_time, wait, edit report)
     :status(scope) => commands.status(desk, scope.forecast_time, edit report)
     :retire(retirement) => commands.retire(desk, retirement.forecast_time, wait, edit report)

@@ -42,7 +42,7 @@ const partial_json = `
 fn partial_manifest() -> Manifest {
   terms = samples.terms()
   deposits = [
-    Deposit { edition: terms.edition, name: "wind" },
+    Deposit { edition: terms.edition, name: "wind", version: 1 },
     Deposit { edition: edition("2027-01-07T18Z", "2027-01-07T00Z"), name: "rain", version: 2 },
   ]
 
@@ -87,6 +87,7 @@ test "a manifest from before there were versions holds version 1 of each file" {
   older = partial_json.lines().filter(line => not line.contains("version")).join("\n")
   listed = json.decode_saved<Manifest>(older)
   expect listed.to_revision(samples.terms())?.versions == [1, 1, none]
-  expect listed.file_of(Deposit { edition: listed.edition(), name: "wind" })?.sha256 == "aa"
+  wind = Deposit { edition: listed.edition(), name: "wind", version: 1 }
+  expect listed.file_of(wind)?.sha256 == "aa"
   expect partial_manifest().to_revision(samples.terms())?.versions == [1, 2, none]
 }

@@ -186,7 +186,7 @@ fn Revision.choices(self, deposits: [Deposit], notices: [Notice]) -> List<Deposi
         or (@statuses[at] == :borrowed and is_kept(self, at, notices)))
   }
 
-  @sources().filter_map(held => held?.in_force(notices)) + deposits
+  @sources().filter_map(held => held?.or_replacement(notices)) + deposits
 }
 
 // A partial revision shows that the deadline has passed, so a machine whose clock is behind can't
@@ -349,7 +349,7 @@ spec fn can_be_sealed(terms: Terms, deposits: [Deposit], is_early: Bool) -> Bool
 spec fn is_kept(revision: Revision, at: Int, notices: [Notice]) -> Bool {
   0 <= at < revision.statuses.size
     and revision.source(at) is some(held)
-    and held.in_force(notices) is not none
+    and held.or_replacement(notices) is not none
 }
 
 spec fn has_arrived(terms: Terms, piece: Piece, deposits: [Deposit]) -> Bool {

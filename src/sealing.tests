@@ -6,7 +6,7 @@ fn deposits_of(
   names: [PieceName],
   forecast_time: Str = "2027-01-07T18Z",
 ) -> List<Deposit> {
-  names.map(name => Deposit { edition: edition(forecast_time, run), name })
+  names.map(name => Deposit { edition: edition(forecast_time, run), name, version: 1 })
 }
 
 fn own(names: [PieceName]) -> List<Deposit> { deposits_of("2027-01-07T06Z", names) }

@@ -20,7 +20,7 @@ import ./layout { BadFile, bad_file, edition_folder, notices_path }
 import ./pairing
 import ./policy { Edition, PieceName, Policy, Refusal, Terms }
 import ./sealing { RevisionNumber }
-import ./versioning { Deposit, Notice, Reason, is_condemned }
+import ./versioning { Deposit, Notice, PieceId, Reason, is_condemned }
 
 pub type Shelf { pub readonly root: io.Folder }
 
@@ -86,19 +86,19 @@ fn Shelf.waivers(self, edition: Edition) -> List<PieceName> {
   layout.names_in(@root, waivers_folder(edition)).filter_map(name => PieceName.of(name))
 }
 
-pub fn Shelf.add_waiver(self, turn: Turn, edition: Edition, name: PieceName) {
-  require turn.forecast_time == edition.forecast_time
+pub fn Shelf.add_waiver(self, turn: Turn, piece: PieceId) {
+  require turn.forecast_time == piece.edition.forecast_time
 
   // It saves just this edition's waiver, so the policy and the other editions are left alone.
   claim if succeeds { io.Folder.save returned _ }
   claim before io.Folder.save(_, to) {
-    to == "{edition.forecast_time}/run-{edition.run}/waived/{name}"
+    to == "{piece.edition.forecast_time}/run-{piece.edition.run}/waived/{piece.name}"
   }
 
   claim never uses files except [io.Folder.make_folders, io.Folder.save]
 
-  @root.make_folders(waivers_folder(edition))
-  @root.save("{waivers_folder(edition)}/{name}", "")
+  @root.make_folders(waivers_folder(piece.edition))
+  @root.save("{waivers_folder(piece.edition)}/{piece.name}", "")
 }
 
 // A waiver can be there without being durable, if its writer was killed.
@@ -152,7 +152,7 @@ fn Shelf.corrected_versions(self, edition: Edition, notices: [Notice]) -> List<D
 
   var found = List<Deposit>()
   for name in Set.of(notices.map(notice => notice.piece)) {
-    newest = Deposit { edition, name }.newest(notices)
+    newest = PieceId { edition, name }.newest(notices)
     if newest.version > 1 and @has(newest) { found.push(newest) }
   }
 
@@ -170,7 +170,7 @@ fn Shelf.first_versions(self, edition: Edition) -> List<Deposit> {
 
   // A file that's still being saved has a hidden name, which isn't a piece's.
   names = layout.names_in(@root, pieces_folder(edition))
-  names.filter_map(name => Deposit { edition, name: try PieceName.of(name) })
+  names.filter_map(name => Deposit { edition, name: try PieceName.of(name), version: 1 })
 }
 
 // Opens a piece, and first makes it durable, in case whoever stored it was killed before doing so.
@@ -283,7 +283,7 @@ pub fn Shelf.put(self, turn: Turn, deposit: Deposit, source: io.File, seen: io.S
 pub fn Shelf.correct(
   self,
   turn: Turn,
-  piece: Deposit,
+  piece: PieceId,
   source: io.File,
   seen: io.Stat,
   reason: Reason,

@@ -6,8 +6,11 @@ import ./policy { Edition, PieceName }
 
 pub type Version = Int where it >= 1
 
+// One of an edition's pieces, in whichever version.
+pub data PieceId { edition: Edition, name: PieceName }
+
 // One version of a piece that a producer has put in the shared folder.
-pub data Deposit { edition: Edition, name: PieceName, version: Version = 1 }
+pub data Deposit { edition: Edition, name: PieceName, version: Version }
 
 pub type Action = corrected | withdrawn
 pub type Reason = Text where not it.is_blank(), "can't be blank"
@@ -30,6 +33,26 @@ pub fn merge(posted: [Notice], kept: [Notice]) -> List<Notice> {
   posted + kept.filter(notice => not given.has(notice))
 }
 
+pub fn PieceId.first(self) -> Deposit {
+  claim result.edition == @edition and result.name == @name and result.version == 1
+
+  Deposit { edition: @edition, name: @name, version: 1 }
+}
+
+// Returns the version that's in force, or none if the piece is withdrawn.
+pub fn PieceId.in_force(self, notices: [Notice]) -> Deposit? {
+  claim result == @first().or_replacement(notices)
+
+  @first().or_replacement(notices)
+}
+
+// Returns the last version that the piece has had, even if that's withdrawn.
+pub fn PieceId.newest(self, notices: [Notice]) -> Deposit {
+  claim result == @first().after_corrections(notices)
+
+  @first().after_corrections(notices)
+}
+
 pub fn Deposit.notice(self, action: Action, reason: Reason) -> Notice {
   Notice { run: @edition.run, piece: @name, version: @version, action, reason }
 }
@@ -40,12 +63,12 @@ pub fn Deposit.is_bad(self, notices: [Notice]) -> Bool {
   notices.any(notice => notice.is_about(self) and notice.version >= @version)
 }
 
-// Returns the version of this piece that's in force, or none if it's withdrawn.
-pub fn Deposit.in_force(self, notices: [Notice]) -> Deposit? {
-  claim if is_condemned(@newest(notices), notices) {
+// Returns this version, or the last one that has replaced it. It's none if that's withdrawn.
+pub fn Deposit.or_replacement(self, notices: [Notice]) -> Deposit? {
+  claim if is_condemned(@after_corrections(notices), notices) {
     result is none
   } else {
-    result == @newest(notices)
+    result == @after_corrections(notices)
   }
 
   claim if not is_condemned(self, notices) { result == self }
@@ -54,12 +77,12 @@ pub fn Deposit.in_force(self, notices: [Notice]) -> Deposit? {
     current.edition == @edition and current.name == @name and not is_condemned(current, notices)
   }
 
-  newest = @newest(notices)
+  newest = @after_corrections(notices)
   if newest.is_bad(notices) { none } else { newest }
 }
 
-// Returns the last version that this piece has had, even if that's been withdrawn.
-pub fn Deposit.newest(self, notices: [Notice]) -> Deposit {
+// Returns this version, or the last one that has replaced it, even if that's withdrawn.
+pub fn Deposit.after_corrections(self, notices: [Notice]) -> Deposit {
   claim result.edition == @edition and result.name == @name and result.version >= @version
   claim every notice in notices {
     if corrects(notice, self) { notice.version < result.version }
