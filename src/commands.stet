@@ -87,8 +87,8 @@ pub fn correct(
   news = if desk.has_bytes(piece, source, notices) {
     "already has {piece.name}"
   } else {
-    desk.shelf.correct(turn, piece, source, seen, reason, notices)
-    "corrected {piece.name} to version {piece.newest(notices).version + 1}"
+    stored = desk.shelf.correct(turn, piece, source, seen, reason, notices)
+    "corrected {piece.name} to version {stored.version}"
   }
 
   report.say(piece.edition, news)

@@ -279,7 +279,7 @@ pub fn Shelf.put(self, turn: Turn, deposit: Deposit, source: io.File, seen: io.S
   true
 }
 
-// Stores a copy of `source` as the piece's next version.
+// Stores a copy of `source` as the piece's next version, and returns that.
 pub fn Shelf.correct(
   self,
   turn: Turn,
@@ -288,7 +288,7 @@ pub fn Shelf.correct(
   seen: io.Stat,
   reason: Reason,
   notices: [Notice],
-) {
+) -> Deposit {
   require turn.forecast_time == piece.edition.forecast_time
 
   // No version that has counted is overwritten, though one that a crash left without a notice is.
@@ -305,7 +305,9 @@ pub fn Shelf.correct(
       and notice == piece.newest(notices).notice(:corrected, reason)
   }
 
-  claim if succeeds { Shelf.add_notice returned _ }
+  claim if succeeds {
+    Shelf.store(_, result) returned _ and Shelf.add_notice returned _
+  }
 
   replaced = piece.newest(notices)
   next = Deposit { ..replaced, version: replaced.version + 1 }
@@ -313,6 +315,7 @@ pub fn Shelf.correct(
   @root.make_folders(version_folder(next))
   @store(next, source, seen)
   @add_notice(turn, notices, replaced.notice(:corrected, reason))
+  next
 }
 
 fn Shelf.store(self, deposit: Deposit, source: io.File, seen: io.Stat) {
