@@ -2,31 +2,16 @@
 // or stop a publication.
 import file_details
 import io
-import time
-import ./desk { Desk, State }
+import ./desk { Desk }
 import ./hours { Hour }
-import ./layout { BadFile }
 import ./pairing
-import ./policy { Edition, Refusal, Rule, Terms }
+import ./policy { Refusal, Rule, Terms }
 import ./public { Public }
+import ./report { Report }
 import ./retirement
-import ./shelf { Shelf, Turn }
-import ./versioning { Action, Deposit, Notice, PieceId, Reason }
-
-// What a command has to say on standard output, and on standard error.
-pub data Report { lines: List<Text> = [], problems: List<Text> = [] }
-
-fn Report.say(edit self, edition: Edition, news: Str) { @lines.push("{edition}: {news}") }
-
-// Notes a failure and goes on, so that trouble with one edition doesn't hold up the others.
-fn Report.attempt(edit self, work: fn(edit Report) fails io.Error | BadFile) {
-  work(edit self) catch e {
-    @problems.push(match e {
-      BadFile(file) => "{file}"
-      io.Error(error) => error.unquoted()
-    })
-  }
-}
+import ./settling { settle_all }
+import ./shelf { Shelf }
+import ./versioning { Deposit, Notice, PieceId, Reason }
 
 pub fn deposit(desk: Desk, piece: PieceId, file: Path, wait: Duration, edit report: Report) {
   // Whoever stores a piece goes on to publish what it completes.
@@ -57,7 +42,7 @@ pub fn deposit(desk: Desk, piece: PieceId, file: Path, wait: Duration, edit repo
   desk.shelf.start_edition(turn, terms_for(desk, piece))
   is_new = desk.shelf.put(turn, current, source, seen)
   report.say(piece.edition, "{if is_new { "deposited" } else { "already has" }} {piece.name}")
-  settle_all(desk, turn, piece.edition, edit report)
+  settle_all(desk, turn, edit report, found => found.is_news_for(piece.edition))
 }
 
 pub fn correct(
@@ -92,7 +77,7 @@ pub fn correct(
   }
 
   report.say(piece.edition, news)
-  settle_all(desk, turn, piece.edition, edit report, action: :corrected)
+  settle_all(desk, turn, edit report, found => found.is_news_for_correction(piece.edition, desk))
   pairing.tie_if_published(desk.shelf, desk.public, turn)
 }
 
@@ -125,7 +110,7 @@ pub fn withdraw(desk: Desk, piece: PieceId, reason: Reason, wait: Duration, edit
     report.say(piece.edition, "already withdrew {piece.name}")
   }
 
-  settle_all(desk, turn, piece.edition, edit report, action: :withdrawn)
+  settle_all(desk, turn, edit report, found => found.is_news_for_withdrawal(piece.edition, desk))
   pairing.tie_if_published(desk.shelf, desk.public, turn)
 }
 
@@ -153,7 +138,7 @@ pub fn waive(desk: Desk, piece: PieceId, wait: Duration, edit report: Report) {
   desk.shelf.add_waiver(turn, piece)
   verb = if rule.may_omit { "already waived" } else { "waived" }
   report.say(piece.edition, "{verb} {piece.name}")
-  settle_all(desk, turn, piece.edition, edit report)
+  settle_all(desk, turn, edit report, found => found.is_news_for(piece.edition))
 }
 
 fn rule_to_waive(desk: Desk, piece: PieceId) -> Rule {
@@ -201,7 +186,7 @@ pub fn seal(desk: Desk, only: Hour?, wait: Duration, edit report: Report) {
   for forecast_time in forecast_times(desk.shelf, only) {
     report.attempt((edit notes) => {
       turn = desk.take_turn_to_seal(forecast_time, wait) else return
-      settle_all(desk, turn, none, edit notes)
+      settle_all(desk, turn, edit notes, found => found.is_publication())
     })
   }
 }
@@ -228,119 +213,11 @@ fn status_of(desk: Desk, forecast_time: Hour, edit report: Report) {
   for edition in desk.shelf.editions(forecast_time) {
     report.attempt((edit notes) => {
       terms = desk.shelf.terms(edition) else return
-      state = desk.state_without_turn(terms)
-      var news = describe(state)
-      if state is :waiting(_) | :suspended(_, _) {
-        news += " (deadline {time.Timestamp.of(terms.deadline)})"
-      }
-
-      if latest is some(address) and address.run == edition.run { news += ", latest" }
-      notes.say(edition, news)
+      notes.say_status(terms, desk.state_without_turn(terms), latest?.run == edition.run)
     })
   }
 }
 
 fn forecast_times(shelf: Shelf, only: Hour?) -> List<Hour> {
   shelf.forecast_times().filter(hour => only is none or only == hour)
-}
-
-// Publishes what's due in every run, since a piece may be the one that the next run has to borrow.
-// It reports each publication, and what holds up the `asked` edition. After an `action` it does
-// that for an edition that readers are losing too, and after a withdrawal, for any suspended one.
-fn settle_all(
-  desk: Desk,
-  turn: Turn,
-  asked: Edition?,
-  edit report: Report,
-  action: Action? = none,
-) {
-  // Unless a problem is reported, every edition that's started or holds a bad version has been
-  // settled.
-  claim if succeeds and report.problems.size == old report.problems.size {
-    last Desk.editions_to_settle(_, turn.forecast_time) returned listed
-      and every edition in listed { was_settled(edition) }
-  }
-
-  // The link is looked at next, so it takes in all that was just published.
-  claim if succeeds { Desk.settle_link called }
-  claim if succeeds and report.problems.size == old report.problems.size {
-    Desk.settle_link returned _
-  }
-
-  claim before Desk.settle { Desk.settle_link never called }
-
-  // Readers are told of every notice, even if an edition or the link is in trouble.
-  claim if succeeds {
-    last Desk.durable_notices returned known and Public.post_notices(_, _, known) returned _
-  }
-
-  notices = desk.durable_notices(turn)
-  editions = desk.editions_to_settle(turn.forecast_time, notices)
-  for at, edition in editions {
-    invariant if report.problems.size == old report.problems.size {
-      every done in editions[..at] { was_settled(done) }
-    }
-
-    report.attempt(
-      (edit notes) => settle_one(desk, turn, edition, notices, asked, action, edit notes)
-    )
-  }
-
-  report.attempt((edit _notes) => desk.settle_link(turn, notices))
-  report.attempt((edit _notes) => desk.shelf.keep_notices(turn, notices))
-
-  // These come last, so that a reader who acts on one doesn't fetch the bad version again.
-  // `Desk.has_just_gone_bad` relies on that order too.
-  desk.public.post_notices(turn, notices)
-}
-
-fn settle_one(
-  desk: Desk,
-  turn: Turn,
-  edition: Edition,
-  notices: [Notice],
-  asked: Edition?,
-  action: Action?,
-  edit report: Report,
-) {
-  claim if succeeds { was_settled(edition) }
-  claim report.problems == old report.problems
-
-  terms = desk.terms_to_settle(turn, edition, notices) else return
-  var state = desk.settle(turn, terms)
-  if state is :sealed(revision) {
-    report.say(edition, "published {revision}")
-    state = desk.settle(turn, terms)  // More pieces may have arrived since that was sealed.
-  }
-
-  match state {
-    :due(revision) | :sealed(revision) => report.say(edition, "published {revision}")
-    :waiting(_) => if asked == edition { report.say(edition, describe(state)) }
-    :suspended(_, _) | :closed(_) => {
-      is_news = asked == edition
-        or (action == :withdrawn and state is :suspended(_, _))
-        or (action is not none and desk.is_losing_link(edition, notices))
-      if is_news { report.say(edition, describe(state)) }
-    }
-    :published(_) => {}
-  }
-}
-
-fn describe(state: State) -> Text {
-  match state {
-    :waiting(names) => describe_wait(names)
-    :suspended(_, names) => "suspended, {describe_wait(names)}"
-    :due(revision) | :sealed(revision) => "{revision} is due"
-    :published(revision) => "{revision}"
-    :closed(number) => "closed, since revision {number} was removed from the public folder"
-  }
-}
-
-fn describe_wait(names: [Text]) -> Text {
-  "waiting for {if names.is_empty() { "a piece of its own" } else { names.join(", ") }}"
-}
-
-spec fn was_settled(edition: Edition) -> Bool {
-  Desk.terms_to_settle(_, _, edition) returned none
-    or any Desk.settle(_, _, terms) returned _ { terms.edition == edition }
 }

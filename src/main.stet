@@ -3,12 +3,13 @@ import cli
 import io
 import system
 import ./access
-import ./commands { Report }
+import ./commands
 import ./desk { Desk }
 import ./hours { Hour }
 import ./layout { BadFile }
 import ./policy { Edition, PieceName, Refusal }
 import ./public { Public }
+import ./report { Report }
 import ./retirement
 import ./shelf { Shelf }
 import ./versioning { PieceId, Reason }
