@@ -1,5 +1,10 @@
 // What each command does. Nothing is printed here, so a slow or closed output can't hold the lock
 // or stop a publication.
+//
+// The four commands that name a piece make their checks twice. The first time is before the turn,
+// since taking one makes a folder and a lock file, and a refusal should leave nothing behind. The
+// second time is the one that counts, since the policy, the notices or the folders may have changed
+// during the wait.
 import file_details
 import io
 import ./desk { Desk }
@@ -30,9 +35,11 @@ pub fn deposit(desk: Desk, piece: PieceId, file: Path, wait: Duration, edit repo
     last Public.has_other_bytes_ignoring_damage(_, stored) returned false
   }
 
-  // These are checked before anything is made, so that a refusal leaves nothing behind.
   _ = terms_for(desk, piece)
   (source, seen) = open_source(file)
+
+  // This check may read the whole file. If the shelf has the piece, the turn's folder is there
+  // already, so a refusal can wait for the turn, and a repeat doesn't pay for two checksums.
   if not desk.shelf.has(piece.first()) {
     _ = version_for(desk, piece, source, desk.notices(piece.edition.forecast_time))
   }
@@ -67,7 +74,7 @@ pub fn correct(
   (source, seen) = open_source(file)
 
   turn = desk.take_turn(piece.edition, wait)
-  check_deposited(desk, piece)  // The forecast time may have just been retired.
+  check_deposited(desk, piece)
   notices = desk.durable_notices(turn)
   news = if desk.has_bytes(piece, source, notices) {
     "already has {piece.name}"
@@ -101,7 +108,7 @@ pub fn withdraw(desk: Desk, piece: PieceId, reason: Reason, wait: Duration, edit
   check_deposited(desk, piece)
 
   turn = desk.take_turn(piece.edition, wait)
-  check_deposited(desk, piece)  // The forecast time may have just been retired.
+  check_deposited(desk, piece)
   notices = desk.durable_notices(turn)
   if piece.in_force(notices) is some(current) {
     desk.shelf.add_notice(turn, notices, current.notice(:withdrawn, reason))
@@ -129,7 +136,7 @@ pub fn waive(desk: Desk, piece: PieceId, wait: Duration, edit report: Report) {
 
   claim if succeeds { settle_all returned _ }
 
-  _ = rule_to_waive(desk, piece)  // So that a refusal leaves nothing behind.
+  _ = rule_to_waive(desk, piece)
 
   turn = desk.take_turn(piece.edition, wait)
   rule = rule_to_waive(desk, piece)
