@@ -41,14 +41,22 @@ pub fn PieceId.first(self) -> Deposit {
 
 // Returns the version that's in force, or none if the piece is withdrawn.
 pub fn PieceId.in_force(self, notices: [Notice]) -> Deposit? {
-  claim result == @first().or_replacement(notices)
+  claim (result is none) == is_condemned(@newest(notices), notices)
+  claim result is none or result == @newest(notices)
 
   @first().or_replacement(notices)
 }
 
 // Returns the last version that the piece has had, even if that's withdrawn.
 pub fn PieceId.newest(self, notices: [Notice]) -> Deposit {
-  claim result == @first().after_corrections(notices)
+  claim result.edition == @edition and result.name == @name
+  claim every notice in notices {
+    if corrects(notice, result) { notice.version < result.version }
+  }
+
+  claim result.version == 1 or any notice in notices {
+    corrects(notice, result) and notice.version + 1 == result.version
+  }
 
   @first().after_corrections(notices)
 }
