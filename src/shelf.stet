@@ -341,8 +341,10 @@ const chunk_size = 64 * 1024
 fn have_same_bytes(stored: io.File, source: io.File) -> Bool {
   size = stored.size()
   if source.size() != size { return false }
+  var buffer = List.filled(min(chunk_size, size), u8(0))
   for at in 0..size by chunk_size {
-    chunk = source.read_exact(at, min(chunk_size, size - at)) else fail source.error(:busy)
+    edit chunk = buffer[..min(chunk_size, size - at)]
+    if source.read_at(at, edit chunk) < chunk.size { fail source.error(:busy) }
     if stored.read_exact(at, chunk.size) != chunk { return false }
   }
 
