@@ -49,29 +49,24 @@ Sealing:
 
 The latest link and the notices:
 - A newer run's partial edition displaces an older run's complete one as the latest.
-- The link doesn't fall back just because its revision is removed. If its manifest is gone or damaged, that
-  revision is taken to hold a version that has just gone bad if it's its own run's, or one that it would
-  borrow, even one that arrived later. If the link is removed too, the next command that publishes for that
-  hour points it at the newest edition whose last remaining revision holds no bad version, even a late
-  older run's.
+- If the link's revision is removed or its manifest is damaged, it's taken to hold a version that has just
+  gone bad if that's its own run's, or one that it would borrow, even one that arrived later. If the link is
+  removed too, the next command that publishes for that hour points it at the newest edition whose last
+  remaining revision holds no bad version, even a late older run's.
 - Correcting a withdrawn piece gets a notice too, which names the withdrawn version again.
 - A public notices.json that can't be parsed has no notices, and is replaced if the shared copy has any.
   One that can't be read at all stops its forecast time, with exit code 3, even for a withdrawal.
 
 The folders:
 - The shared folder can't be the public one, or inside it.
-- Once an edition's last revision is removed from the public folder, the edition is closed. It still takes
-  pieces and waivers, but nothing more is published for it.
 - An edition that's been cleared out of the shared folder can't be given a waiver, and isn't shown by
   `status`, until it's started again. A `borrow` piece that its last revision omits then counts as waived,
   and its other waivers are lost. Its pieces can still be corrected or withdrawn, if a notice or an edition's
   last revision names them, and with no file to compare, `correct` always makes a version. That doesn't
   start it again if the latest link names a later, removed revision of it, since rule 1 comes first.
   `seal` doesn't visit a forecast time that the shared folder lacks.
-- Nothing remembers a forecast time once both its folders are removed. Late pieces start it again, from
-  revision 1 and version 1, and an older run may then be its latest.
-- Nothing is built on a revision whose manifest doesn't fit its terms, or from which a file that's needed
-  is missing or has changed. The edition waits, with exit code 3, until that's put right.
+- Nothing is built on a revision whose manifest doesn't fit its edition's policy and waivers, or from which
+  a needed file is missing or has changed. The edition waits, with exit code 3, until that's put right.
 - Trouble with one edition doesn't hold up the others, but the command exits with 3, even a deposit
   whose own piece was stored and published. Only the latest link waits, and only while a newer run's
   public folder can't be listed, or what's named as the newest revision doesn't have its own manifest.
